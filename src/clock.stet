@@ -1,5 +1,6 @@
 // The spacecraft's clock, which counts coarse seconds and fine subticks.
 import u128 { U128 }
+import ./seconds { Places, Resolution }
 
 pub type SubtickRate = u64 where it >= 1, "must be at least 1"
 
@@ -9,6 +10,11 @@ pub type Tick = U128
 pub data Reading { coarse: u64, fine: u64 }
 
 pub data SpacecraftClock { subticks_per_second: SubtickRate }
+
+// How many decimals this clock's times have: nanoseconds, or enough for ten steps in a subtick.
+pub fn SpacecraftClock.places(self) -> Places { max(9, "{@subticks_per_second}".size + 1) }
+
+pub fn SpacecraftClock.resolution(self) -> Resolution { seconds.resolution(@places()) }
 
 // Returns none if the fine count is a whole second or more.
 pub fn SpacecraftClock.tick(self, reading: Reading) -> Tick? {

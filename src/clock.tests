@@ -29,3 +29,13 @@ test "ticks are counted across the 64-bit boundary, and only forward" {
   expect ticks_between(U128 { low: 2 }, U128 { low: 1 }) is none
   expect ticks_between(u128.zero, u128.max_value) is none
 }
+
+test "times have nanoseconds, or more decimals for a finer clock" {
+  expect SpacecraftClock { subticks_per_second: each(1, 65_536) }.places() == 9
+  expect SpacecraftClock { subticks_per_second: 1 << 32 }.places() == 11
+  expect SpacecraftClock { subticks_per_second: largest }.places() == 21
+}
+
+test "a subtick has at least ten steps" (clock: SpacecraftClock) {
+  expect clock.resolution() * clock.subticks_per_second * 10 <= seconds.second
+}

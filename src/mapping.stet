@@ -1,0 +1,102 @@
+// The segment table: the whole mapping from ticks to time. Every table is built here, whether it's
+// fitted or read from a file, so every table keeps the rules below its type.
+import ./clock { SpacecraftClock, Tick }
+import ./seconds
+import ./segment { Partition, Segment, time_increases_strictly }
+import ./utc { Calendar, Instant, LeapSecond }
+
+pub type Mapping {
+  pub readonly clock: SpacecraftClock,
+  pub readonly calendar: Calendar,
+  pub readonly segments: List<Segment> = [],
+}
+  claim every later in 0..@segments.size {
+    every earlier in 0..later { precedes(@segments[earlier], @segments[later]) }
+  }
+  claim every segment in @segments {
+    every leap in @calendar.leap_seconds { avoids(segment, leap) }
+  }
+
+// All of one segment comes before all of the other, both in ticks and in time.
+spec fn precedes(earlier: Segment, later: Segment) -> Bool {
+  earlier.last.time < later.first.time
+    and earlier.partition <= later.partition
+    and (earlier.partition < later.partition
+      or earlier.last.tick.value() < later.first.tick.value())
+}
+
+spec fn avoids(segment: Segment, leap: LeapSecond) -> Bool {
+  segment.last.time < leap.start or leap.start + seconds.second <= segment.first.time
+}
+
+pub table Conflict | message: Str {
+  ticks_overlap    | "its ticks don't come after those of the segment before it"
+  times_overlap    | "its times don't come after those of the segment before it"
+  has_leap_second  | "it contains a leap second"
+}
+
+pub fn Mapping.new(clock: SpacecraftClock, take calendar: Calendar) -> Mapping {
+  Mapping { clock, calendar }
+}
+
+pub fn Mapping.append(edit self, segment: Segment) {
+  claim @segments == if succeeds { old @segments + [segment] } else { old @segments }
+
+  if @segments.last() is some(previous) {
+    if not ends_before(previous, segment.partition, segment.first.tick) {
+      fail Conflict.ticks_overlap
+    }
+
+    if segment.first.time <= previous.last.time { fail Conflict.times_overlap }
+  }
+
+  for leap in @calendar.leap_seconds {
+    if leap.start <= segment.last.time and segment.first.time < leap.end() {
+      fail Conflict.has_leap_second
+    }
+  }
+
+  @segments.push(segment)
+}
+
+fn ends_before(segment: Segment, partition: Partition, tick: Tick) -> Bool {
+  segment.partition < partition or (segment.partition == partition and segment.last.tick < tick)
+}
+
+// A tick's time, and the position of the segment that gave it.
+pub data Conversion { index: Size, time: Instant }
+
+// Returns none if no segment covers the tick.
+pub fn Mapping.convert(self, partition: Partition, tick: Tick) -> Conversion? {
+  claim (result is not none)
+    == any segment in @segments { segment.partition == partition and segment.covers(tick) }
+  claim if result is some(found) {
+    found.index < @segments.size
+      and @segments[found.index].partition == partition
+      and @segments[found.index].time_at(tick) == found.time
+  }
+
+  index = @segments.partition_point(segment => ends_before(segment, partition, tick))
+  segment = try @segments.get(index)
+  if segment.partition != partition { return none }
+  Conversion { index, time: try segment.time_at(tick) }
+}
+
+// Two events on the spacecraft never swap places or share a time, whichever segments they're in.
+pub proof fn events_keep_their_order(
+  mapping: Mapping,
+  partition: Partition,
+  earlier: Tick,
+  later: Tick,
+) {
+  require earlier.value() < later.value()
+
+  claim if mapping.convert(partition, earlier) is some(before)
+      and mapping.convert(partition, later) is some(after) {
+    before.time < after.time
+  }
+
+  if mapping.convert(partition, earlier) is some(before) {
+    time_increases_strictly(mapping.segments[before.index], earlier, later)
+  }
+}
