@@ -41,6 +41,17 @@ pub fn Line.holds(self, sample: Sample, tolerance: i128) -> Bool {
   scaled_error.abs().compare(Integer.from_i128(tolerance).mul(@scale)) <= 0
 }
 
+// How much later the other line is at a tick, multiplied by both lines' scales.
+fn Line.scaled_gap(self, other: Line, tick: Tick) -> Integer {
+  other.scaled_time(tick).mul(@scale).sub(@scaled_time(tick).mul(other.scale))
+}
+
+// Whether two lines are within `tolerance` of each other at a tick.
+pub fn Line.is_near(self, other: Line, tick: Tick, tolerance: i128) -> Bool {
+  limit = Integer.from_i128(tolerance).mul(@scale).mul(other.scale)
+  @scaled_gap(other, tick).abs().compare(limit) <= 0
+}
+
 // Whether `ticks` ticks last from half to twice `length`.
 pub fn Line.has_rate_near(self, ticks: u64, length: i128) -> Bool {
   actual = @slope.mul(Integer.from_i128(ticks))

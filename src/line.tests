@@ -52,3 +52,10 @@ test "a rate is near if it's within a factor of two" {
 }
 
 test "a tick survives being a big number" (tick: U128) { expect to_tick(from_tick(tick)) == tick }
+
+test "two lines are near only around where they cross" {
+  slow = line_of([sample(0, 100), sample(10, 200)])
+  fast = line_of([sample(0, 0), sample(10, 200), sample(20, 400)])
+  expect slow.is_near(fast, U128 { low: each(8, 10, 12) }, 20)
+  expect not slow.is_near(fast, U128 { low: each(7, 13) }, 20)
+}

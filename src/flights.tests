@@ -1,0 +1,55 @@
+// Made-up flights for the tests of fitting. The clock counts microseconds.
+import random
+import u128 { U128 }
+import ./clock { SpacecraftClock, Tick }
+import ./packets { Sample }
+import ./runs { Criteria }
+import ./seconds
+import ./utc { Calendar, Instant }
+
+pub const microsecond: i128 = seconds.second / 1_000_000
+
+// The tolerance is a millisecond.
+pub const usual = Criteria {
+  clock: SpacecraftClock { subticks_per_second: 1_000_000 },
+  tolerance: 1000 * microsecond,
+}
+
+pub fn instant(text: Str) -> Instant { Calendar([]).parse(text) else panic("that's a time") }
+
+pub fn tick_at(coarse: Int, fine: Int = 0) -> Tick { U128 { low: u64(coarse * 1_000_000 + fine) } }
+
+// `coarse` and `time` are the truth. The clock loses `slow_ppm` microseconds each second.
+pub data Flight {
+  coarse: Int = 1_000_000,
+  time: Instant,
+  slow_ppm: Int = 0,
+  samples: List<Sample> = [],
+}
+
+pub fn Flight.new(start: Str = "2020-01-01T00:00:00Z") -> Flight { Flight { time: instant(start) } }
+
+pub fn Flight.wait(edit self, clock_seconds: Int) {
+  @coarse += clock_seconds
+  @time += i128(clock_seconds) * (1_000_000 + @slow_ppm) * microsecond
+}
+
+// Sends packets, and waits `apart` seconds after each.
+pub fn Flight.send(edit self, count: Int, apart: Int = 60) {
+  for _ in 0..count {
+    @samples.push(Sample { tick: tick_at(@coarse), time: @time })
+    @wait(apart)
+  }
+}
+
+pub fn Flight.delay(edit self, packet: Int, microseconds: Int) {
+  @samples[packet].time += microseconds * microsecond
+}
+
+// Gives every packet a normal error, whose standard deviation is in microseconds.
+pub fn Flight.add_noise(edit self, deviation: Int, seed: u64 = 1) {
+  var rng = random.new(seed)
+  for packet in 0..@samples.size {
+    @delay(packet, (rng.normal() * F64(deviation)).round().to_int() else panic("it's small"))
+  }
+}

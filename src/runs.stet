@@ -1,0 +1,159 @@
+// Finds the runs: stretches of packets during which the clock kept a steady rate.
+import ./clock { SpacecraftClock, Tick }
+import ./line { Line, Sums }
+import ./packets { Sample }
+import ./seconds
+
+pub type Tolerance = i128 where it > 0
+pub type MinPackets = Int where it >= 2, "must be at least 2"
+
+// It takes `min_packets` that agree with each other to start a run. Fewer are outliers.
+pub data Criteria { clock: SpacecraftClock, tolerance: Tolerance, min_packets: MinPackets = 3 }
+
+// `line` is the least-squares line of the `members`, which are positions in the order of sending.
+pub type Run {
+  members: List<Int>,
+  pub readonly line: Line,
+  pub readonly first_tick: Tick,
+  pub readonly last_tick: Tick,
+}
+
+fn Run.start(self) -> Int { @members[0] }
+fn Run.end(self) -> Int { @members[@members.size - 1] + 1 }
+
+// The samples are in the order they were sent, since ticks start over at a reset.
+type Search { samples: List<Sample>, criteria: Criteria }
+
+// Returns the runs in order of time. The order of the samples makes no difference.
+pub fn find(samples: [Sample], criteria: Criteria) -> List<Run> {
+  search = Search { samples: samples.sorted_by(sample => (sample.time, sample.tick)), criteria }
+  var runs = List<Run>(), at = 0
+  while at < samples.size {
+    seed = search.seed(at) else {
+      at += 1
+      continue
+    }
+
+    run = search.grow(seed)
+    at = run.end()
+    if runs.last() is some(previous) and search.is_false_start(previous, run) { _ = runs.pop() }
+    runs.push(run)
+  }
+
+  search.settle_all(runs)
+}
+
+fn Search.sums(self, members: [Int]) -> Sums { Sums.of(members.map(at => @samples[at])) }
+
+fn Search.holds(self, line: Line, at: Int) -> Bool { line.holds(@samples[at], @criteria.tolerance) }
+
+// Returns none for a line that no working clock could give. Refusing those also leaves several
+// steps of the clock's resolution in each tick, which a segment needs.
+fn Search.clock_line(self, sums: Sums) -> Line? {
+  line = try sums.line()
+  if line.has_rate_near(@criteria.clock.subticks_per_second, seconds.second) { line } else { none }
+}
+
+fn Search.run(self, take members: List<Int>) -> Run? {
+  if members.size < @criteria.min_packets { return none }
+  line = try @clock_line(@sums(members))
+  ticks = members.map(at => @samples[at].tick)
+  Run { members, line, first_tick: try ticks.min(), last_tick: try ticks.max() }
+}
+
+// Several stations may receive one packet. Only one of its copies counts toward a seed.
+fn Search.is_repeated(self, at: Int) -> Bool {
+  @samples.get(at + 1) is some(next) and next.tick == @samples[at].tick
+}
+
+// The shortest run that starts at this sample, if the next few agree with it.
+fn Search.seed(self, start: Int) -> Run? {
+  if @is_repeated(start) { return none }
+  var members = List<Int>(), at = start
+  while members.size < @criteria.min_packets and at < @samples.size {
+    if not @is_repeated(at) { members.push(at) }
+    at += 1
+  }
+
+  run = try @run(members)
+  if run.members.all(member => @holds(run.line, member)) { run } else { none }
+}
+
+// Adds samples to a seed, passing over those that don't fit, until they start a run of their own.
+fn Search.grow(self, seed: Run) -> Run {
+  var run = seed, sums = @sums(seed.members)
+  for at in seed.end()..@samples.size {
+    if @admits(run, sums, at) {
+      sums = sums.including(@samples[at])
+      run.line = @clock_line(sums) else break
+      run.members.push(at)
+      run.first_tick = min(run.first_tick, @samples[at].tick)
+      run.last_tick = max(run.last_tick, @samples[at].tick)
+    } else if @seed(at) is some(rival) and not rival.members.any(next => @admits(run, sums, next)) {
+      break
+    }
+  }
+
+  run
+}
+
+// A short run predicts badly across the gap between two passes. So a sample that's off the line is
+// still admitted if the next few bear it out, and the line can turn to them without leaving the
+// run.
+fn Search.admits(self, run: Run, sums: Sums, at: Int) -> Bool {
+  if @holds(run.line, at) { return true }
+
+  witnesses = @samples[at..].first_items(@criteria.min_packets)
+  if witnesses.size < 2 { return false }
+  var joint = sums
+  for witness in witnesses { joint = joint.including(witness) }
+  turned = @clock_line(joint) else return false
+  witnesses.all(witness => turned.holds(witness, @criteria.tolerance)) and @stays_on(turned, run)
+}
+
+fn Search.stays_on(self, line: Line, run: Run) -> Bool {
+  [run.first_tick, run.last_tick].all(tick => line.is_near(run.line, tick, @criteria.tolerance))
+}
+
+// One bad packet can tilt a seed so that it stops growing, although the rest of it belongs to the
+// next run.
+fn Search.is_false_start(self, run: Run, next: Run) -> Bool {
+  run.members.size < next.members.size and run.members.count(at => not @holds(next.line, at)) <= 1
+}
+
+// Settles each run among the samples that its neighbors don't have.
+fn Search.settle_all(self, runs: [Run]) -> List<Run> {
+  var settled = List<Run>()
+  for index, run in runs {
+    from = settled.last()?.end() else 0
+    to = runs.get(index + 1)?.start() else @samples.size
+    settled.push(@settle(run, from, to))
+  }
+
+  settled
+}
+
+// A few rounds are nearly always enough. Stopping early only costs a slightly worse line.
+const max_settling_rounds = 10
+
+// Refits a run to just the samples in `from..to` that its line holds. That drops what the young
+// line let in by mistake, and picks up what it passed over.
+fn Search.settle(self, grown: Run, from: Int, to: Int) -> Run {
+  var run = grown
+  for _ in 0..max_settling_rounds {
+    held = @held_by(run.line, from, to)
+    if held == run.members { break }
+    run = @run(held) else break
+  }
+
+  run
+}
+
+fn Search.held_by(self, line: Line, from: Int, to: Int) -> List<Int> {
+  var held = List<Int>()
+  for at in from..to {
+    if @holds(line, at) { held.push(at) }
+  }
+
+  held
+}
