@@ -1,0 +1,93 @@
+// Lays runs out as the segments of a mapping, with a new partition at each reset and a break at
+// each leap second. Runs are fitted in elapsed time, so packets on both sides of a leap second
+// share a line.
+import big { Integer }
+import u128
+import ./line { Line, from_tick, to_tick }
+import ./mapping { Mapping }
+import ./runs { Criteria, Run, Tolerance }
+import ./seconds { Resolution }
+import ./segment { Anchor, Partition, Segment }
+import ./utc { Calendar, Instant }
+
+// The ticks from `first` to `last` that a line is to cover, before it's cut at leap seconds.
+type Stretch { partition: Partition, line: Line, first: Integer, last: Integer }
+
+pub fn build(runs: [Run], criteria: Criteria, calendar: Calendar) -> Mapping {
+  var mapping = Mapping(criteria.clock, calendar)
+  for stretch in stretches(runs, criteria) { add_stretch(edit mapping, stretch) }
+  mapping
+}
+
+fn stretches(runs: [Run], criteria: Criteria) -> List<Stretch> {
+  resolution = criteria.clock.resolution()
+  var found = List<Stretch>(), partition: Partition = 1
+  for index, run in runs {
+    if index > 0 and is_reset(runs[index - 1], run, criteria.tolerance, resolution) {
+      partition += 1
+    }
+
+    (first, last) = (from_tick(run.first_tick), from_tick(run.last_tick))
+    found.push(Stretch { partition, line: run.line, first, last })
+  }
+
+  found
+}
+
+// Whether the clock counted some of the earlier run's ticks again before or during the later one.
+fn is_reset(earlier: Run, later: Run, tolerance: Tolerance, resolution: Resolution) -> Bool {
+  // Packets that are closer together than their errors can overlap a little with no reset.
+  went_back = later.first_tick < earlier.last_tick
+    and not earlier.line.is_near(later.line, later.first_tick, 2 * tolerance)
+
+  // The clock may have started again from zero, and passed its old count before the next packet.
+  zero_time = later.line.time_at(u128.zero, resolution)
+  went_back or zero_time.compare(earlier.line.time_at(earlier.last_tick, resolution)) > 0
+}
+
+fn add_stretch(edit mapping: Mapping, take stretch: Stretch) {
+  // Where two stretches overlap, in ticks or in time, the earlier one keeps the overlap.
+  var from = utc.earliest
+  if mapping.segments.last() is some(previous) {
+    from = previous.last.time + previous.resolution
+    if previous.partition == stretch.partition {
+      stretch.first = larger(stretch.first, from_tick(previous.last.tick).add_int(1))
+    }
+  }
+
+  resolution = mapping.clock.resolution()
+  var pieces = List<Segment?>()
+  for leap in mapping.calendar.leap_seconds {
+    pieces.push(stretch.piece(from, leap.start, resolution))
+    from = max(from, leap.end())
+  }
+
+  pieces.push(stretch.piece(from, utc.latest + 1, resolution))
+  for piece in pieces {
+    segment = piece else continue
+    mapping.append(segment) catch _ { panic("pieces are in order, and clear of leap seconds") }
+  }
+}
+
+// The part of a stretch whose times are in `from..until`, if there is one.
+fn Stretch.piece(self, from: i128, until: i128, resolution: Resolution) -> Segment? {
+  first = larger(@first, @line.first_tick_from(from, resolution))
+  last = smaller(@last, @line.first_tick_from(until, resolution).sub_int(1))
+  if first.compare(last) > 0 { return none }
+  Segment.of(@partition, @anchor(first, resolution), @anchor(last, resolution), resolution)
+    else panic("a stretch's line has several steps in each tick")
+}
+
+fn Stretch.anchor(self, number: Integer, resolution: Resolution) -> Anchor {
+  tick = to_tick(number) else panic("a stretch lies between the ticks of packets")
+  time = @line.time_at(tick, resolution).to_i128() else panic("a piece is between two instants")
+  Anchor { tick, time: Instant(time) }
+}
+
+fn larger(a: Integer, b: Integer) -> Integer {
+  if a.compare(b) >= 0 { a } else { b }
+}
+
+fn smaller(a: Integer, b: Integer) -> Integer {
+  if a.compare(b) <= 0 { a } else { b }
+}
