@@ -2,7 +2,15 @@
 import cli
 import io
 import system
+import ./clock { SpacecraftClock, SubtickRate }
 import ./convert
+import ./layout
+import ./mapping { Mapping }
+import ./packets { PacketFile }
+import ./quality { QualityFilter }
+import ./report { Row }
+import ./runs { Criteria, MinPackets, Tolerance }
+import ./seconds
 import ./segment { Partition }
 import ./sheet { InvalidLine }
 import ./table_file
@@ -15,7 +23,31 @@ data Options {
 }
 
 type Command =
+  | fit(FitOptions)          // fit a segment table to correlation packets
   | convert(ConvertOptions)  // add a utc column to a file of clock readings
+
+data FitOptions {
+  packets: cli.FileOrDash,  // CSV with coarse, fine, received and maybe light_time, or - for stdin
+  subticks: SubtickRate,  // fine counts in one coarse second
+  tolerance: ToleranceOption,  // the largest residual of a packet that fits
+  filter: Text?,  // the packets to trust, as in 'margin >= 3 and station != "DSS-43"'
+  filter_file: cli.File?,  // a file that holds the filter
+  min_packets: MinPackets = 3,  // how many packets have to agree to start a segment
+  report: cli.File,  // where to write each packet's residual
+  out: cli.File?,  // where to write the table, in place of standard output
+} where filter is none or filter_file is none, "--filter and --filter-file can't both be used"
+
+type ToleranceOption { length: Tolerance }
+
+ToleranceOption is Shown, FromText {
+  misfit = "must be a number of seconds above 0, such as 0.001"
+
+  fn text(self) -> Text { seconds.format(@length, 1) }
+
+  fn read(text: Str) -> ToleranceOption? {
+    ToleranceOption { length: try Tolerance.of(try seconds.parse(text)) }
+  }
+}
 
 data ConvertOptions {
   ticks: cli.FileOrDash,  // CSV with the columns coarse and fine, or - for standard input
@@ -25,6 +57,11 @@ data ConvertOptions {
 }
 
 Options is cli.Cli { leap_days as "--leap-second DATE", command as "COMMAND" }
+
+FitOptions is cli.Cli {
+  packets as "PACKETS", tolerance as "--tolerance SECONDS", out as "-o --out"
+}
+
 ConvertOptions is cli.Cli { ticks as "TICKS", out as "-o --out" }
 
 table Trouble | exit_code: u8 {
@@ -60,6 +97,59 @@ fn refuse_same_file(output: Path?, other: Path?, message: Str) {
   if is_same { fail bad_input(message) }
 }
 
+fn read_filter(options: FitOptions) -> QualityFilter {
+  from_file = options.filter_file.map(file => read_text(file.path(), file.text()))
+  text = (from_file else options.filter) else return quality.trust_all()
+  quality.parse(text) catch e { fail bad_input("the filter is invalid: {e.message}") }
+}
+
+fn run_fit(options: FitOptions, calendar: Calendar) {
+  (input, report_path, out) = (options.packets.path(), options.report.path(), options.out?.path())
+  for other in [input, options.filter_file?.path()] {
+    refuse_same_file(report_path, other, "--report is one of the inputs")
+    refuse_same_file(out, other, "--out is one of the inputs")
+  }
+
+  refuse_same_file(out, report_path, "--out and --report are the same file")
+
+  clock = SpacecraftClock { subticks_per_second: options.subticks }
+  criteria = Criteria {
+    clock,
+    tolerance: options.tolerance.length,
+    min_packets: options.min_packets,
+  }
+
+  filter = read_filter(options)
+  text = read_text(input, options.packets.text())
+  file = packets.read(text, filter, clock, calendar) catch e {
+    fail invalid_file(options.packets.text(), e)
+  }
+
+  mapping =
+    layout.build(runs.find(packets.trusted_samples(file.packets), criteria), criteria, calendar)
+  rows = report.rows(file.packets, mapping, criteria.tolerance)
+  write_text(report_path, report.write(rows, mapping))
+  Log.line(system.unquoted_line(summary(file, rows, mapping)))
+  if mapping.segments.is_empty() {
+    fail Failure {
+      trouble: :incomplete,
+      message: "no table was written, since no {criteria.min_packets} trusted packets in a row agree",
+    }
+  }
+
+  // Two names for a new file can only be recognized once it exists.
+  refuse_same_file(out, report_path, "--out and --report are the same file")
+  write_text(out, table_file.write(mapping))
+}
+
+fn summary(file: PacketFile, rows: [Row], mapping: Mapping) -> Text {
+  segments = mapping.segments.size.with_noun("segment", "segments")
+  counts =
+    report.Status.all.map(status => "{rows.count(row => row.status == status)} {status.name}")
+  warning = if file.has_light_time { "" } else { "; no light_time column, so none was subtracted" }
+  "{segments}; packets: {counts.join(", ")}{warning}"
+}
+
 fn run_convert(options: ConvertOptions, calendar: Calendar) {
   (ticks, table, out) = (options.ticks.path(), options.table.path(), options.out?.path())
   refuse_same_file(out, ticks, "--out is the file of ticks")
@@ -87,6 +177,7 @@ fn run_convert(options: ConvertOptions, calendar: Calendar) {
 fn run(options: Options) {
   calendar = Calendar(options.leap_days)
   match options.command {
+    :fit(fit_options) => run_fit(fit_options, calendar)
     :convert(convert_options) => run_convert(convert_options, calendar)
   }
 }

@@ -10,9 +10,25 @@ const steady_table = table_header
 const reset_table = steady_table
   + "2,2,256,0,0,2020-02-01T00:00:00.000000000Z,300,0,2020-02-01T00:05:00.000000000Z,0.000000\n"
 
+// The clock gains 100 ppm, and there's a leap second after the third packet.
+const packets_csv = """
+  coarse,fine,received,light_time,station,margin
+  1000,0,2016-12-31T23:56:00Z,10,DSS-14,6.5
+  1100,10,2016-12-31T23:57:40Z,10,DSS-14,6.1
+  1200,20,2016-12-31T23:59:20Z,10,DSS-14,5.9
+  1300,30,2017-01-01T00:00:59.25Z,10,DSS-43,6.0
+  1400,40,2017-01-01T00:02:39.5Z,10.5,DSS-43,4.2
+  1450,0,2017-01-01T00:03:00Z,10.5,DSS-43,0.4
+  1500,50,2017-01-01T00:04:19.5Z,10.5,DSS-43,4.0
+  """
+
+const fit_command = "fit packets.csv --subticks 1000 --tolerance 0.001 --report report.csv"
+
 // Runs a test's commands on a machine that starts with these files.
 fn with_tool(scene: fn()) {
   files: [(Str, [u8])] = [
+    ("packets.csv", packets_csv),
+    ("filter.txt", "margin >= 3\n"),
     ("steady.csv", steady_table),
     ("reset.csv", reset_table),
     ("ticks.csv", "coarse,fine\n150,64\n"),
@@ -91,4 +107,94 @@ test "convert never writes over its inputs" with scenarios {
 
 test "whatever fails, a converted file is whole or missing" with scenarios {
   with_tool(() => check_all_or_nothing("convert ticks.csv --table steady.csv -o out.csv"))
+}
+
+test "fit writes a table and a report, and convert uses the table" with scenarios {
+  with_tool(() => {
+    filter = each("--filter 'margin >= 3'", "--filter-file filter.txt")
+    expect run_command("{fit_command} {filter} -o table.csv")
+      == CommandResult { stderr: "2 segments; packets: 5 fit, 1 outlier, 1 rejected\n" }
+    expect read_file("table.csv")
+      == table_header
+        + "1,1,1000,1000,0,2016-12-31T23:55:50.000000000Z,1250,24,2016-12-31T23:59:59.999000100Z,100.000000\n"
+        + "2,1,1000,1251,26,2017-01-01T00:00:00.000899910Z,1500,50,2017-01-01T00:04:09.000000000Z,100.000000\n"
+    expect read_file("report.csv") == """
+      line,coarse,fine,sent_utc,status,partition,segment,residual_seconds,note
+      2,1000,0,2016-12-31T23:55:50.000000000Z,fit,1,1,0.000000000,
+      3,1100,10,2016-12-31T23:57:30.000000000Z,fit,1,1,0.000000000,
+      4,1200,20,2016-12-31T23:59:10.000000000Z,fit,1,1,0.000000000,
+      5,1300,30,2017-01-01T00:00:49.250000000Z,outlier,1,2,0.250000000,
+      6,1400,40,2017-01-01T00:02:29.000000000Z,fit,1,2,0.000000000,
+      7,1450,0,2017-01-01T00:02:49.500000000Z,rejected,1,2,-29.455004500,
+      8,1500,50,2017-01-01T00:04:09.000000000Z,fit,1,2,0.000000000,
+
+      """
+    expect run_command("convert - --table table.csv", input: "coarse,fine\n1350,35\n").stdout
+      == "coarse,fine,utc\n1350,35,2017-01-01T00:01:39.000000000Z\n"
+  })
+}
+
+test "an added leap second splits a segment" with scenarios {
+  with_tool(() => {
+    input = "coarse,fine,received\n0,0,2030-06-30T23:59:00Z\n61,0,2030-07-01T00:00:00Z\n"
+    command = "fit - --subticks 1 --tolerance 0.001 --report r --min-packets 2"
+    expect run_command("{command} --leap-second 2030-06-30", input: input) == CommandResult {
+      stdout: table_header
+        + "1,1,1,0,0,2030-06-30T23:59:00.000000000Z,59,0,2030-06-30T23:59:59.000000000Z,0.000000\n"
+        + "2,1,1,61,0,2030-07-01T00:00:00.000000000Z,61,0,2030-07-01T00:00:00.000000000Z,\n",
+      stderr: "2 segments; packets: 2 fit, 0 outlier, 0 rejected; "
+        + "no light_time column, so none was subtracted\n",
+    }
+  })
+}
+
+test "with no segment, there's a report, and the old table is left alone" with scenarios {
+  with_tool(() => {
+    expect run_command("{fit_command} --filter 'margin > 6' -o steady.csv") == CommandResult {
+      exit_code: 1,
+      stderr: "0 segments; packets: 0 fit, 2 outlier, 5 rejected\n"
+        + "correlate: no table was written, since no 3 trusted packets in a row agree\n",
+    }
+
+    expect read_file("steady.csv") == steady_table
+    expect read_file("report.csv")?.lines().size == 8
+  })
+}
+
+test "fit refuses bad options, and writes nothing" with scenarios {
+  with_tool(() => {
+    (options, message) = each(
+      ("--subticks 0 --tolerance 1", "must be at least 1"),
+      ("--subticks 50 --tolerance 1", "packets.csv: line 8: fine must be less than 50"),
+      ("--subticks 1000 --tolerance 0", "must be a number of seconds above 0"),
+      ("--subticks 1000 --tolerance 1 --min-packets 1", "must be at least 2"),
+      ("--subticks 1000 --tolerance 1 --leap-second 2030-07-01", "must be the last day of a month"),
+      ("--subticks 1000 --tolerance 1 --filter 'margin >'", "the filter is invalid"),
+      ("--subticks 1000 --tolerance 1 --filter 'snr > 1'", "the filter names snr"),
+      (
+        "--subticks 1000 --tolerance 1 --filter true --filter-file filter.txt",
+        "can't both be used",
+      ),
+    )
+    result = run_command("fit packets.csv --report report.csv {options}")
+    expect result.exit_code == 2 and result.stdout == "" and result.stderr.contains(message)
+    expect read_file("report.csv") is none
+  })
+}
+
+test "fit never writes over its inputs, or one output over the other" with scenarios {
+  with_tool(() => {
+    expect run_command("{fit_command} -o packets.csv") == refused("--out is one of the inputs")
+    expect run_command(
+      "fit packets.csv --subticks 1000 --tolerance 1 --filter-file filter.txt --report filter.txt"
+    ) == refused("--report is one of the inputs")
+    expect run_command("{fit_command} -o ./report.csv").exit_code == 2
+    expect read_file("report.csv")?.starts_with("line,") == true
+  })
+}
+
+test "whatever fails, the table is the old one or the new one" with scenarios {
+  with_tool(() => {
+    check_all_or_nothing("{fit_command} -o steady.csv", ignored_files: ["report.csv"])
+  })
 }

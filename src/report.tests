@@ -1,4 +1,3 @@
-import u128
 import ./flights { Flight, microsecond, tick_at, usual }
 import ./layout
 import ./utc { Calendar }
