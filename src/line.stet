@@ -66,6 +66,7 @@ pub type Sums {
   times: Integer = Integer.from_int(0),
   tick_squares: Integer = Integer.from_int(0),
   products: Integer = Integer.from_int(0),
+  time_squares: Integer = Integer.from_int(0),
 }
 
 pub fn Sums.of(samples: [Sample]) -> Sums {
@@ -82,11 +83,13 @@ pub fn Sums.including(self, sample: Sample) -> Sums {
     times: @times.add(time),
     tick_squares: @tick_squares.add(tick.mul(tick)),
     products: @products.add(tick.mul(time)),
+    time_squares: @time_squares.add(time.mul(time)),
   }
 }
 
-// These two are multiplied by the square of the count.
+// These three are multiplied by the square of the count.
 fn Sums.tick_variance(self) -> Integer { @tick_squares.mul_int(@count).sub(@ticks.mul(@ticks)) }
+fn Sums.time_variance(self) -> Integer { @time_squares.mul_int(@count).sub(@times.mul(@times)) }
 fn Sums.covariance(self) -> Integer { @products.mul_int(@count).sub(@ticks.mul(@times)) }
 
 // Returns none unless time rises with ticks, which takes at least two different ticks.
@@ -98,4 +101,13 @@ pub fn Sums.line(self) -> Line? {
     slope: covariance.mul_int(@count),
     scale: variance.mul_int(@count),
   }
+}
+
+// The sum of the squares of the line's residuals, to the square yoctosecond. It's none if the line
+// is.
+pub fn Sums.squared_error(self) -> Integer? {
+  (variance, covariance) = (@tick_variance(), @covariance())
+  if covariance.sign() <= 0 { return none }
+  unexplained = @time_variance().mul(variance).sub(covariance.mul(covariance))
+  divide(unexplained, variance.mul_int(@count), :floor)
 }

@@ -59,3 +59,10 @@ test "two lines are near only around where they cross" {
   expect slow.is_near(fast, U128 { low: each(8, 10, 12) }, 20)
   expect not slow.is_near(fast, U128 { low: each(7, 13) }, 20)
 }
+
+test "the squared error adds up the residuals" {
+  samples = [sample(0, 10), sample(1, 30), sample(2, 20), sample(3, 50)]
+  expect Sums.of(samples).squared_error()?.to_int() == 1 + 64 + 169 + 36
+  expect Sums.of(samples[..2]).squared_error()?.to_int() == 0
+  expect Sums.of(samples[..1]).squared_error() is none
+}

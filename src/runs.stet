@@ -1,4 +1,7 @@
 // Finds the runs: stretches of packets during which the clock kept a steady rate.
+part refine
+
+import big { Integer }
 import ./clock { SpacecraftClock, Tick }
 import ./line { Line, Sums }
 import ./packets { Sample }
@@ -40,7 +43,7 @@ pub fn find(samples: [Sample], criteria: Criteria) -> List<Run> {
     runs.push(run)
   }
 
-  search.settle_all(runs)
+  search.refine(runs)
 }
 
 fn Search.sums(self, members: [Int]) -> Sums { Sums.of(members.map(at => @samples[at])) }
@@ -119,41 +122,4 @@ fn Search.stays_on(self, line: Line, run: Run) -> Bool {
 // next run.
 fn Search.is_false_start(self, run: Run, next: Run) -> Bool {
   run.members.size < next.members.size and run.members.count(at => not @holds(next.line, at)) <= 1
-}
-
-// Settles each run among the samples that its neighbors don't have.
-fn Search.settle_all(self, runs: [Run]) -> List<Run> {
-  var settled = List<Run>()
-  for index, run in runs {
-    from = settled.last()?.end() else 0
-    to = runs.get(index + 1)?.start() else @samples.size
-    settled.push(@settle(run, from, to))
-  }
-
-  settled
-}
-
-// A few rounds are nearly always enough. Stopping early only costs a slightly worse line.
-const max_settling_rounds = 10
-
-// Refits a run to just the samples in `from..to` that its line holds. That drops what the young
-// line let in by mistake, and picks up what it passed over.
-fn Search.settle(self, grown: Run, from: Int, to: Int) -> Run {
-  var run = grown
-  for _ in 0..max_settling_rounds {
-    held = @held_by(run.line, from, to)
-    if held == run.members { break }
-    run = @run(held) else break
-  }
-
-  run
-}
-
-fn Search.held_by(self, line: Line, from: Int, to: Int) -> List<Int> {
-  var held = List<Int>()
-  for at in from..to {
-    if @holds(line, at) { held.push(at) }
-  }
-
-  held
 }

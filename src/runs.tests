@@ -76,3 +76,14 @@ test "a clock that's stuck, or far from its nominal rate, has no run" {
   for edit sample in flight.samples { sample.tick = flights.tick_at(5) }
   expect shape(flight) == []
 }
+
+test "a run ends where the drift changes, though the error takes a while to show" {
+  var flight = steady(100)
+  flight.slow_ppm += each(1, -1, 5, 300)
+  flight.wait(30)
+  flight.send(100)
+  flight.slow_ppm = 0
+  flight.wait(30)
+  flight.send(100)
+  expect shape(flight) == [(0, 99, 100), (100, 199, 100), (200, 299, 100)]
+}
