@@ -14,7 +14,7 @@ fn Search.refine(self, take runs: List<Run>) -> List<Run> {
   for index, run in runs {
     from = refined.last()?.end() else 0
     to = runs.get(index + 1)?.start() else @samples.size
-    refined.push(@settle(run, from, to))
+    refined.append(@settle_or_split(run, from, to))
   }
 
   refined
@@ -61,6 +61,27 @@ fn Search.prefix_errors(self, members: [Int]) -> List<Integer?> {
   }
 
   errors
+}
+
+// Under a drift that changes gradually, a run's line can turn away from packets that it once held.
+// Those aren't outliers, so the run is split to save them.
+fn Search.settle_or_split(self, run: Run, from: Int, to: Int) -> List<Run> {
+  whole = @settle(run, from, to)
+  if whole.members.size == to - from { return [whole] }
+  split = @bend(run) else return [whole]
+  middle = split.after.start()
+  parts = @settle_or_split(split.before, from, middle) + @settle_or_split(split.after, middle, to)
+  saved = parts.sum(part => part.members.size) - whole.members.size
+
+  // One bad packet looks like a bend too, but then the run is straight without it.
+  if saved > 1 or (saved == 1 and @bend(whole) is not none) { parts } else { [whole] }
+}
+
+// A split that more than halves the run's squared error, which splitting mere noise seldom does.
+fn Search.bend(self, run: Run) -> Split? {
+  split = try @best_split(run.members)
+  error = @sums(run.members).squared_error() else panic("a run has a line")
+  if split.squared_error.shl(1).compare(error) < 0 { split } else { none }
 }
 
 // A few rounds are nearly always enough. Stopping early only costs a slightly worse line.

@@ -87,3 +87,16 @@ test "a run ends where the drift changes, though the error takes a while to show
   flight.send(100)
   expect shape(flight) == [(0, 99, 100), (100, 199, 100), (200, 299, 100)]
 }
+
+test "an aging clock has no outliers, even if its packets get denser" {
+  var flight = Flight()
+  speedup = each(0, 1, 2, 3)
+  for sent in 0..300 { flight.send(1, apart: max(20, 600 - sent * speedup)) }
+  aging = each(1, 10, 100)
+  for packet, sample in copy flight.samples {
+    elapsed = Int((sample.time - flight.samples[0].time) / seconds.second)
+    flight.delay(packet, aging * elapsed * elapsed / 1_000_000)
+  }
+
+  expect shape(flight).sum(run => run.2) == 300
+}
