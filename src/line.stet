@@ -87,6 +87,17 @@ pub fn Sums.including(self, sample: Sample) -> Sums {
   }
 }
 
+pub fn Sums.plus(self, other: Sums) -> Sums {
+  Sums {
+    count: @count + other.count,
+    ticks: @ticks.add(other.ticks),
+    times: @times.add(other.times),
+    tick_squares: @tick_squares.add(other.tick_squares),
+    products: @products.add(other.products),
+    time_squares: @time_squares.add(other.time_squares),
+  }
+}
+
 // These three are multiplied by the square of the count.
 fn Sums.tick_variance(self) -> Integer { @tick_squares.mul_int(@count).sub(@ticks.mul(@ticks)) }
 fn Sums.time_variance(self) -> Integer { @time_squares.mul_int(@count).sub(@times.mul(@times)) }

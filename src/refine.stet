@@ -80,7 +80,7 @@ fn Search.settle_or_split(self, run: Run, from: Int, to: Int) -> List<Run> {
 // A split that more than halves the run's squared error, which splitting mere noise seldom does.
 fn Search.bend(self, run: Run) -> Split? {
   split = try @best_split(run.members)
-  error = @sums(run.members).squared_error() else panic("a run has a line")
+  error = run.sums.squared_error() else panic("a run has a line")
   if split.squared_error.shl(1).compare(error) < 0 { split } else { none }
 }
 

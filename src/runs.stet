@@ -16,6 +16,7 @@ pub data Criteria { clock: SpacecraftClock, tolerance: Tolerance, min_packets: M
 // `line` is the least-squares line of the `members`, which are positions in the order of sending.
 pub type Run {
   members: List<Int>,
+  sums: Sums,
   pub readonly line: Line,
   pub readonly first_tick: Tick,
   pub readonly last_tick: Tick,
@@ -23,6 +24,14 @@ pub type Run {
 
 fn Run.start(self) -> Int { @members[0] }
 fn Run.end(self) -> Int { @members[@members.size - 1] + 1 }
+
+// The caller has to refit the line.
+fn Run.add(edit self, member: Int, sample: Sample) {
+  @members.push(member)
+  @sums = @sums.including(sample)
+  @first_tick = min(@first_tick, sample.tick)
+  @last_tick = max(@last_tick, sample.tick)
+}
 
 // The samples are in the order they were sent, since ticks start over at a reset.
 type Search { samples: List<Sample>, criteria: Criteria }
@@ -39,14 +48,11 @@ pub fn find(samples: [Sample], criteria: Criteria) -> List<Run> {
 
     run = search.grow(seed)
     at = run.end()
-    if runs.last() is some(previous) and search.is_false_start(previous, run) { _ = runs.pop() }
-    runs.push(run)
+    search.add_run(edit runs, run)
   }
 
   search.refine(runs)
 }
-
-fn Search.sums(self, members: [Int]) -> Sums { Sums.of(members.map(at => @samples[at])) }
 
 fn Search.holds(self, line: Line, at: Int) -> Bool { line.holds(@samples[at], @criteria.tolerance) }
 
@@ -59,9 +65,10 @@ fn Search.clock_line(self, sums: Sums) -> Line? {
 
 fn Search.run(self, take members: List<Int>) -> Run? {
   if members.size < @criteria.min_packets { return none }
-  line = try @clock_line(@sums(members))
+  sums = Sums.of(members.map(at => @samples[at]))
+  line = try @clock_line(sums)
   ticks = members.map(at => @samples[at].tick)
-  Run { members, line, first_tick: try ticks.min(), last_tick: try ticks.max() }
+  Run { members, sums, line, first_tick: try ticks.min(), last_tick: try ticks.max() }
 }
 
 // Several stations may receive one packet. Only one of its copies counts toward a seed.
@@ -84,15 +91,12 @@ fn Search.seed(self, start: Int) -> Run? {
 
 // Adds samples to a seed, passing over those that don't fit, until they start a run of their own.
 fn Search.grow(self, seed: Run) -> Run {
-  var run = seed, sums = @sums(seed.members)
+  var run = seed
   for at in seed.end()..@samples.size {
-    if @admits(run, sums, at) {
-      sums = sums.including(@samples[at])
-      run.line = @clock_line(sums) else break
-      run.members.push(at)
-      run.first_tick = min(run.first_tick, @samples[at].tick)
-      run.last_tick = max(run.last_tick, @samples[at].tick)
-    } else if @seed(at) is some(rival) and not rival.members.any(next => @admits(run, sums, next)) {
+    if @admits(run, at) {
+      run.line = @clock_line(run.sums.including(@samples[at])) else break
+      run.add(at, @samples[at])
+    } else if @seed(at) is some(rival) and not rival.members.any(next => @admits(run, next)) {
       break
     }
   }
@@ -103,19 +107,40 @@ fn Search.grow(self, seed: Run) -> Run {
 // A short run predicts badly across the gap between two passes. So a sample that's off the line is
 // still admitted if the next few bear it out, and the line can turn to them without leaving the
 // run.
-fn Search.admits(self, run: Run, sums: Sums, at: Int) -> Bool {
+fn Search.admits(self, run: Run, at: Int) -> Bool {
   if @holds(run.line, at) { return true }
 
   witnesses = @samples[at..].first_items(@criteria.min_packets)
   if witnesses.size < 2 { return false }
-  var joint = sums
-  for witness in witnesses { joint = joint.including(witness) }
-  turned = @clock_line(joint) else return false
+  turned = @clock_line(run.sums.plus(Sums.of(witnesses))) else return false
   witnesses.all(witness => turned.holds(witness, @criteria.tolerance)) and @stays_on(turned, run)
 }
 
 fn Search.stays_on(self, line: Line, run: Run) -> Bool {
   [run.first_tick, run.last_tick].all(tick => line.is_near(run.line, tick, @criteria.tolerance))
+}
+
+// A clock doesn't jump and then jump back. So if this run resumes an earlier one, and each has
+// twice the packets of the runs between them, those were bad ones that happened to agree, such as
+// replays.
+fn Search.add_run(self, edit runs: List<Run>, take run: Run) {
+  if runs.last() is some(previous) and @is_false_start(previous, run) { _ = runs.pop() }
+
+  var between = 0
+  for index in reverse 0..runs.size - 1 {
+    between += runs[index + 1].members.size
+    if 2 * between > run.members.size { break }
+    if 2 * between > runs[index].members.size { continue }
+    line = @clock_line(runs[index].sums.plus(run.sums)) else continue
+    if @stays_on(line, runs[index]) and @stays_on(line, run) {
+      runs.truncate(index + 1)
+      for member in run.members { runs[index].add(member, @samples[member]) }
+      runs[index].line = line
+      return
+    }
+  }
+
+  runs.push(run)
 }
 
 // One bad packet can tilt a seed so that it stops growing, although the rest of it belongs to the

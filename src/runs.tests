@@ -100,3 +100,24 @@ test "an aging clock has no outliers, even if its packets get denser" {
 
   expect shape(flight).sum(run => run.2) == 300
 }
+
+test "a burst of bad packets that agree doesn't break the run around it" {
+  var flight = steady(50)
+  for packet in 20..25 { flight.delay(packet, 30_000) }
+  expect shape(flight) == [(0, 49, 45)]
+}
+
+test "old packets that are replayed aren't taken for a reset" {
+  var flight = steady(50)
+  for packet in 20..24 {
+    flight.samples[packet].tick = flight.samples[packet - 15].tick
+  }
+
+  expect shape(flight) == [(0, 49, 46)]
+}
+
+test "a long stretch off the line is a run of its own" {
+  var flight = steady(60)
+  for packet in 20..40 { flight.delay(packet, 30_000) }
+  expect shape(flight) == [(0, 19, 20), (20, 39, 20), (40, 59, 20)]
+}
