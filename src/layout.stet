@@ -3,8 +3,10 @@
 // share a line.
 import big { Integer }
 import u128
-import ./line { Line, from_tick, to_tick }
+import ./clock { Tick }
+import ./line { Line, Sums, from_tick, to_tick }
 import ./mapping { Mapping }
+import ./packets { Sample }
 import ./runs { Criteria, Run, Tolerance }
 import ./seconds { Resolution }
 import ./segment { Anchor, Partition, Segment }
@@ -20,18 +22,70 @@ pub fn build(runs: [Run], criteria: Criteria, calendar: Calendar) -> Mapping {
 }
 
 fn stretches(runs: [Run], criteria: Criteria) -> List<Stretch> {
-  resolution = criteria.clock.resolution()
   var found = List<Stretch>(), partition: Partition = 1
   for index, run in runs {
-    if index > 0 and is_reset(runs[index - 1], run, criteria.tolerance, resolution) {
-      partition += 1
+    var first = from_tick(run.first_tick)
+    if index > 0 {
+      match joint(runs[index - 1], run, criteria) {
+        :reset => partition += 1
+        :jump => {}
+        :corner(tick) => {
+          first = tick.add_int(1)
+          found[found.size - 1].last = tick
+        }
+        :bridge(line) => {
+          after_previous = found[found.size - 1].last.add_int(1)
+          found.push(Stretch { partition, line, first: after_previous, last: first.sub_int(1) })
+        }
+      }
     }
 
-    (first, last) = (from_tick(run.first_tick), from_tick(run.last_tick))
-    found.push(Stretch { partition, line: run.line, first, last })
+    found.push(Stretch { partition, line: run.line, first, last: from_tick(run.last_tick) })
   }
 
   found
+}
+
+// What happened between one run's last packet and the next one's first.
+type Joint =
+  | reset
+  | corner(Integer)  // The drift changed at this tick, so both lines are extended to it.
+  | bridge(Line)     // The lines nearly meet, and this one joins their ends.
+  | jump             // Nobody knows when, so the ticks between the runs are left without a time.
+
+fn joint(earlier: Run, later: Run, criteria: Criteria) -> Joint {
+  if is_reset(earlier, later, criteria.tolerance, criteria.clock.resolution()) { return :reset }
+  if corner(earlier, later, criteria.tolerance) is some(tick) { return :corner(tick) }
+  if bridge(earlier, later, criteria) is some(line) { return :bridge(line) }
+  :jump
+}
+
+// The lines may cross a little inside one of the runs, if the packets beyond that fit the other
+// line.
+fn corner(earlier: Run, later: Run, tolerance: Tolerance) -> Integer? {
+  crossing = try earlier.line.crossing(later.line)
+  tick = try to_tick(crossing)
+  if tick < earlier.middle_tick() or later.middle_tick() <= tick { return none }
+  fits = earlier.samples.all(sample => sample.tick <= tick or later.line.holds(sample, tolerance))
+    and later.samples.all(sample => sample.tick > tick or earlier.line.holds(sample, tolerance))
+  if fits { crossing } else { none }
+}
+
+// Each line may be off by the tolerance, so a step of up to twice that isn't evidence of a jump.
+fn bridge(earlier: Run, later: Run, criteria: Criteria) -> Line? {
+  ticks = [earlier.last_tick, later.first_tick]
+  if not ticks.any(tick => earlier.line.is_near(later.line, tick, 2 * criteria.tolerance)) {
+    return none
+  }
+
+  resolution = criteria.clock.resolution()
+  from = try point_on(earlier.line, earlier.last_tick, resolution)
+  to = try point_on(later.line, later.first_tick, resolution)
+  criteria.clock_line(Sums.of([from, to]))
+}
+
+fn point_on(line: Line, tick: Tick, resolution: Resolution) -> Sample? {
+  Sample { tick, time: try Instant.of(try line.time_at(tick, resolution).to_i128()) }
 }
 
 // Whether the clock counted some of the earlier run's ticks again before or during the later one.

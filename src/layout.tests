@@ -1,4 +1,4 @@
-import ./clock { Tick }
+import ./clock
 import ./flights { Flight, instant, microsecond, tick_at, usual }
 
 fn fitted(flight: Flight) -> Mapping {
@@ -69,4 +69,43 @@ test "a jump leaves a gap in the same partition" {
   flight.send(3)
   expect ranges(flight)
     == [(1, tick_at(1_000_000), tick_at(1_000_120)), (1, tick_at(1_000_180), tick_at(1_000_300))]
+}
+
+test "segments meet where the drift changed, though no packet was sent then" {
+  var flight = Flight()
+  flight.send(5)
+  flight.wait(10_000)
+  flight.slow_ppm = 50
+  flight.wait(20_000)
+  flight.send(5)
+  expect anchors(flight) == [
+    anchor(tick_at(1_000_000), "2020-01-01T00:00:00Z"),
+    anchor(tick_at(1_010_300), "2020-01-01T02:51:40Z"),
+    anchor(tick_at(1_010_300, 1), "2020-01-01T02:51:40.000001Z"),
+    anchor(tick_at(1_030_540), "2020-01-01T08:29:01.012Z"),
+  ]
+}
+
+test "a step that's within the errors of two lines is bridged" {
+  var flight = Flight()
+  flight.send(20)
+  flight.time += each(-1900, 1900) * microsecond
+  flight.send(20)
+  expect ranges(flight) == [
+    (1, tick_at(1_000_000), tick_at(1_001_140)),
+    (1, tick_at(1_001_140, 1), tick_at(1_001_199, 999_999)),
+    (1, tick_at(1_001_200), tick_at(1_002_340)),
+  ]
+}
+
+test "a change of drift at a packet gives two segments that meet, with or without noise" {
+  var flight = Flight()
+  flight.send(50)
+  flight.slow_ppm = each(2, -30)
+  flight.send(50)
+  flight.add_noise(each(0, 1, 200), seed: u64(each(1..6)))
+  segments = fitted(flight).segments
+  expect segments.size == 2
+  expect clock.ticks_between(segments[0].last.tick, segments[1].first.tick) == 1
+  expect tick_at(1_002_880) < segments[0].last.tick and segments[0].last.tick < tick_at(1_003_120)
 }

@@ -52,6 +52,12 @@ pub fn Line.is_near(self, other: Line, tick: Tick, tolerance: i128) -> Bool {
   @scaled_gap(other, tick).abs().compare(limit) <= 0
 }
 
+// The last tick that isn't past where two lines cross, or none if they're parallel.
+pub fn Line.crossing(self, other: Line) -> Integer? {
+  closing = @slope.mul(other.scale).sub(other.slope.mul(@scale))
+  @scaled_gap(other, u128.zero).div_rounded(closing, :floor)
+}
+
 // Whether `ticks` ticks last from half to twice `length`.
 pub fn Line.has_rate_near(self, ticks: u64, length: i128) -> Bool {
   actual = @slope.mul(Integer.from_i128(ticks))

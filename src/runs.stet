@@ -13,10 +13,18 @@ pub type MinPackets = Int where it >= 2, "must be at least 2"
 // It takes `min_packets` that agree with each other to start a run. Fewer are outliers.
 pub data Criteria { clock: SpacecraftClock, tolerance: Tolerance, min_packets: MinPackets = 3 }
 
-// `line` is the least-squares line of the `members`, which are positions in the order of sending.
+// Returns none for a line that no working clock could give. Refusing those also leaves several
+// steps of the clock's resolution in each tick, which a segment needs.
+pub fn Criteria.clock_line(self, sums: Sums) -> Line? {
+  line = try sums.line()
+  if line.has_rate_near(@clock.subticks_per_second, seconds.second) { line } else { none }
+}
+
+// `line` is the least-squares line of the `samples`. `members` are their positions in the search.
 pub type Run {
   members: List<Int>,
   sums: Sums,
+  pub readonly samples: List<Sample>,
   pub readonly line: Line,
   pub readonly first_tick: Tick,
   pub readonly last_tick: Tick,
@@ -25,9 +33,12 @@ pub type Run {
 fn Run.start(self) -> Int { @members[0] }
 fn Run.end(self) -> Int { @members[@members.size - 1] + 1 }
 
+pub fn Run.middle_tick(self) -> Tick { @samples[@samples.size / 2].tick }
+
 // The caller has to refit the line.
 fn Run.add(edit self, member: Int, sample: Sample) {
   @members.push(member)
+  @samples.push(sample)
   @sums = @sums.including(sample)
   @first_tick = min(@first_tick, sample.tick)
   @last_tick = max(@last_tick, sample.tick)
@@ -56,19 +67,13 @@ pub fn find(samples: [Sample], criteria: Criteria) -> List<Run> {
 
 fn Search.holds(self, line: Line, at: Int) -> Bool { line.holds(@samples[at], @criteria.tolerance) }
 
-// Returns none for a line that no working clock could give. Refusing those also leaves several
-// steps of the clock's resolution in each tick, which a segment needs.
-fn Search.clock_line(self, sums: Sums) -> Line? {
-  line = try sums.line()
-  if line.has_rate_near(@criteria.clock.subticks_per_second, seconds.second) { line } else { none }
-}
-
 fn Search.run(self, take members: List<Int>) -> Run? {
   if members.size < @criteria.min_packets { return none }
-  sums = Sums.of(members.map(at => @samples[at]))
-  line = try @clock_line(sums)
-  ticks = members.map(at => @samples[at].tick)
-  Run { members, sums, line, first_tick: try ticks.min(), last_tick: try ticks.max() }
+  samples = members.map(at => @samples[at])
+  sums = Sums.of(samples)
+  line = try @criteria.clock_line(sums)
+  ticks = samples.map(sample => sample.tick)
+  Run { members, samples, sums, line, first_tick: try ticks.min(), last_tick: try ticks.max() }
 }
 
 // Several stations may receive one packet. Only one of its copies counts toward a seed.
@@ -94,7 +99,7 @@ fn Search.grow(self, seed: Run) -> Run {
   var run = seed
   for at in seed.end()..@samples.size {
     if @admits(run, at) {
-      run.line = @clock_line(run.sums.including(@samples[at])) else break
+      run.line = @criteria.clock_line(run.sums.including(@samples[at])) else break
       run.add(at, @samples[at])
     } else if @seed(at) is some(rival) and not rival.members.any(next => @admits(run, next)) {
       break
@@ -112,7 +117,7 @@ fn Search.admits(self, run: Run, at: Int) -> Bool {
 
   witnesses = @samples[at..].first_items(@criteria.min_packets)
   if witnesses.size < 2 { return false }
-  turned = @clock_line(run.sums.plus(Sums.of(witnesses))) else return false
+  turned = @criteria.clock_line(run.sums.plus(Sums.of(witnesses))) else return false
   witnesses.all(witness => turned.holds(witness, @criteria.tolerance)) and @stays_on(turned, run)
 }
 
@@ -131,7 +136,7 @@ fn Search.add_run(self, edit runs: List<Run>, take run: Run) {
     between += runs[index + 1].members.size
     if 2 * between > run.members.size { break }
     if 2 * between > runs[index].members.size { continue }
-    line = @clock_line(runs[index].sums.plus(run.sums)) else continue
+    line = @criteria.clock_line(runs[index].sums.plus(run.sums)) else continue
     if @stays_on(line, runs[index]) and @stays_on(line, run) {
       runs.truncate(index + 1)
       for member in run.members { runs[index].add(member, @samples[member]) }
