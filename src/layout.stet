@@ -7,7 +7,7 @@ import ./clock { Tick }
 import ./line { Line, Sums, from_tick, to_tick }
 import ./mapping { Mapping }
 import ./packets { Sample }
-import ./runs { Criteria, Run, Tolerance }
+import ./runs { Criteria, Run, Tolerance, find_runs }
 import ./seconds { Resolution }
 import ./segment { Anchor, Partition, Segment }
 import ./utc { Calendar, Instant }
@@ -15,9 +15,12 @@ import ./utc { Calendar, Instant }
 // The ticks from `first` to `last` that a line is to cover, before it's cut at leap seconds.
 type Stretch { partition: Partition, line: Line, first: Integer, last: Integer }
 
-pub fn build(runs: [Run], criteria: Criteria, calendar: Calendar) -> Mapping {
+pub fn fit(samples: [Sample], criteria: Criteria, calendar: Calendar) -> Mapping {
   var mapping = Mapping(criteria.clock, calendar)
-  for stretch in stretches(runs, criteria) { add_stretch(edit mapping, stretch) }
+  for stretch in stretches(find_runs(samples, criteria), criteria) {
+    add_stretch(edit mapping, stretch)
+  }
+
   mapping
 }
 

@@ -1,9 +1,8 @@
+import random
 import ./clock
 import ./flights { Flight, instant, microsecond, tick_at, usual }
 
-fn fitted(flight: Flight) -> Mapping {
-  build(runs.find(flight.samples, usual), usual, Calendar([]))
-}
+fn fitted(flight: Flight) -> Mapping { fit(flight.samples, usual, Calendar([])) }
 
 fn ranges(flight: Flight) -> List<(Int, Tick, Tick)> {
   fitted(flight).segments
@@ -108,4 +107,77 @@ test "a change of drift at a packet gives two segments that meet, with or withou
   expect segments.size == 2
   expect clock.ticks_between(segments[0].last.tick, segments[1].first.tick) == 1
   expect tick_at(1_002_880) < segments[0].last.tick and segments[0].last.tick < tick_at(1_003_120)
+}
+
+type Event =
+  | packets(count: u8, apart: u8)
+  | silence(u16)
+  | drift(i8)
+  | jump(i16)
+  | reset(u8)
+  | bad_packet(i16)
+  | replay(u8)
+
+// A flight that starts an hour before a leap second.
+fn eventful(events: [Event]) -> Flight {
+  var flight = Flight("2016-12-31T23:00:00Z")
+  for event in events {
+    match event {
+      :packets(count, apart) => flight.send(Int(count) % 16, Int(apart))
+      :silence(length) => flight.wait(Int(length))
+      :drift(ppm) => flight.slow_ppm = ppm
+      :jump(size) => flight.time += size * 100 * microsecond
+      :reset(coarse) => flight.coarse = coarse
+      :bad_packet(error) => {
+        flight.send(1)
+        flight.delay(flight.samples.size - 1, Int(error) * 100)
+      }
+      :replay(packet) => if flight.samples.get(packet) is some(sent) {
+        flight.samples.push(Sample { tick: sent.tick, time: flight.time })
+      }
+    }
+  }
+
+  flight
+}
+
+// `fit` panics if its segments overlap or hold a leap second, so these also test that they never
+// do.
+test "any flight gives the same table, whatever the order of its packets" (
+  events: List<Event>,
+  seed: u64,
+) {
+  var flight = eventful(events), rng = random.new(seed)
+  flight.add_noise(each(0, 600), seed)
+  criteria = Criteria { ..usual, min_packets: each(2, 3) }
+  segments = fit(flight.samples, criteria, Calendar([])).segments
+  rng.shuffle(edit flight.samples)
+  expect fit(flight.samples, criteria, Calendar([])).segments == segments
+}
+
+test "any samples at all give a table" (samples: List<Sample>, criteria: Criteria) {
+  _ = fit(samples, criteria, Calendar([]))
+}
+
+test "a clock at any rate and count is fitted to its last decimal, to the ends of the calendar" (
+  spacecraft: clock.SpacecraftClock,
+  coarse: u64,
+  fine: u64,
+) {
+  first = each(utc.earliest, instant("2016-12-31T23:59:45Z"), utc.latest + 1 - 31 * seconds.second)
+  samples = [0, 10, 20, 30].map(elapsed => {
+    reading = clock.Reading {
+      coarse: min(coarse, u64.max_value() - 30) + u64(elapsed),
+      fine: fine % spacecraft.subticks_per_second,
+    }
+
+    tick = spacecraft.tick(reading) else panic("the reading is valid")
+    Sample { tick, time: first + elapsed * seconds.second }
+  })
+
+  mapping = fit(samples, Criteria { clock: spacecraft, tolerance: 1 }, Calendar([]))
+  for sample in samples {
+    expect mapping.convert(1, sample.tick) is some(found)
+      and (found.time - sample.time).abs() <= spacecraft.resolution()
+  }
 }

@@ -125,8 +125,7 @@ fn run_fit(options: FitOptions, calendar: Calendar) {
     fail invalid_file(options.packets.text(), e)
   }
 
-  mapping =
-    layout.build(runs.find(packets.trusted_samples(file.packets), criteria), criteria, calendar)
+  mapping = layout.fit(packets.trusted_samples(file.packets), criteria, calendar)
   rows = report.rows(file.packets, mapping, criteria.tolerance)
   write_text(report_path, report.write(rows, mapping))
   Log.line(system.unquoted_line(summary(file, rows, mapping)))

@@ -198,3 +198,30 @@ test "whatever fails, the table is the old one or the new one" with scenarios {
     check_all_or_nothing("{fit_command} -o steady.csv", ignored_files: ["report.csv"])
   })
 }
+
+// The readings and times are near enough to the real ones to spoil the fit, if they were used.
+test "rejected packets have no effect on the table" (extra: List<(u8, u8)>) with scenarios {
+  var input: Text = packets_csv
+  for (coarse, second) in extra {
+    input.add("\n{1200 + Int(coarse)},0,2016-12-31T23:59:{(Int(second) % 70).zero_pad(2)}Z,10,X,1")
+  }
+
+  with_tool(() => {
+    command = "fit - --subticks 1000 --tolerance 0.001 --report r --filter 'margin >= 3'"
+    result = run_command(command, input: input)
+    expect result.exit_code == 0
+      and result.stdout == run_command(command, input: packets_csv).stdout
+  })
+}
+
+test "damaged packets never crash the tool" (position: u16, new_byte: u8?) with scenarios {
+  var input = copy packets_csv.bytes
+  index = Int(position) % input.size
+  if new_byte is some(byte) { input[index] = byte } else { input.truncate(index) }
+  with_tool(() => {
+    command = "fit - --subticks 1000 --tolerance 0.001 --report r --filter 'margin >= 3'"
+    result = run_command(command, input: input)
+    expect result.exit_code <= 2
+      and (result.exit_code == 0) == result.stdout.starts_with(table_header)
+  })
+}

@@ -4,7 +4,7 @@ import ./utc { Calendar }
 
 // The report's lines for these packets, by the table of this flight.
 fn report_on(flight: Flight, contents: [packets.Content]) -> List<Text> {
-  mapping = layout.build(runs.find(flight.samples, usual), usual, Calendar([]))
+  mapping = layout.fit(flight.samples, usual, Calendar([]))
   judged = rows(contents.map(content => Packet { line: 7, content }), mapping, usual.tolerance)
   write(judged, mapping).lines()[1..].map(line => Text(line))
 }

@@ -48,7 +48,7 @@ fn Run.add(edit self, member: Int, sample: Sample) {
 type Search { samples: List<Sample>, criteria: Criteria }
 
 // Returns the runs in order of time. The order of the samples makes no difference.
-pub fn find(samples: [Sample], criteria: Criteria) -> List<Run> {
+pub fn find_runs(samples: [Sample], criteria: Criteria) -> List<Run> {
   search = Search { samples: samples.sorted_by(sample => (sample.time, sample.tick)), criteria }
   var runs = List<Run>(), at = 0
   while at < samples.size {
@@ -83,7 +83,7 @@ fn Search.is_repeated(self, at: Int) -> Bool {
 
 // The shortest run that starts at this sample, if the next few agree with it.
 fn Search.seed(self, start: Int) -> Run? {
-  if @is_repeated(start) { return none }
+  if @is_repeated(start) or @samples.size - start < @criteria.min_packets { return none }
   var members = List<Int>(), at = start
   while members.size < @criteria.min_packets and at < @samples.size {
     if not @is_repeated(at) { members.push(at) }

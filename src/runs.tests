@@ -2,7 +2,7 @@ import ./flights { Flight, microsecond, usual }
 
 // Each run's first member, last member and number of members.
 fn shape(flight: Flight, criteria: Criteria = usual) -> List<(Int, Int, Int)> {
-  find(flight.samples, criteria).map(run => (run.start(), run.end() - 1, run.members.size))
+  find_runs(flight.samples, criteria).map(run => (run.start(), run.end() - 1, run.members.size))
 }
 
 fn steady(count: Int) -> Flight {
@@ -24,7 +24,7 @@ test "one bad packet is left out, wherever it is and however bad" {
   var flight = steady(20)
   bad = each(0..20)
   flight.delay(bad, each(1500, -2500, 10_000, -5_000_000))
-  runs = find(flight.samples, usual)
+  runs = find_runs(flight.samples, usual)
   expect runs.size == 1 and runs[0].members.size == 19 and not runs[0].members.has(bad)
 }
 
@@ -38,7 +38,7 @@ test "a jump starts a new run" {
 test "noise that sometimes passes the tolerance doesn't break a run" {
   var flight = steady(3000)
   flight.add_noise(350)
-  runs = find(flight.samples, usual)
+  runs = find_runs(flight.samples, usual)
   expect runs.size == 1 and runs[0].members.size > 2970
 }
 
@@ -52,7 +52,7 @@ test "short passes a day apart are one run, without a bad packet at the edge of 
   flight.add_noise(100)
   bad = each(4, 5, 9, 15, 19)
   flight.delay(bad, 50_000)
-  runs = find(flight.samples, usual)
+  runs = find_runs(flight.samples, usual)
   expect runs.size == 1 and runs[0].members.size == 19 and not runs[0].members.has(bad)
 }
 
