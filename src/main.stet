@@ -40,7 +40,7 @@ data FitOptions {
 type ToleranceOption { length: Tolerance }
 
 ToleranceOption is Shown, FromText {
-  misfit = "must be a number of seconds above 0, such as 0.001"
+  misfit = "must be a number of seconds above 0 and under 8,000 years, such as 0.001"
 
   fn text(self) -> Text { seconds.format(@length, 1) }
 

@@ -167,6 +167,7 @@ test "fit refuses bad options, and writes nothing" with scenarios {
       ("--subticks 0 --tolerance 1", "must be at least 1"),
       ("--subticks 50 --tolerance 1", "packets.csv: line 8: fine must be less than 50"),
       ("--subticks 1000 --tolerance 0", "must be a number of seconds above 0"),
+      ("--subticks 1000 --tolerance 100000000000000", "under 8,000 years"),
       ("--subticks 1000 --tolerance 1 --min-packets 1", "must be at least 2"),
       ("--subticks 1000 --tolerance 1 --leap-second 2030-07-01", "must be the last day of a month"),
       ("--subticks 1000 --tolerance 1 --filter 'margin >'", "the filter is invalid"),

@@ -6,8 +6,10 @@ import ./clock { SpacecraftClock, Tick }
 import ./line { Line, Sums }
 import ./packets { Sample }
 import ./seconds
+import ./utc
 
-pub type Tolerance = i128 where it > 0
+// No two instants are further apart than the upper limit, which is some 8,000 years.
+pub type Tolerance = i128 where 0 < it <= utc.latest
 pub type MinPackets = Int where it >= 2, "must be at least 2"
 
 // It takes `min_packets` that agree with each other to start a run. Fewer are outliers.
