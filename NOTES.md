@@ -4,6 +4,8 @@
 
 - **How can tick ranges never overlap, when a reset makes the clock count the same ticks again?**
   Each reset starts a new *partition*, as in SPICE, and ticks are ordered by partition first.
+  Partitions are numbered from 1 by the resets that the trusted packets show. So they may differ from
+  a mission's own numbers, and a reset with fewer than `--min-packets` after it shows only as outliers.
 - **What is the UTC of a tick that falls inside a leap second?** No segment may contain that second,
   so the table gives such a tick no time, and a trusted packet that was sent in it is an outlier.
 - **Where does the light time come from?** The spec gives a packet a receipt time, and only the light
@@ -19,3 +21,26 @@
    outlier.
 6. A packet that the filter rejected has no effect on the table.
 7. A tick that the table doesn't cover never gets a made-up time.
+
+## Other rules
+
+- Packets on both sides of a leap second share one least-squares line, which is then cut in two.
+- Where the drift changes, two segments meet at the tick where their lines cross. If they don't cross
+  there, but come within twice the tolerance, a segment with no packets joins them. Any larger step is
+  a jump.
+- A jump is a reset if the clock went back over ticks that it had counted, or lost so much that it could
+  have started again from zero.
+- Packets that leave a line and return to it are outliers, even if they agree with each other, as long
+  as twice as many are on the line on each side.
+- No line is fitted that's under half or over twice the clock's nominal rate.
+- Packets have equal weight. Quality fields matter only to the filter.
+- A trusted packet that no segment covers is an outlier. Its residual is measured from the line of the
+  segment that's nearest in time, and is empty if that line gives it no time.
+- A trusted packet with an unreadable reading or time stops the run. A rejected one is only noted.
+- A filter that names a missing column, or compares text with a number, stops the run. A column that it
+  compares with quoted text is read as text.
+- Times run from 1972 to 9999. They're written to the nanosecond, or with one more decimal than
+  `--subticks` has digits, if that's more. Negative leap seconds, which have never happened, can't be given.
+- `drift_ppm` is positive if the clock runs fast. It and `segment` are ignored when a table is read.
+- `fit` writes the report and then the table, each as a whole. With no segment, it leaves an old table
+  alone. No output may be one of the inputs.
