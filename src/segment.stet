@@ -71,19 +71,6 @@ pub proof fn time_increases_strictly(segment: Segment, earlier: Tick, later: Tic
   claim if segment.time_at(earlier) is some(before) and segment.time_at(later) is some(after) {
     before < after
   }
-
-  if segment.time_at(earlier) is some(before) and segment.time_at(later) is some(after) {
-    first = segment.first
-    rounding_keeps_order(
-      earlier.value() - first.tick.value(),
-      later.value() - first.tick.value(),
-      before - first.time,
-      after - first.time,
-      segment.tick_count,
-      segment.step_count,
-      segment.resolution,
-    )
-  }
 }
 
 // Whether `elapsed` is within half a step of the exact line, `offset` ticks into a segment. A tie
@@ -96,22 +83,4 @@ proof fn half_step_error(steps: Int, offset: Int, ticks: Int, step_count: Int, s
   require step >= 1, -ticks < 2 * (steps * ticks - offset * step_count) <= ticks
 
   claim is_nearest(steps * step, offset, ticks, step_count * step, step)
-}
-
-proof fn rounding_keeps_order(
-  earlier: Int,
-  later: Int,
-  before: Int,
-  after: Int,
-  ticks: Int,
-  step_count: Int,
-  step: Int,
-) {
-  require earlier < later, 1 <= ticks <= step_count, step >= 1
-  require is_nearest(before, earlier, ticks, step_count * step, step)
-  require is_nearest(after, later, ticks, step_count * step, step)
-
-  claim before < after
-
-  prove (later - earlier) * (step_count * step) >= ticks * step
 }
