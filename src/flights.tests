@@ -8,6 +8,7 @@ import ./seconds
 import ./utc { Calendar, Instant }
 
 pub const microsecond: i128 = seconds.second / 1_000_000
+pub const day = 86_400
 
 // The tolerance is a millisecond.
 pub const usual = Criteria {

@@ -1,5 +1,6 @@
 // These tests run the real main on a simulated machine.
 import server/scenarios { CommandResult, check_all_or_nothing, read_file, run_command }
+import ./flights { day, instant, microsecond }
 
 const table_header = "segment,partition,subticks_per_second,first_coarse,first_fine,first_utc,"
   + "last_coarse,last_fine,last_utc,drift_ppm\n"
@@ -225,4 +226,57 @@ test "damaged packets never crash the tool" (position: u16, new_byte: u8?) with 
     expect result.exit_code <= 2
       and (result.exit_code == 0) == result.stdout.starts_with(table_header)
   })
+}
+
+// Packets from one pass a day, a minute apart. `late` gives the microseconds that a packet's time
+// is off the clock's nominal rate, from the seconds since the first packet.
+fn daily_passes(passes: Int, size: Int, late: fn(Int) -> Int) -> Text {
+  var csv = "coarse,fine,received\n"
+  for pass in 0..passes {
+    for packet in 0..size {
+      elapsed = pass * day + packet * 60
+      time = instant("2020-03-01T00:00:00Z") + (elapsed * 1_000_000 + late(elapsed)) * microsecond
+      csv.add("{1_000_000 + elapsed},0,{Calendar([]).format(time, 6)}\n")
+    }
+  }
+
+  csv
+}
+
+fn expect_fit(input: Str, counts: Str, segments: [Str]) {
+  expect run_command("fit - --subticks 256 --tolerance 0.001 --report r", input: input)
+    == CommandResult {
+      stdout: table_header + segments.join("\n") + "\n",
+      stderr: "{counts}, 0 rejected; no light_time column, so none was subtracted\n",
+    }
+}
+
+// The clock slows by 1 ppm at noon on the second day.
+fn slowed(elapsed: Int) -> Int { max(0, elapsed - day * 3 / 2) }
+
+test "a late packet at the end of a pass doesn't bend the next day" with scenarios {
+  input = daily_passes(4, 4, at => slowed(at) + if at == day + 180 { 500_000 } else { 0 })
+  with_tool(() => {
+    fitted = run_command("fit - --subticks 256 --tolerance 0.001 --report r -o t", input: input)
+    expect fitted.exit_code == 0
+      and fitted.stderr.starts_with("2 segments; packets: 15 fit, 1 outlier")
+    ticks = "coarse,fine\n1100000,0\n1129600,0\n1150000,0\n"
+    expect run_command("convert - --table t", input: ticks) == CommandResult {
+      stdout: """
+        coarse,fine,utc
+        1100000,0,2020-03-02T03:46:40.000000000Z
+        1129600,0,2020-03-02T12:00:00.000000000Z
+        1150000,0,2020-03-02T17:40:00.020400000Z
+
+        """,
+    }
+  })
+}
+
+test "an early packet at the end of a long pass doesn't bend the next day" with scenarios {
+  input = daily_passes(4, 20, at => slowed(at) - if at == day + 1140 { 20_000 } else { 0 })
+  with_tool(() => expect_fit(input, "2 segments; packets: 79 fit, 1 outlier", [
+    "1,1,256,1000000,0,2020-03-01T00:00:00.000000000Z,1129600,0,2020-03-02T12:00:00.000000000Z,0.000000",
+    "2,1,256,1129600,1,2020-03-02T12:00:00.003906254Z,1260340,0,2020-03-04T00:19:00.130740000Z,-0.999999",
+  ]))
 }
