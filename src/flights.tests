@@ -54,3 +54,18 @@ pub fn Flight.add_noise(edit self, deviation: Int, seed: u64 = 1) {
     @delay(packet, (rng.normal() * F64(deviation)).round().to_int() else panic("it's small"))
   }
 }
+
+// Sends packets a minute apart, and waits until the same time the next day.
+pub fn Flight.send_pass(edit self, count: Int) {
+  @send(count)
+  @wait(day - count * 60)
+}
+
+// Makes the clock's rate fall by this many parts in a billion each day.
+pub fn Flight.age(edit self, daily_ppb: Int) {
+  start = @samples[0].time
+  for packet, sample in copy @samples {
+    elapsed = Int((sample.time - start) / seconds.second)
+    @delay(packet, daily_ppb * elapsed * elapsed / (2000 * day))
+  }
+}
