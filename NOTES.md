@@ -10,6 +10,10 @@
   so the table gives such a tick no time, and a trusted packet that was sent in it is an outlier.
 - **Where does the light time come from?** The spec gives a packet a receipt time, and only the light
   time's uncertainty. An optional `light_time` column is subtracted from the receipt time.
+- **What if a good packet meets the definition of a stray?** A lone packet on a clock that ages very
+  fast does, and so can one that's all that shows where the drift changed, or one beside a bad packet.
+  It's kept if it lies on the curve that both sides follow, or if the table with it is as simple and has
+  under half the error. Of two strays in a row, the one that the other packets bear out is kept.
 
 ## Rules that must always hold
 
@@ -21,6 +25,9 @@
    outlier.
 6. A packet that the filter rejected has no effect on the table.
 7. A tick that the table doesn't cover never gets a made-up time.
+8. A stray is listed as an outlier, and never pulls a converted time off by more than the tolerance.
+   A packet is a *stray* if the table that's fitted without it fits the packets around it, covers its
+   reading, and misses it by over ten times the tolerance.
 
 ## Other rules
 

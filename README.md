@@ -43,6 +43,19 @@ straight line between them. A segment starts at a leap second, or where three pa
 **The report** marks each packet `fit`, `outlier` or `rejected` (by the filter). Its residual is the
 time it was sent, less the table's time for its reading.
 
+**Bad packets** are removed before the table is fitted, so that they don't bend it. A packet is a
+*stray*, and so an outlier, if the table that's fitted without it fits the packets around it, covers
+its reading, and misses it by over ten times the tolerance.
+
+Some packets can't be shown to be bad. They may be reported as fit, and bend the table:
+- those at the very start or end of the data, or beside a jump or a reset, which no table covers
+  without them;
+- one that's beside a change of drift, if a good packet next to it looks just as bad. That's likeliest
+  where a pass has only a packet or two.
+
+To stay quick, the search refits only the packets near each suspect in a long mission. If thousands
+are suspect, as with a tolerance far below the noise, it tries only the worst.
+
 Leap seconds are built in through the one on 2016-12-31. For each later one, give both commands
 `--leap-second DATE`, with the day that it ends.
 

@@ -10,12 +10,28 @@ import ./packets { Sample }
 import ./runs { Criteria, Run, Tolerance, find_runs }
 import ./seconds { Resolution }
 import ./segment { Anchor, Partition, Segment }
+import ./strays
 import ./utc { Calendar, Instant }
 
 // The ticks from `first` to `last` that a line is to cover, before it's cut at leap seconds.
 type Stretch { partition: Partition, line: Line, first: Integer, last: Integer }
 
+// One bad packet can hide another. More rounds than this seldom find anything but noise.
+const max_screening_rounds = 3
+
+// Bad packets are removed first, so that the table is just what it would be without them.
 pub fn fit(samples: [Sample], criteria: Criteria, calendar: Calendar) -> Mapping {
+  var kept = samples.sorted_by(sample => (sample.time, sample.tick))
+  for _ in 0..max_screening_rounds {
+    count = kept.size
+    kept = strays.remove(kept, criteria, calendar)
+    if kept.size == count { break }
+  }
+
+  fit_as_given(kept, criteria, calendar)
+}
+
+pub fn fit_as_given(samples: [Sample], criteria: Criteria, calendar: Calendar) -> Mapping {
   var mapping = Mapping(criteria.clock, calendar)
   for stretch in stretches(find_runs(samples, criteria), criteria) {
     add_stretch(edit mapping, stretch)

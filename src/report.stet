@@ -63,7 +63,7 @@ fn judge(packet: Packet, mapping: Mapping, tolerance: Tolerance) -> Row {
 }
 
 // A packet belongs to the partition that was running when it was sent.
-fn measure(sample: Sample, mapping: Mapping) -> Residual? {
+pub fn measure(sample: Sample, mapping: Mapping) -> Residual? {
   claim if result is some(found) and found.is_covered {
     found.index < mapping.segments.size
       and mapping.segments[found.index].time_at(sample.tick) is some(time)
