@@ -280,3 +280,38 @@ test "an early packet at the end of a long pass doesn't bend the next day" with 
     "2,1,256,1129600,1,2020-03-02T12:00:00.003906254Z,1260340,0,2020-03-04T00:19:00.130740000Z,-0.999999",
   ]))
 }
+
+const steady_week = "1,1,256,1000000,0,2020-03-01T00:00:00.000000000Z,1518580,0,2020-03-07T00:03:00.000000000Z,0.000000"
+
+test "a late pass is outliers, however little over twice the tolerance it is" with scenarios {
+  late = each(2001, 20_000, 1_000_000)
+  input = daily_passes(7, 4, at => if at / day == 3 { late } else { 0 })
+  with_tool(() => expect_fit(input, "1 segment; packets: 24 fit, 4 outlier", [steady_week]))
+}
+
+test "a late station's copies of a pass are the outliers" with scenarios {
+  copies = daily_passes(4, 4, _ => 5000).lines().last_items(4).join("\n")
+  input = daily_passes(7, 4, _ => 0) + copies
+  with_tool(() => {
+    expect_fit(input, "1 segment; packets: 28 fit, 4 outlier", [steady_week])
+    report = read_file("r") else panic("fit wrote it")
+    expect report.lines().last_items(4).all(row => row.contains(",outlier,"))
+  })
+}
+
+test "a step that lasts is a jump" with scenarios {
+  input = daily_passes(7, 4, at => if at >= 3 * day { 20_000 } else { 0 })
+  with_tool(() => expect_fit(input, "2 segments; packets: 28 fit, 0 outlier", [
+    "1,1,256,1000000,0,2020-03-01T00:00:00.000000000Z,1172980,0,2020-03-03T00:03:00.000000000Z,0.000000",
+    "2,1,256,1259200,0,2020-03-04T00:00:00.020000000Z,1518580,0,2020-03-07T00:03:00.020000000Z,0.000000",
+  ]))
+}
+
+test "each real change of drift starts a segment" with scenarios {
+  input = daily_passes(9, 4, at => max(0, at - day * 5 / 2) + 2 * max(0, at - day * 11 / 2))
+  with_tool(() => expect_fit(input, "3 segments; packets: 36 fit, 0 outlier", [
+    "1,1,256,1000000,0,2020-03-01T00:00:00.000000000Z,1216000,0,2020-03-03T12:00:00.000000000Z,0.000000",
+    "2,1,256,1216000,1,2020-03-03T12:00:00.003906254Z,1475200,0,2020-03-06T12:00:00.259200000Z,-0.999999",
+    "3,1,256,1475200,1,2020-03-06T12:00:00.263106262Z,1691380,0,2020-03-09T00:03:00.907740000Z,-2.999991",
+  ]))
+}
