@@ -1,5 +1,6 @@
 // Whatever the bad packets are, the table has to be the one that the good packets give.
 import arrays
+import random
 import ./flights { Flight, day, microsecond, usual }
 import ./layout
 import ./mapping { Mapping }
@@ -132,4 +133,90 @@ test "an aging clock with no bad packets loses none" (
   flight.add_noise(noise, seed)
   expect fitted(flight.samples).segments
     == layout.fit_as_given(flight.samples, usual, Calendar([])).segments
+}
+
+type BurstSize = Int where 1 <= it <= 16
+
+// With the noise, this is still over twice the tolerance.
+type BurstError = Int where 2400 <= it <= 2_000_000
+
+// A second station's copies may be bad, in which case the good packets are there too.
+type Fault = late | early | scattered | late_copies
+
+test "packets that leave a line and return are outliers, and leave no gap" (
+  sizes: [AnyPassSize; 10],
+  start: u8,
+  size: BurstSize,
+  error: BurstError,
+  fault: Fault,
+  noise: Noise,
+  seed: u64,
+) {
+  var flight = Flight()
+  flight.slow_ppm = 3
+  for pass in sizes { flight.send_pass(pass) }
+  flight.add_noise(noise, seed)
+  samples = flight.samples
+
+  // The burst has twice as many on the line on each side.
+  count = min(size, samples.size / 5)
+  first = 2 * count + Int(start) % (samples.size - 5 * count + 1)
+  for at in first..first + count {
+    flight.delay(at, match fault {
+      :late | :late_copies => error
+      :early => -error
+      :scattered => error * [1, -2, 3][at % 3]
+    })
+  }
+
+  bad = flight.samples[first..first + count]
+  good = if fault is :late_copies { samples } else { samples[..first] + samples[first + count..] }
+  actual = fitted(good + bad)
+  expect actual.segments.size == 1
+  expect good.all(sample => fits(actual, sample)) and not bad.any(sample => fits(actual, sample))
+}
+
+test "a late station doesn't take over the table, wherever it joins in" {
+  var flight = Flight()
+  for pass in 0..7 {
+    if pass == 4 { flight.slow_ppm = each(0, 1) }
+    flight.send_pass(4)
+  }
+
+  good = copy flight.samples
+  heard = each(1, 3, 6)
+  late = each(5000, 20_000)
+  for at in 4 * heard..4 * heard + 4 { flight.delay(at, late) }
+  expect fitted(good + flight.samples[4 * heard..][..4]).segments == fitted(good).segments
+}
+
+test "a step that lasts loses no packet, wherever it falls in a pass" {
+  var flight = Flight()
+  for _ in 0..7 { flight.send_pass(5) }
+  step = each(3000, -20_000, 500_000)
+  for at in each(15..20)..35 { flight.delay(at, step) }
+  flight.add_noise(20)
+  mapping = fitted(flight.samples)
+  expect mapping.segments.size == 2 and flight.samples.all(sample => fits(mapping, sample))
+}
+
+// These are the ticket's missions. With no bad packets, the worst time is 1.1 ms wrong.
+test "with one packet in twenty bad, an aging clock's times are still right" {
+  var truth = Flight()
+  truth.send(120 * 24, apart: 3600)
+  truth.age(1)
+
+  var flight = Flight(), rng = random.new(u64(each(0..100)))
+  for _ in 0..120 { flight.send_pass(5) }
+  flight.age(1)
+  flight.add_noise(20, u64(rng.below(1 << 32)))
+  for at in 0..flight.samples.size {
+    if rng.below(20) == 0 {
+      flight.delay(at, (3000 + rng.below(997_000)) * [1, -1][rng.below(2)])
+    }
+  }
+
+  // A bad packet at either end leaves that end uncovered.
+  mapping = fitted(flight.samples)
+  expect truth.samples[24..118 * 24].all(hour => miss(mapping, hour) is some(off) and off <= 1200)
 }
