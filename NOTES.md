@@ -14,6 +14,9 @@
   fast does, and so can one that's all that shows where the drift changed, or one beside a bad packet.
   It's kept if it lies on the curve that both sides follow, or if the table with it is as simple and has
   under half the error. Of two strays in a row, the one that the other packets bear out is kept.
+- **When are packets on a line, for rule 9?** Almost any two passes are on one, even across a real jump
+  or change of drift. So the line counts only if the packets on one side were heading along it, or there
+  are too few to tell, and neither side was heading for the packets that left it.
 
 ## Rules that must always hold
 
@@ -28,6 +31,8 @@
 8. A stray is listed as an outlier, and never pulls a converted time off by more than the tolerance.
    A packet is a *stray* if the table that's fitted without it fits the packets around it, covers its
    reading, and misses it by over ten times the tolerance.
+9. Packets that leave a line by more than twice the tolerance and return, with twice as many on the
+   line on each side, are outliers, even if they agree with each other. They leave no gap in the table.
 
 ## Other rules
 
@@ -37,8 +42,10 @@
   a jump.
 - A jump is a reset if the clock went back over ticks that it had counted, or lost so much that it could
   have started again from zero.
-- Packets that leave a line and return to it are outliers, even if they agree with each other, as long
-  as twice as many are on the line on each side.
+- Packets that leave a line by less than twice the tolerance and return may be outliers too, or may
+  get segments of their own.
+- If stations disagree about a pass, the table follows the one that continues its line. Where there's no
+  line yet, it follows the latest.
 - No line is fitted that's under half or over twice the clock's nominal rate.
 - Packets have equal weight. Quality fields matter only to the filter.
 - A trusted packet that no segment covers is an outlier. Its residual is measured from the line of the

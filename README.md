@@ -43,15 +43,21 @@ straight line between them. A segment starts at a leap second, or where three pa
 **The report** marks each packet `fit`, `outlier` or `rejected` (by the filter). Its residual is the
 time it was sent, less the table's time for its reading.
 
-**Bad packets** are removed before the table is fitted, so that they don't bend it. A packet is a
-*stray*, and so an outlier, if the table that's fitted without it fits the packets around it, covers
-its reading, and misses it by over ten times the tolerance.
+**Bad packets** are removed before the table is fitted, so that they don't bend it. These are outliers:
+- A *stray*: the table that's fitted without it fits the packets around it, covers its reading, and
+  misses it by over ten times the tolerance.
+- Packets that leave a line by more than twice the tolerance and return, with twice as many on the line
+  on each side, such as a late pass or a late station's copies of one.
 
-Some packets can't be shown to be bad. They may be reported as fit, and bend the table:
-- those at the very start or end of the data, or beside a jump or a reset, which no table covers
-  without them;
-- one that's beside a change of drift, if a good packet next to it looks just as bad. That's likeliest
-  where a pass has only a packet or two.
+The packets can't always settle which of them are bad. Bad ones may then be reported as fit, and bend
+the table or leave a gap in it. That can happen:
+- at the very start or end of the data, or beside a jump or a reset;
+- to a whole late pass that has fewer than twice its packets on either side, before the data ends or
+  the drift changes;
+- beside a change of drift, if a bad packet makes the good ones next to it look just as bad. That's
+  rare, and likeliest where a pass has only a few packets.
+
+The other way round, a few good packets between a jump and a change of drift may be taken for bad.
 
 To stay quick, the search refits only the packets near each suspect in a long mission. If thousands
 are suspect, as with a tolerance far below the noise, it tries only the worst.
@@ -88,4 +94,6 @@ the tool knows. That goes for a table that's read from a file, too.
 **Only tested:** the list of leap seconds; reading and writing CSV and UTC; the filter, and that
 rejected packets don't affect the table; and the fitting itself, which is the choice of lines,
 boundaries, resets and outliers, and of the partition that a packet is measured in. test/mission.py
-checks a three-year mission against its true times. A million packets took 4 to 8 s and up to 350 MB.
+checks a three-year mission against its true times, and src/bad_packets.tests spoils drawn missions
+and compares their tables with the good packets'. A million packets took 2 to 8 s and up to 350 MB, or
+about 25 s with a tolerance below their noise.

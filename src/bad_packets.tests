@@ -176,6 +176,14 @@ test "packets that leave a line and return are outliers, and leave no gap" (
   expect good.all(sample => fits(actual, sample)) and not bad.any(sample => fits(actual, sample))
 }
 
+test "a good packet that looks bad beside a burst still counts as on the line" {
+  var flight = Flight()
+  for size in [5, 3, 1, 1, 1, 1, 1, 1, 1] { flight.send_pass(size) }
+  wanted = fitted(flight.samples)
+  for at in 6..9 { flight.delay(at, -2400) }
+  expect fitted(flight.samples).segments == wanted.segments
+}
+
 test "a late station doesn't take over the table, wherever it joins in" {
   var flight = Flight()
   for pass in 0..7 {

@@ -4,6 +4,7 @@
 import big { Integer }
 import u128
 import ./clock { Tick }
+import ./excursions
 import ./line { Line, Sums, from_tick, to_tick }
 import ./mapping { Mapping }
 import ./packets { Sample }
@@ -24,6 +25,7 @@ pub fn fit(samples: [Sample], criteria: Criteria, calendar: Calendar) -> Mapping
   var kept = samples.sorted_by(sample => (sample.time, sample.tick))
   for _ in 0..max_screening_rounds {
     count = kept.size
+    kept = excursions.remove(kept, criteria, calendar)
     kept = strays.remove(kept, criteria, calendar)
     if kept.size == count { break }
   }

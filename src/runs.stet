@@ -103,12 +103,23 @@ fn Search.grow(self, seed: Run) -> Run {
     if @admits(run, at) {
       run.line = @criteria.clock_line(run.sums.including(@samples[at])) else break
       run.add(at, @samples[at])
-    } else if @seed(at) is some(rival) and not rival.members.any(next => @admits(run, next)) {
+    } else if @seed(at) is some(rival) and not rival.members.any(next => @admits_copy(run, next)) {
       break
     }
   }
 
   run
+}
+
+// A seed has only the latest copy of each packet, which may be from a station that's late.
+fn Search.admits_copy(self, run: Run, latest: Int) -> Bool {
+  var at = latest
+  while not @admits(run, at) {
+    at -= 1
+    if at < run.start() or not @is_repeated(at) { return false }
+  }
+
+  true
 }
 
 // A short run predicts badly across the gap between two passes. So a sample that's off the line is

@@ -53,7 +53,7 @@ fn find_suspects(samples: [Sample], criteria: Criteria) -> Set<Int> {
 }
 
 // Judges a sample by a table that's fitted to those near it, and `extra` more on each side.
-data Trial { criteria: Criteria, calendar: read Calendar, extra: Int }
+pub data Trial { criteria: Criteria, calendar: read Calendar, extra: Int = 0 }
 
 fn Trial.is_stray(self, earlier: [Sample], sample: Sample, later: [Sample]) -> Bool {
   limit = 10 * @criteria.tolerance
@@ -79,7 +79,7 @@ fn Trial.is_stray(self, earlier: [Sample], sample: Sample, later: [Sample]) -> B
 
 // Returns none unless the table that's fitted without the sample fits the nearest one on each side,
 // covers it, and misses it by over `limit`.
-fn Trial.refit_without(self, place: Place, limit: i128) -> Refit? {
+pub fn Trial.refit_without(self, place: Place, limit: i128) -> Refit? {
   (previous, next) = (try place.earlier.get(0), try place.later.get(0))
 
   // A line across a gap needs samples from well beyond it, and room for a few runs to start.
@@ -101,7 +101,7 @@ fn Trial.refit(self, take samples: List<Sample>) -> Refit {
 }
 
 // Some samples, and the table that they give.
-type Refit { samples: List<Sample>, mapping: Mapping, tolerance: Tolerance }
+pub type Refit { samples: List<Sample>, mapping: Mapping, tolerance: Tolerance }
 
 // Returns none if the table doesn't cover the sample.
 fn Refit.distance(self, sample: Sample) -> i128? {
