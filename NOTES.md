@@ -2,14 +2,6 @@
 
 ## Open questions about the spec
 
-- **How can tick ranges never overlap, when a reset makes the clock count the same ticks again?**
-  Each reset starts a new *partition*, as in SPICE, and ticks are ordered by partition first.
-  Partitions are numbered from 1 by the resets that the trusted packets show. So they may differ from
-  a mission's own numbers, and a reset with fewer than `--min-packets` after it shows only as outliers.
-- **What is the UTC of a tick that falls inside a leap second?** No segment may contain that second,
-  so the table gives such a tick no time, and a trusted packet that was sent in it is an outlier.
-- **Where does the light time come from?** The spec gives a packet a receipt time, and only the light
-  time's uncertainty. An optional `light_time` column is subtracted from the receipt time.
 - **What if a good packet meets the definition of a stray?** A lone packet on a clock that ages very
   fast does, and so can one that's all that shows where the drift changed, or one beside a bad packet.
   It's kept if it lies on the curve that both sides follow, or if the table with it is as simple and has
@@ -36,6 +28,11 @@
 
 ## Other rules
 
+- Each reset starts a new *partition*, as in SPICE, and ticks are ordered by partition first.
+  Partitions are numbered from 1 by the resets that the trusted packets show. So they may differ from
+  a mission's own numbers, and a reset with fewer than `--min-packets` after it shows only as outliers.
+- A tick inside a leap second gets no time, and a trusted packet that was sent in one is an outlier.
+- The light time is an optional column, `light_time`, which is subtracted from the receipt time.
 - Packets on both sides of a leap second share one least-squares line, which is then cut in two.
 - Where the drift changes, two segments meet at the tick where their lines cross. If they don't cross
   there, but come within twice the tolerance, a segment with no packets joins them. Any larger step is
