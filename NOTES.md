@@ -9,6 +9,9 @@
 - **When are packets on a line, for rule 9?** Almost any two passes are on one, even across a real jump
   or change of drift. So the line counts only if the packets on one side were heading along it, or there
   are too few to tell, and neither side was heading for the packets that left it.
+- **Which of rules 8 and 9 wins?** Beside a change of drift, a stray can happen to land on a line from
+  which the good packets of its pass seem to leave and return. Rule 9 is applied first, so that stray is
+  reported as fit.
 
 ## Rules that must always hold
 

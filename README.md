@@ -96,4 +96,4 @@ rejected packets don't affect the table; and the fitting itself, which is the ch
 boundaries, resets and outliers, and of the partition that a packet is measured in. test/mission.py
 checks a three-year mission against its true times, and src/bad_packets.tests spoils drawn missions
 and compares their tables with the good packets'. A million packets took 2 to 8 s and up to 350 MB, or
-about 25 s with a tolerance below their noise.
+up to 35 s when over a quarter were outliers, as with a tolerance below their noise.

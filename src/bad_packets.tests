@@ -1,5 +1,4 @@
 // Whatever the bad packets are, the table has to be the one that the good packets give.
-import arrays
 import random
 import ./flights { Flight, day, microsecond, usual }
 import ./layout
@@ -93,21 +92,15 @@ test "a stray is an outlier wherever it falls, and doesn't move the table" (
 }
 
 test "a bad packet doesn't get the good one beside it removed in its place" {
-  (sizes, change_after, change_ppm, aging, noise, seed, error) = each(
-    ([3, 3, 3, 3, 3, 3, 3, 3], 4, -34, 8, 0, 0, 10_500),
-    ([3, 3, 4, 8, 4, 3, 3, 3], 4, -26, 8, 0, 0, 165_415),
-    ([3, 3, 3, 5, 5, 3, 3, 3], 5, 1, 1, 1, 8, -42_226),
-    ([3, 3, 4, 3, 3, 3, 5, 3], 1, 23, 9, 6, 0, -14_955),
+  base = Mission { sizes: [3; 8], change_after: 4, change_ppm: -34, aging: 8, noise: 0, seed: 0 }
+  quiet = Mission { ..base, change_after: 5, change_ppm: 1, aging: 1, noise: 1, seed: 8 }
+  early = Mission { ..base, change_after: 1, change_ppm: 23, aging: 9, noise: 6 }
+  (mission, error) = each(
+    (base, 10_500),
+    (Mission { ..base, sizes: [3, 3, 4, 8, 4, 3, 3, 3], change_ppm: -26 }, 165_415),
+    (Mission { ..quiet, sizes: [3, 3, 3, 5, 5, 3, 3, 3] }, -42_226),
+    (Mission { ..early, sizes: [3, 3, 4, 3, 3, 3, 5, 3] }, -14_955),
   )
-  mission = Mission {
-    sizes: arrays.map(sizes, size => PassSize(size)),
-    change_after,
-    change_ppm: i8(change_ppm),
-    aging,
-    noise,
-    seed: u64(seed),
-  }
-
   expect_no_stray_to_count(mission.flight(), error)
 }
 
