@@ -315,3 +315,79 @@ test "each real change of drift starts a segment" with scenarios {
     "3,1,256,1475200,1,2020-03-06T12:00:00.263106262Z,1691380,0,2020-03-09T00:03:00.907740000Z,-2.999991",
   ]))
 }
+
+// A pass a day of each size, with packets a minute apart. `late` is in nanoseconds here.
+fn passes_of(sizes: [Int], late: fn(Int) -> Int) -> Text {
+  var csv = "coarse,fine,received\n"
+  for pass, size in sizes {
+    for packet in 0..size {
+      elapsed = pass * day + packet * 60
+      nanoseconds = elapsed * 1_000_000_000 + late(elapsed)
+      time = instant("2020-03-01T00:00:00Z") + nanoseconds * (microsecond / 1000)
+      csv.add("{1_000_000 + elapsed},0,{Calendar([]).format(time, 9)}\n")
+    }
+  }
+
+  csv
+}
+
+// The nanoseconds that a clock has lost, if it ages by 1e-8 a day.
+fn aged(elapsed: Int) -> Int { (5 * elapsed * elapsed + day / 2) / day }
+
+// The same clock, if it stops aging at noon on the fourth day and then loses `ppb` more.
+fn aged_then_steady(elapsed: Int, ppb: Int) -> Int {
+  noon = day * 7 / 2
+  if elapsed < noon { aged(elapsed) } else { aged(noon) + (35 + ppb) * (elapsed - noon) }
+}
+
+// Every packet has to fit.
+fn fit_and_convert(input: Str, ticks: Str) -> CommandResult {
+  fitted = run_command("fit - --subticks 256 --tolerance 0.001 --report r -o t", input: input)
+  expect fitted.exit_code == 0
+    and fitted.stderr.contains("packets: {input.lines().size - 1} fit, 0 outlier")
+  run_command("convert - --table t", input: "coarse,fine\n{ticks}")
+}
+
+test "an aging clock's time is right where its drift changes" with scenarios {
+  input = passes_of([4; 8], at => aged(at) + 1000 * max(0, at - day * 9 / 2))
+  with_tool(() => {
+    (_, some(time)) =
+      fit_and_convert(input, "1388800,0").stdout.trim().cut_last(',') else panic("a row has commas")
+    expect (instant(time) - instant("2020-03-05T12:00:00.008748Z")).abs() <= 1000 * microsecond
+  })
+}
+
+test "short passes beside a change of drift don't cut its corner" with scenarios {
+  input = passes_of([4, 4, 4, 2, each(4, 1), 4, 4, 4], at => aged_then_steady(at, 1000))
+  with_tool(() => {
+    expect fit_and_convert(input, "1309600,0\n1324000,0\n1338400,0\n") == CommandResult {
+      stdout: """
+        coarse,fine,utc
+        1309600,0,2020-03-04T14:00:00.012744000Z
+        1324000,0,2020-03-04T18:00:00.027648000Z
+        1338400,0,2020-03-04T22:00:00.042552000Z
+
+        """,
+    }
+  })
+}
+
+test "two changes of drift that are close together keep their own segments" with scenarios {
+  input = daily_passes(10, 4, at => max(0, at - day * 7 / 2) - 2 * max(0, at - day * 11 / 2))
+  with_tool(() => expect_fit(input, "3 segments; packets: 40 fit, 0 outlier", [
+    "1,1,256,1000000,0,2020-03-01T00:00:00.000000000Z,1302400,0,2020-03-04T12:00:00.000000000Z,0.000000",
+    "2,1,256,1302400,1,2020-03-04T12:00:00.003906254Z,1475200,0,2020-03-06T12:00:00.172800000Z,-0.999999",
+    "3,1,256,1475200,1,2020-03-06T12:00:00.176706246Z,1777780,0,2020-03-10T00:02:59.870220000Z,1.000001",
+  ]))
+}
+
+test "an aging clock's jump leaves a gap" with scenarios {
+  input =
+    passes_of([4; 8], at => aged_then_steady(at, 0) + if at < 4 * day { 0 } else { 500_000_000 })
+  with_tool(() => {
+    converted = fit_and_convert(input, "1302400,0\n1475200,0\n")
+    expect converted.exit_code == 1
+      and converted.stdout
+        == "coarse,fine,utc\n1302400,0,\n1475200,0,2020-03-06T12:00:00.511340000Z\n"
+  })
+}
