@@ -221,3 +221,14 @@ test "with one packet in twenty bad, an aging clock's times are still right" {
   mapping = fitted(flight.samples)
   expect truth.samples[24..118 * 24].all(hour => miss(mapping, hour) is some(off) and off <= 1200)
 }
+
+test "a burst of late passes isn't taken for a slight change of drift" {
+  (sizes, first, count) =
+    each(([1, 1, 2, 2, 1, 1, 1, 1, 1, 4], 6, 3), ([1, 1, 10, 1, 1, 1, 1, 1, 8, 5], 12, 6))
+  var flight = Flight()
+  for size in sizes { flight.send_pass(size) }
+  flight.add_noise(each(0, 3), seed: 0)
+  wanted = fitted(flight.samples[..first] + flight.samples[first + count..])
+  for at in first..first + count { flight.delay(at, 2400) }
+  expect fitted(flight.samples).segments == wanted.segments
+}

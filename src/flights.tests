@@ -69,3 +69,10 @@ pub fn Flight.age(edit self, daily_ppb: Int) {
     @delay(packet, daily_ppb * elapsed * elapsed / (2000 * day))
   }
 }
+
+// From a reading on, makes the clock lose this many more parts in a billion.
+pub fn Flight.change_drift(edit self, coarse: Int, ppb: Int) {
+  for packet, sample in copy @samples {
+    @delay(packet, ppb * max(0, Int(sample.tick.low) / 1_000_000 - coarse) / 1000)
+  }
+}

@@ -1,0 +1,394 @@
+// Wherever three passes lie on one line, the next three lie on another, and the lines cross between
+// them, the table has to follow those lines. The lines here share no code with the fitting.
+import random
+import u128 { U128 }
+import ./flights { Flight, day, microsecond, usual }
+import ./layout
+import ./mapping { Mapping }
+import ./packets { Sample }
+import ./utc { Calendar }
+
+fn fitted(samples: [Sample]) -> Mapping { layout.fit(samples, usual, Calendar([])) }
+
+// A reading, and how much later its time is than the clock says. Both are in microseconds.
+data Point { tick: F64, late: F64 }
+
+const origin = Flight()
+
+fn point(sample: Sample) -> Point {
+  tick = F64(sample.tick.low)
+  Point { tick, late: F64((sample.time - origin.time) / microsecond) - tick }
+}
+
+data Straight { center: Point, slope: F64 }
+
+fn Straight.at(self, tick: F64) -> F64 { @center.late + @slope * (tick - @center.tick) }
+
+// The least-squares line, if every point is within `limit` of it.
+fn line_through(points: [Point], limit: F64 = 1000) -> Straight? {
+  center = Point {
+    tick: points.sum(p => p.tick) / F64(points.size),
+    late: points.sum(p => p.late) / F64(points.size),
+  }
+
+  rise = points.sum(p => (p.tick - center.tick) * (p.late - center.late))
+  line = Straight { center, slope: rise / points.sum(p => (p.tick - center.tick).powi(2)) }
+  if points.all(p => (p.late - line.at(p.tick)).abs() < limit) { line } else { none }
+}
+
+fn is_within(mapping: Mapping, wanted: Point, limit: F64) -> Bool {
+  tick = U128 { low: u64(wanted.tick.round().to_int() else panic("it's a reading")) }
+  mapping.convert(1, tick) is some(found)
+    and (point(Sample { tick, time: found.time }).late - wanted.late).abs() <= limit
+}
+
+// Checks the gap in the middle of six passes, if they meet the rule.
+fn expect_to_follow(samples: [Sample], passes: [List<Point>]) {
+  (some(before), some(after)) =
+    (line_through(passes[..3].flatten()), line_through(passes[3..].flatten())) else return
+  (first, last) = (passes[2][passes[2].size - 1].tick, passes[3][0].tick)
+  (opening, closing) = (before.at(first) - after.at(first), before.at(last) - after.at(last))
+  if opening * closing >= 0 { return }
+
+  // An outermost pass can meet a rule about bad packets too. Then it's only those rules that may
+  // keep the table from the lines.
+  var mapping = fitted(samples)
+  if [passes[0], passes[5]].any(pass => not pass.any(packet => is_within(mapping, packet, 2000))) {
+    mapping = layout.fit_as_given(samples, usual, Calendar([]))
+  }
+
+  // Lines are furthest apart where one of them ends, and that's where a gap would start.
+  crossing = first + (last - first) * opening / (opening - closing)
+  ends = mapping.segments.flat_map(segment => {
+    end = F64(segment.last.tick.low)
+    [end, end + 1]
+  })
+
+  for tick in ends.filter(end => first < end < last) + [first, crossing, last] {
+    line = if tick <= crossing { before } else { after }
+    expect is_within(mapping, Point { tick, late: line.at(tick) }, 5000)
+  }
+
+  // A change this slight can also be read as bad packets that leave one line and return.
+  if line_through(passes.flatten(), limit: 5000) is none {
+    expect (passes[2] + passes[3]).all(packet => is_within(mapping, packet, 1001))
+  }
+}
+
+table PassSize | packets: Int {
+  one          | 1
+  two          | 2
+  three        | 3
+  several      | 6
+  many         | 25
+}
+
+type InnerPass = Int where 3 <= it <= 7
+type Percent = Int where 0 <= it <= 100
+type Aging = Int where -30 <= it <= 30
+type Noise = Int where 0 <= it <= 100
+
+table Change | ppb: Int {
+  slight     | 100
+  usual      | 1000
+  faster     | -1000
+  large      | -30_000
+}
+
+// Ten passes. The drift changes `share` of the way across the gap before the pass `changed`.
+data Mission {
+  sizes: [PassSize; 10],
+  changed: InnerPass,
+  share: Percent,
+  change: Change,
+  aging: Aging,
+  noise: Noise,
+  seed: u64,
+}
+
+// `hours` has the silence after each pass.
+fn Mission.flight(self, hours: [Int]) -> Flight {
+  var flight = Flight(), change_at = 0
+  for pass, size in @sizes {
+    flight.send(size.packets)
+    if pass + 1 == @changed { change_at = flight.coarse + hours[pass] * 36 * @share }
+    flight.wait(hours[pass] * 3600)
+  }
+
+  flight.age(@aging)
+  flight.change_drift(change_at, @change.ppb)
+  flight.add_noise(@noise, @seed)
+  flight
+}
+
+fn Mission.passes(self, flight: Flight) -> List<List<Point>> {
+  var rest = flight.samples.map(point), passes = List<List<Point>>()
+  for size in @sizes {
+    later = rest.split_off(size.packets)
+    passes.push(replace(edit rest, later))
+  }
+
+  passes
+}
+
+test "with daily passes, the table follows the lines across every gap where they cross" (
+  mission: Mission,
+) {
+  flight = mission.flight([24; 10])
+  passes = mission.passes(flight)
+  for first in 0..=4 { expect_to_follow(flight.samples, passes[first..first + 6]) }
+}
+
+table Silence | hours: Int {
+  day         | 24
+  short       | 8
+  weekend     | 72
+}
+
+test "with uneven passes, the table follows the lines across a change of drift" (
+  mission: Mission,
+  silences: [Silence; 10],
+) {
+  flight = mission.flight(silences.map(silence => silence.hours))
+  passes = mission.passes(flight)
+  expect_to_follow(flight.samples, passes[mission.changed - 3..mission.changed + 3])
+}
+
+// These are the ticket's missions, with the change anywhere in a gap.
+test "an aging clock's times are right all through a mission with a change of drift" {
+  var flight = Flight(), truth = Flight(), rng = random.new(u64(each(0..50)))
+  for _ in 0..30 { flight.send_pass(10 + rng.below(31)) }
+  truth.send(29 * 24, apart: 3600)
+  (aging, change_at) = (each(1, 10), origin.coarse + 3 * day + rng.below(23 * day))
+  flight.age(aging)
+  flight.change_drift(change_at, 1000)
+  flight.add_noise(20, u64(rng.below(1 << 32)))
+  truth.age(aging)
+  truth.change_drift(change_at, 1000)
+
+  mapping = fitted(flight.samples)
+  expect flight.samples.all(packet => is_within(mapping, point(packet), 1001))
+  expect truth.samples.all(hour => is_within(mapping, point(hour), 3000))
+}
+
+// Longer runs of the drawn tests found these.
+test "the table follows the lines in some hard missions" {
+  base = Mission {
+    sizes: [:one, :one, :one, :one, :many, :one, :one, :one, :one, :one],
+    changed: 7,
+    share: 27,
+    change: :slight,
+    aging: -18,
+    noise: 0,
+    seed: 0,
+  }
+
+  early = Mission { ..base, changed: 4, share: 1 }
+  (mission, hours) = each(
+    (base, [24; 10]),
+    (
+      Mission {
+        ..early,
+        sizes: [:one, :one, :one, :many, :one, :one, :one, :one, :one, :many],
+        share: 19,
+        change: :usual,
+        aging: -12,
+      },
+      [24, 24, 24, 8, 8, 24, 24, 24, 24, 24],
+    ),
+    (
+      Mission { ..base, sizes: [:one; 10], changed: 5, share: 4, change: :faster, aging: 9 },
+      [24, 24, 24, 24, 72, 8, 24, 72, 24, 24],
+    ),
+    (
+      Mission {
+        ..early,
+        sizes: [:one, :one, :one, :three, :one, :one, :one, :one, :one, :one],
+        share: 0,
+        change: :large,
+        aging: -19,
+      },
+      [72, 8, 24, 24, 8, 24, 24, 24, 24, 24],
+    ),
+    (
+      Mission { ..base, sizes: [:one; 10], changed: 5, share: 99, change: :usual, aging: 7 },
+      [24, 24, 24, 24, 72, 72, 24, 24, 24, 24],
+    ),
+    (
+      Mission {
+        ..base,
+        sizes: [:one, :one, :one, :one, :several, :one, :many, :one, :two, :two],
+        share: 3,
+        change: :faster,
+        aging: 6,
+      },
+      [24, 24, 24, 24, 8, 72, 8, 24, 24, 24],
+    ),
+    (
+      Mission {
+        ..base,
+        sizes: [:one, :one, :one, :one, :one, :one, :many, :two, :two, :many],
+        share: 3,
+        change: :faster,
+        aging: 2,
+      },
+      [24, 24, 24, 24, 24, 72, 8, 24, 24, 24],
+    ),
+    (
+      Mission { ..base, sizes: [:one; 10], changed: 3, share: 82, aging: 6 },
+      [24, 24, 72, 72, 24, 24, 24, 24, 24, 24],
+    ),
+    (
+      Mission {
+        ..early,
+        sizes: [:one, :one, :one, :many, :one, :two, :one, :one, :one, :one],
+        share: 6,
+        change: :faster,
+        aging: 12,
+      },
+      [24; 10],
+    ),
+    (
+      Mission {
+        sizes: [:three, :two, :one, :one, :three, :three, :three, :two, :one, :three],
+        changed: 7,
+        share: 11,
+        change: :usual,
+        aging: 6,
+        noise: 27,
+        seed: 31_535_940,
+      },
+      [8, 8, 24, 24, 24, 24, 24, 24, 24, 24],
+    ),
+    (
+      Mission {
+        ..early,
+        sizes: [:one, :one, :one, :many, :one, :one, :one, :one, :many, :two],
+        aging: 18,
+      },
+      [8, 8, 24, 24, 72, 8, 24, 24, 8, 8],
+    ),
+    (
+      Mission {
+        ..early,
+        sizes: [:one, :one, :one, :one, :several, :several, :one, :one, :many, :several],
+        change: :large,
+        aging: 1,
+      },
+      [72, 72, 72, 8, 72, 72, 72, 24, 72, 8],
+    ),
+    (
+      Mission {
+        ..early,
+        sizes: [:one, :one, :three, :one, :two, :one, :one, :one, :one, :one],
+        share: 2,
+        change: :usual,
+        aging: 26,
+      },
+      [72, 72, 8, 24, 24, 24, 24, 24, 24, 24],
+    ),
+  )
+  flight = mission.flight(hours)
+  passes = mission.passes(flight)
+  expect_to_follow(flight.samples, passes[mission.changed - 3..mission.changed + 3])
+}
+
+fn fits_all(mapping: Mapping, samples: [Sample]) -> Bool {
+  samples.all(sample => is_within(mapping, point(sample), 1001))
+}
+
+// The reading at noon on the fourth day.
+const noon = origin.coarse + day * 7 / 2
+
+// Eight daily passes. The clock ages, and its drift changes by 1 ppm at that noon.
+fn slowing(sizes: [Int; 8], aging: Int, start: Str = "2020-01-01T00:00:00Z") -> Flight {
+  var flight = Flight(start)
+  for size in sizes { flight.send_pass(size) }
+  flight.age(aging)
+  flight.change_drift(noon, 1000)
+  flight
+}
+
+// Whether some segment ends within an hour of a reading.
+fn turns_at(mapping: Mapping, coarse: Int) -> Bool {
+  mapping.segments.any(segment => (Int(segment.last.tick.low) / 1_000_000 - coarse).abs() < 3600)
+}
+
+test "three passes lie on a line, although least squares would miss the short one" {
+  flight = slowing([40, 40, 40, 2, 40, 40, 1, 1], aging: 25)
+  mapping = fitted(flight.samples)
+  expect turns_at(mapping, noon) and fits_all(mapping, flight.samples[80..162])
+}
+
+test "a bad packet beside a change is an outlier, though it's too near to be a stray" {
+  var flight = Flight()
+  for _ in 0..8 { flight.send_pass(6) }
+  flight.age(each(0, 10))
+  change_at = noon + each(-39_000, 0, 37_400)
+  flight.change_drift(change_at, each(1000, 30_000))
+  bad = each(23, 24)
+  flight.delay(bad, each(3400, 8000) * each(1, -1))
+  mapping = fitted(flight.samples)
+  expect turns_at(mapping, change_at) and not fits_all(mapping, flight.samples[bad..=bad])
+  expect fits_all(mapping, flight.samples[..bad] + flight.samples[bad + 1..])
+}
+
+test "a leap second in the gap only adds a break" {
+  flight = slowing([4, 4, 4, 2, 1, 4, 4, 4], aging: 10, start: "2016-12-28T06:00:00Z")
+  plain = fitted(slowing([4, 4, 4, 2, 1, 4, 4, 4], aging: 10).samples)
+  mapping = fitted(flight.samples)
+  expect turns_at(mapping, noon) and mapping.segments.size == plain.segments.size + 1
+}
+
+test "a slightly late pass of an aging clock isn't a change" {
+  var flight = Flight()
+  for size in [6, 4, 8, 5, 6, 5, 3, 7, 6, 8] { flight.send_pass(size) }
+  flight.age(10)
+  wanted = fitted(flight.samples[..34] + flight.samples[37..])
+  for at in 34..37 { flight.delay(at, -2400) }
+  expect fitted(flight.samples).segments == wanted.segments
+}
+
+// Three of these passes give a line that's several tolerances wrong across the outage.
+test "noisy passes that are close together don't spoil a long gap, or cover a jump in it" {
+  var flight = Flight()
+  for pass in 0..60 {
+    flight.send(20)
+    flight.wait(if pass == 29 { 7 * day } else { 4200 })
+  }
+
+  is_jump = each(false, true)
+  truth = Point { ..point(flight.samples[599]), tick: F64(origin.coarse + 3 * day) * 1e6 }
+  if is_jump {
+    for at in 600..1200 { flight.delay(at, 20_000) }
+  } else {
+    flight.change_drift(origin.coarse + 5 * day, 1000)
+  }
+
+  flight.add_noise(300, u64(each(0..40)))
+  mapping = fitted(flight.samples)
+  expect if is_jump { not is_within(mapping, truth, 1e6) } else { is_within(mapping, truth, 1500) }
+}
+
+// The lines of the passes around one long gap reach across the other.
+test "following the lines across one gap doesn't undo that for another" {
+  mission = Mission {
+    sizes: [:many; 10],
+    changed: each(3..=7),
+    share: 99,
+    change: :usual,
+    aging: each(3, 7, 10),
+    noise: 0,
+    seed: 0,
+  }
+
+  flight = mission.flight(
+    each(
+      [24, 24, 24, 168, 12, 168, 72, 24, 24, 24],
+      [24, 24, 24, 24, 72, 72, 24, 24, 24, 24],
+      [24, 24, 24, 24, 168, 168, 24, 24, 24, 24],
+    )
+  )
+  passes = mission.passes(flight)
+  for first in 0..=4 { expect_to_follow(flight.samples, passes[first..first + 6]) }
+}
