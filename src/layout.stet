@@ -8,7 +8,7 @@ import ./excursions
 import ./line { Line, Sums, from_tick, to_tick }
 import ./mapping { Mapping }
 import ./packets { Sample }
-import ./runs { Criteria, Run, Tolerance, find_runs }
+import ./runs { Criteria, Run, Tolerance, find_runs, wrongly_removed }
 import ./seconds { Resolution }
 import ./segment { Anchor, Partition, Segment }
 import ./strays
@@ -20,9 +20,11 @@ type Stretch { partition: Partition, line: Line, first: Integer, last: Integer }
 // One bad packet can hide another. More rounds than this seldom find anything but noise.
 const max_screening_rounds = 3
 
-// Bad packets are removed first, so that the table is just what it would be without them.
+// Bad packets are removed first, so that the table is just what it would be without them. Any that
+// a change of drift explains are then put back.
 pub fn fit(samples: [Sample], criteria: Criteria, calendar: Calendar) -> Mapping {
-  var kept = samples.sorted_by(sample => (sample.time, sample.tick))
+  sorted = samples.sorted_by(sample => (sample.time, sample.tick))
+  var kept = copy sorted
   for _ in 0..max_screening_rounds {
     count = kept.size
     kept = excursions.remove(kept, criteria, calendar)
@@ -30,6 +32,7 @@ pub fn fit(samples: [Sample], criteria: Criteria, calendar: Calendar) -> Mapping
     if kept.size == count { break }
   }
 
+  kept.append(wrongly_removed(sorted, kept, criteria))
   fit_as_given(kept, criteria, calendar)
 }
 
@@ -68,13 +71,13 @@ fn stretches(runs: [Run], criteria: Criteria) -> List<Stretch> {
 }
 
 // What happened between one run's last packet and the next one's first.
-type Joint =
+pub type Joint =
   | reset
   | corner(Integer)  // The drift changed at this tick, so both lines are extended to it.
   | bridge(Line)     // The lines nearly meet, and this one joins their ends.
   | jump             // Nobody knows when, so the ticks between the runs are left without a time.
 
-fn joint(earlier: Run, later: Run, criteria: Criteria) -> Joint {
+pub fn joint(earlier: Run, later: Run, criteria: Criteria) -> Joint {
   if is_reset(earlier, later, criteria.tolerance, criteria.clock.resolution()) { return :reset }
   if corner(earlier, later, criteria.tolerance) is some(tick) { return :corner(tick) }
   if bridge(earlier, later, criteria) is some(line) { return :bridge(line) }
@@ -105,7 +108,7 @@ fn bridge(earlier: Run, later: Run, criteria: Criteria) -> Line? {
   criteria.clock_line(Sums.of([from, to]))
 }
 
-fn point_on(line: Line, tick: Tick, resolution: Resolution) -> Sample? {
+pub fn point_on(line: Line, tick: Tick, resolution: Resolution) -> Sample? {
   Sample { tick, time: try Instant.of(try line.time_at(tick, resolution).to_i128()) }
 }
 

@@ -36,9 +36,17 @@ pub fn Line.first_tick_from(self, time: i128, resolution: Resolution) -> Integer
   divide(doubled, @slope.shl(1), :ceiling)
 }
 
+fn Line.scaled_error(self, sample: Sample) -> Integer {
+  Integer.from_i128(sample.time).mul(@scale).sub(@scaled_time(sample.tick))
+}
+
 pub fn Line.holds(self, sample: Sample, tolerance: i128) -> Bool {
-  scaled_error = Integer.from_i128(sample.time).mul(@scale).sub(@scaled_time(sample.tick))
-  scaled_error.abs().compare(Integer.from_i128(tolerance).mul(@scale)) <= 0
+  @scaled_error(sample).abs().compare(Integer.from_i128(tolerance).mul(@scale)) <= 0
+}
+
+// How much later the sample is than the line. It's rounded, so only `holds` can say what fits.
+pub fn Line.error(self, sample: Sample) -> F64 {
+  @scaled_error(sample).divide_to_float(@scale) else panic("a line's scale is above 0")
 }
 
 // How much later the other line is at a tick, multiplied by both lines' scales.

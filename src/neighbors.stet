@@ -13,7 +13,7 @@ pub fn Chord.through(start: Sample, end: Sample) -> Chord? {
 }
 
 // The subtraction is exact, so large counts lose nothing.
-fn ticks_from(from: Tick, to: Tick) -> F64 {
+pub fn ticks_from(from: Tick, to: Tick) -> F64 {
   count = to.checked_sub(from) else return -ticks_from(to, from)
   F64(count.high) * F64(2).powi(64) + F64(count.low)
 }
@@ -27,6 +27,20 @@ pub fn Chord.holds(self, sample: Sample, limit: F64) -> Bool { @error(sample).ab
 
 pub fn is_straight(first: Sample, middle: Sample, last: Sample, limit: F64) -> Bool {
   Chord.through(first, last) is some(chord) and chord.holds(middle, limit)
+}
+
+// Roughly how wrong a typical sample is. Aging puts each one off the chord between its neighbors
+// too, but by about as much as the last, so this goes by the differences.
+pub fn noise(samples: [Sample]) -> F64 {
+  var differences = List<F64>(), last_error = 0.0
+  for at in 1..samples.size - 1 {
+    error = Chord.through(samples[at - 1], samples[at + 1])?.error(samples[at]) else continue
+    differences.push((error - last_error).abs())
+    last_error = error
+  }
+
+  differences.sort_by(difference => difference)
+  (differences.get(differences.size / 2) else 0.0) / 2
 }
 
 // The samples before or after some moment, in the order they were sent.

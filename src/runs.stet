@@ -1,9 +1,12 @@
 // Finds the runs: stretches of packets during which the clock kept a steady rate.
-part refine
+part refine, changes, mend
 
 import big { Integer }
 import ./clock { SpacecraftClock, Tick }
-import ./line { Line, Sums }
+import ./layout { joint, point_on }
+import ./line { Line, Sums, to_tick }
+import ./minimax
+import ./neighbors { Side, is_straight }
 import ./packets { Sample }
 import ./seconds
 import ./utc
@@ -22,7 +25,8 @@ pub fn Criteria.clock_line(self, sums: Sums) -> Line? {
   if line.has_rate_near(@clock.subticks_per_second, seconds.second) { line } else { none }
 }
 
-// `line` is the least-squares line of the `samples`. `members` are their positions in the search.
+// `line` is the least-squares line of the `samples`, unless the run has been mended at a change of
+// drift. `members` are their positions in the search.
 pub type Run {
   members: List<Int>,
   sums: Sums,
@@ -49,9 +53,13 @@ fn Run.add(edit self, member: Int, sample: Sample) {
 // The samples are in the order they were sent, since ticks start over at a reset.
 type Search { samples: List<Sample>, criteria: Criteria }
 
+fn Search.new(samples: [Sample], criteria: Criteria) -> Search {
+  Search { samples: samples.sorted_by(sample => (sample.time, sample.tick)), criteria }
+}
+
 // Returns the runs in order of time. The order of the samples makes no difference.
 pub fn find_runs(samples: [Sample], criteria: Criteria) -> List<Run> {
-  search = Search { samples: samples.sorted_by(sample => (sample.time, sample.tick)), criteria }
+  search = Search(samples, criteria)
   var runs = List<Run>(), at = 0
   while at < samples.size {
     seed = search.seed(at) else {
@@ -64,7 +72,7 @@ pub fn find_runs(samples: [Sample], criteria: Criteria) -> List<Run> {
     search.add_run(edit runs, run)
   }
 
-  search.refine(runs)
+  search.mend(search.refine(runs))
 }
 
 fn Search.holds(self, line: Line, at: Int) -> Bool { line.holds(@samples[at], @criteria.tolerance) }

@@ -1,0 +1,191 @@
+// Finds sudden changes of drift. If three passes in a row lie on one line, the next three lie on
+// another, and the lines cross in the gap between them, then the drift changed once, there.
+part of runs
+
+// Any two passes lie on a line, wherever the drift changed.
+const side_passes = 3
+
+const longest_silence_in_pass = 45 * 60 * seconds.second
+
+// The samples in `from..to`.
+type Pass {
+  from: Int,
+  to: Int,
+  good: List<Int>,  // those that are in a run, or all of them if none is
+  is_held: Bool,    // whether they're all in runs
+}
+
+fn Search.middle(self, pass: Pass) -> Sample { @samples[pass.good[pass.good.size / 2]] }
+
+// All the passes, and the error of a typical packet.
+type Survey { passes: List<Pass>, noise: F64 }
+
+fn Search.survey(self, runs: [Run]) -> Survey {
+  var in_run = List.filled(@samples.size, false)
+  for run in runs {
+    for member in run.members { in_run[member] = true }
+  }
+
+  passes = pass_ranges(@samples).map(((from, to)) => {
+    held = positions(from, to).filter(at => in_run[at])
+    good = if held.is_empty() { positions(from, to) } else { held }
+    Pass { from, to, good, is_held: held.size == to - from }
+  })
+
+  Survey { passes, noise: neighbors.noise(@samples) }
+}
+
+// Where each pass starts and ends. The samples are in the order they were sent.
+fn pass_ranges(samples: [Sample]) -> List<(Int, Int)> {
+  var ranges = List<(Int, Int)>(), from = 0
+  for at, sample in samples {
+    if samples.get(at + 1) is some(next) and next.time - sample.time <= longest_silence_in_pass {
+      continue
+    }
+
+    ranges.push((from, at + 1))
+    from = at + 1
+  }
+
+  ranges
+}
+
+fn positions(from: Int, to: Int) -> List<Int> { List.filled_by(to - from, at => from + at) }
+
+// `before` and `after` are the passes on each side of the gap, and their lines cross at `tick`.
+type Change {
+  before: Run,
+  after: Run,
+  tick: Tick,
+  beside: List<Int>,  // the members that are in the two passes beside the gap
+  leeway: i128,       // how far a table may be from the lines, and still follow them
+}
+
+// The change in the gap before the pass at `next`, if the passes show one.
+fn Search.change(self, survey: Survey, next: Int) -> Change? {
+  if @samples.size / 2 < @criteria.min_packets { return none }
+  passes = survey.passes[..]
+  if not (@looks_straight(passes[next - side_passes..]) and @looks_straight(passes[next..])) {
+    return none
+  }
+
+  length = @samples[passes[next].from].time - @samples[passes[next].from - 1].time
+  gap = Gap { length: F64(length), noise: survey.noise }
+  before = try @side(gap, next, count => passes[next - count..next])
+  after = try @side(gap, passes.size - next, count => passes[next..next + count])
+  :corner(crossing) = joint(before, after, @criteria) else return none
+
+  // If the passes only just lie on the lines, as when a clock ages fast, then the lines are
+  // themselves a few tolerances wrong in the gap.
+  tolerance = @criteria.tolerance
+  is_close = before.is_within(tolerance / 2) and after.is_within(tolerance / 2)
+  leeway = if is_close { 2 * tolerance } else { 4 * tolerance }
+  beside =
+    (before.members + after.members).filter(at => passes[next - 1].from <= at < passes[next].to)
+  Change { before, after, tick: try to_tick(crossing), beside, leeway }
+}
+
+// A quick test of the first three passes, which any that lie on a line will pass.
+fn Search.looks_straight(self, passes: [Pass]) -> Bool {
+  middles = passes[..side_passes].map(pass => @middle(pass))
+  is_straight(middles[0], middles[1], middles[2], 2 * F64(@criteria.tolerance))
+}
+
+// What a line has to be extended across, and how noisy its packets are.
+type Gap { length: F64, noise: F64 }
+
+// The run on one side of a gap. `nearest` gives any number of the `available` passes there. Passes
+// that are close together say little about a long gap, so the run has more of them if it can.
+fn Search.side(self, gap: Gap, available: Int, nearest: fn(Int) -> [Pass]) -> Run? {
+  var count = side_passes
+  while count < available and not @is_enough(nearest(count), gap) { count += 1 }
+  while count > side_passes {
+    if @straight_run(nearest(count)) is some(run) { return run }
+    count /= 2
+  }
+
+  @straight_run(nearest(side_passes))
+}
+
+// Whether the passes span a fair share of the gap, or else are quiet enough for their line to cross
+// it.
+fn Search.is_enough(self, passes: [Pass], gap: Gap) -> Bool {
+  (from, to) = (passes[0].from, passes[passes.size - 1].to)
+  length = F64(@samples[to - 1].time - @samples[from].time)
+  slope_error = gap.noise / (length * F64(to - from).sqrt())
+  to - from >= @criteria.min_packets
+    and (3 * length >= gap.length or 5 * slope_error * gap.length <= F64(@criteria.tolerance))
+}
+
+// The passes as one run, if they lie on a line.
+fn Search.straight_run(self, passes: [Pass]) -> Run? {
+  (from, to) = (passes[0].from, passes[passes.size - 1].to)
+  whole = try @run(positions(from, to))
+  if whole.is_within(@criteria.tolerance) { return whole }
+
+  good = try @run(passes.flat_map(pass => pass.good))
+  line = try (@line_holding(good) else @line_missing_one(good, passes))
+  Run { ..try @run(@held_by(line, from, to)), line }
+}
+
+// A bad packet at the edge of a pass can tilt a run toward itself, and so be taken for good.
+fn Search.line_missing_one(self, good: Run, passes: [Pass]) -> Line? {
+  worst = try good.members.max_by(at => good.line.error(@samples[at]).abs())
+  if passes.any(pass => pass.good == [worst]) { return none }
+  line = try @line_holding(try @run(good.members.filter(at => at != worst)))
+  if line.holds(@samples[worst], 2 * @criteria.tolerance) { none } else { line }
+}
+
+// A line that holds all of a run's samples, if there is one.
+fn Search.line_holding(self, run: Run) -> Line? {
+  if run.is_within(@criteria.tolerance) { return run.line }
+  line = try @criteria.clock_line(try minimax.sums(run.samples, run.line))
+  if run.members.all(at => @holds(line, at)) { line } else { none }
+}
+
+fn Run.is_within(self, limit: i128) -> Bool { @samples.all(sample => @line.holds(sample, limit)) }
+
+// A short pass near a change of drift is off the chord between its neighbors, so it can be taken
+// for bad packets. Of the passes that have no sample `kept`, this returns the samples that lie on
+// such a change's lines. Both lists are in the order they were sent.
+pub fn wrongly_removed(samples: [Sample], kept: [Sample], criteria: Criteria) -> List<Sample> {
+  removed = removed_passes(samples, kept)
+  if removed.is_empty() { return [] }
+
+  search = Search(kept + removed.keys(), criteria)
+  survey = search.survey([])
+  var on_lines = Set<Sample>()
+  for next in side_passes..=survey.passes.size - side_passes {
+    // An outermost pass isn't reason enough, since even a stray can lie on a line with two others.
+    inner = survey.passes[next - side_passes + 1..next + side_passes - 1]
+    if not inner.any(pass => removed.has(search.samples[pass.from])) { continue }
+    change = search.change(survey, next) else continue
+    if not search.could_be_excursion(change, kept, removed) {
+      on_lines.extend(change.before.samples + change.after.samples)
+    }
+  }
+
+  removed.intersection(on_lines).keys()
+}
+
+fn removed_passes(samples: [Sample], kept: [Sample]) -> Set<Sample> {
+  var removed = Set<Sample>()
+  for (from, to) in pass_ranges(samples) {
+    next = kept.get(kept.partition_point(sample => sample.time < samples[from].time))
+    if next is some(sample) and sample.time <= samples[to - 1].time { continue }
+    removed.extend(samples[from..to])
+  }
+
+  removed
+}
+
+// Passes that are a few tolerances late can look like a slight change. So they stay outliers if
+// they're that close to the chord across them, and both sides are that close to one line.
+fn Search.could_be_excursion(self, change: Change, kept: [Sample], removed: Set<Sample>) -> Bool {
+  limit = 5 * @criteria.tolerance
+  both = @run(change.before.members + change.after.members) else return false
+  both.is_within(limit) and both.samples.filter(sample => removed.has(sample)).all(sample => {
+    next = kept.partition_point(other => other.time < sample.time)
+    0 < next < kept.size and is_straight(kept[next - 1], sample, kept[next], F64(limit))
+  })
+}
