@@ -2,16 +2,8 @@
 
 ## Open questions about the spec
 
-- **What if a good packet meets the definition of a stray?** A lone packet on a clock that ages very
-  fast does, and so can one that's all that shows where the drift changed, or one beside a bad packet.
-  It's kept if it lies on the curve that both sides follow, or if the table with it is as simple and has
-  under half the error. Of two strays in a row, the one that the other packets bear out is kept.
-- **When are packets on a line, for rule 9?** Almost any two passes are on one, even across a real jump
-  or change of drift. So the line counts only if the packets on one side were heading along it, or there
-  are too few to tell, and neither side was heading for the packets that left it.
-- **Which of rules 8 and 9 wins?** Beside a change of drift, a stray can happen to land on a line from
-  which the good packets of its pass seem to leave and return. Rule 9 is applied first, so that stray is
-  reported as fit.
+- **What is a pass, for rule 10?** The packets don't say. A silence of over 45 minutes ends one, so
+  packets that are further apart are each a pass, and the rule doesn't apply to a shorter gap.
 
 ## Rules that must always hold
 
@@ -23,11 +15,42 @@
    outlier.
 6. A packet that the filter rejected has no effect on the table.
 7. A tick that the table doesn't cover never gets a made-up time.
-8. A stray is listed as an outlier, and never pulls a converted time off by more than the tolerance.
-   A packet is a *stray* if the table that's fitted without it fits the packets around it, covers its
-   reading, and misses it by over ten times the tolerance.
+8. A packet is a *stray* if the table that's fitted without it fits the packets around it, covers its
+   reading, and misses it by over ten times the tolerance. A stray is listed as an outlier, and never
+   pulls a converted time off by more than the tolerance, except that it may be kept if:
+   - it lies on the curve that both sides follow, as a lone packet on a fast-aging clock does;
+   - it's within five tolerances both of the chord between its neighbors and of where one side was
+     heading;
+   - the table with it is as simple and has under half the error, as when it's all that shows where
+     the drift changed;
+   - the next packet is a stray too, or another bad packet hides it. Of two strays in a row, the one
+     that the other packets bear out is kept;
+   - it makes good packets look bad, and they're removed first. Rule 9 is applied before this one, so
+     that happens if it lands on a line from which they seem to leave and return. Even if the stray is
+     then removed too, their loss can move the table;
+   - its pass lies on one of rule 10's lines;
+   - the mission is long, and it isn't a stray among just the packets near it, or thousands of others
+     are more suspect.
 9. Packets that leave a line by more than twice the tolerance and return, with twice as many on the
-   line on each side, are outliers, even if they agree with each other. They leave no gap in the table.
+   line on each side, are outliers, even if they agree with each other, and leave no gap in the table.
+   Almost any two passes are on a line, even across a real jump or change of drift, so they may be
+   kept if:
+   - either side was heading for them;
+   - neither side was heading along the line, although there are enough packets to tell;
+   - only one side was, or neither can tell, and the table without the first or last of them doesn't
+     fit its neighbors, cover it and miss it;
+   - other bad packets hide them, or the packets around them are too noisy or curved to follow a chord
+     within one and a half tolerances;
+   - they're whole passes that lie on rule 10's lines, unless that change is *slight*: all six passes
+     are within five tolerances of one line, and these are as near to the chord across them.
+10. If three passes in a row lie on one line within the tolerance, the next three lie on another, and
+    the lines cross in the gap between them, then the drift changed once, there. Every tick in the gap,
+    outside a leap second, gets a time within five times the tolerance of the earlier line up to the
+    crossing, and of the later one after it. No good packet of the two passes beside the gap is an
+    outlier. Where the packets can be read either way, the other reading may be taken:
+    - a slight change may be one line, with noise or with packets that leave it and return (rule 9);
+    - an outermost pass of the six may be bad packets, by rule 8 or 9;
+    - a jump among the six passes stays if its gap is over four times as long as this one.
 
 ## Other rules
 
@@ -40,6 +63,10 @@
 - Where the drift changes, two segments meet at the tick where their lines cross. If they don't cross
   there, but come within twice the tolerance, a segment with no packets joins them. Any larger step is
   a jump.
+- Rule 10's lines are least-squares lines, or the line whose worst error is least if that holds packets
+  that least squares misses. A side has more than three passes if it needs them for `--min-packets`, or
+  if three are too noisy and close together to cross the gap, so long as they all lie on a line. One bad
+  packet on a side doesn't stop the rule from applying.
 - A jump is a reset if the clock went back over ticks that it had counted, or lost so much that it could
   have started again from zero.
 - Packets that leave a line by less than twice the tolerance and return may be outliers too, or may

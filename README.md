@@ -40,10 +40,22 @@ straight line between them. A segment starts at a leap second, or where three pa
 (`--min-packets`) leave the old line and agree on a new one. A clock reset also starts a new
 *partition*, since the clock then counts the same ticks again.
 
+**A sudden change of drift** between passes is found if the three passes before it lie on one line,
+within the tolerance, the three after it lie on another, and the lines cross in the gap. Times in the
+gap then follow the earlier line up to the crossing and the later one after it, to within five
+tolerances. A silence of over 45 minutes ends a pass.
+
+With fewer than three such passes on a side, the packets may not settle where the drift changed. That's
+so near the start or end of the data, near a jump or another change, and if the clock ages too fast for
+three passes to lie on a line. The table may then cut the corner, so that times in the gap are many
+tolerances wrong with no warning, or leave a gap, or call a short pass outliers. The same goes for a
+change so near a pass that an aging clock's lines cross outside the gap.
+
 **The report** marks each packet `fit`, `outlier` or `rejected` (by the filter). Its residual is the
 time it was sent, less the table's time for its reading.
 
-**Bad packets** are removed before the table is fitted, so that they don't bend it. These are outliers:
+**Bad packets** are removed before the table is fitted, so that they don't bend it. With the
+exceptions that NOTES.md lists, these are outliers:
 - A *stray*: the table that's fitted without it fits the packets around it, covers its reading, and
   misses it by over ten times the tolerance.
 - Packets that leave a line by more than twice the tolerance and return, with twice as many on the line
@@ -55,9 +67,12 @@ the table or leave a gap in it. That can happen:
 - to a whole late pass that has fewer than twice its packets on either side, before the data ends or
   the drift changes;
 - beside a change of drift, if a bad packet makes the good ones next to it look just as bad. That's
-  rare, and likeliest where a pass has only a few packets.
+  rare, and likeliest where a pass has only a few packets;
+- to a whole pass that's a few tolerances late, and so still lies on a line with two others beside a
+  change of drift.
 
-The other way round, a few good packets between a jump and a change of drift may be taken for bad.
+The other way round, a few good packets between a jump and a change of drift may be taken for bad. So
+may those at a change so slight that six passes stay within five tolerances of one line.
 
 To stay quick, the search refits only the packets near each suspect in a long mission. If thousands
 are suspect, as with a tolerance far below the noise, it tries only the worst.
@@ -94,6 +109,7 @@ the tool knows. That goes for a table that's read from a file, too.
 **Only tested:** the list of leap seconds; reading and writing CSV and UTC; the filter, and that
 rejected packets don't affect the table; and the fitting itself, which is the choice of lines,
 boundaries, resets and outliers, and of the partition that a packet is measured in. test/mission.py
-checks a three-year mission against its true times, and src/bad_packets.tests spoils drawn missions
-and compares their tables with the good packets'. A million packets took 2 to 8 s and up to 350 MB, or
-up to 35 s when over a quarter were outliers, as with a tolerance below their noise.
+checks a three-year mission against its true times, src/bad_packets.tests spoils drawn missions and
+compares their tables with the good packets', and src/drift_changes.tests checks the times across
+drawn changes of drift. A million packets took 5 to 15 s and up to 350 MB, or about a minute when
+over a quarter were outliers, as with a tolerance below their noise.
