@@ -2,8 +2,11 @@
 
 ## Open questions about the spec
 
-- **What is a pass, for rule 10?** The packets don't say. A silence of over 45 minutes ends one, so
-  packets that are further apart are each a pass, and the rule doesn't apply to a shorter gap.
+- **What is a pass, for rules 10 and 11?** The packets don't say. A silence of over 45 minutes ends
+  one, so packets that are further apart are each a pass, and the rules don't apply to a shorter gap.
+- **Should a gap that may hide a jump be covered?** Beside the first or last pass, a jump looks just
+  like a change of drift at the next pass. If one line holds both passes, the gap is covered. The other
+  choice is to give no times in the first and last gaps unless they continue a line.
 
 ## Rules that must always hold
 
@@ -51,6 +54,11 @@
     - a slight change may be one line, with noise or with packets that leave it and return (rule 9);
     - an outermost pass of the six may be bad packets, by rule 8 or 9;
     - a jump among the six passes stays if its gap is over four times as long as this one.
+11. If three passes in a row lie on one line within the tolerance, the next three lie on another, and
+    the lines are over eight tolerances apart all through the gap between them, then the clock jumped,
+    and no tick in the gap gets a time. That's for evenly spaced passes. In general it takes
+    6 + 4 × gap ÷ side tolerances, where the side is the shorter time that three of the passes span.
+    Rules 8 and 9 come first, and a pass that they remove doesn't count.
 
 ## Other rules
 
@@ -63,6 +71,9 @@
 - Where the drift changes, two segments meet at the tick where their lines cross. If they don't cross
   there, but come within twice the tolerance, a segment with no packets joins them. Any larger step is
   a jump.
+- Less than rule 11 asks for may be a jump too, unless noise hides it: a step of about five tolerances,
+  or a side that has fewer passes because the data ends. Both sides may bend by a hundredth of the step,
+  and one by a tenth. So two opposite changes of drift, at two passes in a row, may leave a gap.
 - Rule 10's lines are least-squares lines, or the line whose worst error is least if that holds packets
   that least squares misses. A side has more than three passes if it needs them for `--min-packets`, or
   if three are too noisy and close together to cross the gap, so long as they all lie on a line. One bad

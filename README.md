@@ -51,6 +51,20 @@ three passes to lie on a line. The table may then cut the corner, so that times 
 tolerances wrong with no warning, or leave a gap, or call a short pass outliers. The same goes for a
 change so near a pass that an aging clock's lines cross outside the gap.
 
+**A jump** between passes is found if the three passes before it lie on one line, the three after it
+lie on another, and the lines are over eight tolerances apart all through the gap. It takes more if the
+gap is longer than those around it (NOTES.md, rule 11). No tick in the gap then gets a time.
+
+Other jumps usually leave a gap too. But any two passes lie on a line, so a jump can be taken for a
+change of drift. It's then covered with no warning, by times that are wrong by up to its size. That can
+happen:
+- just after the first pass or before the last, where it's likely unless those passes are long;
+- within three passes of a change of drift, another jump or bad packets, or if the clock ages too fast
+  for three passes to lie on a line;
+- if the passes beside it also look like bad packets, which is likeliest if they're short, the jump is
+  a few tens of tolerances, and the clock ages fast;
+- in a silence of 45 minutes or less, if the packets beside it are far closer together than that.
+
 **The report** marks each packet `fit`, `outlier` or `rejected` (by the filter). Its residual is the
 time it was sent, less the table's time for its reading.
 
@@ -85,7 +99,7 @@ Leap seconds are built in through the one on 2016-12-31. For each later one, giv
 `convert` copies a CSV file that has `coarse` and `fine` columns, and adds a `utc` column. After a
 reset it also needs a `partition` column, or `--partition N`. It never extrapolates: `utc` is empty
 for a tick that's outside a partition's packets, in a leap second, or between the packets on either
-side of a jump.
+side of a jump that `fit` found.
 
 The exit code is 1 if a tick got no time or no segment could be fitted, 2 for bad options or input,
 and 3 if output couldn't be written. Outliers aren't an error.

@@ -76,3 +76,8 @@ pub fn Flight.change_drift(edit self, coarse: Int, ppb: Int) {
     @delay(packet, ppb * max(0, Int(sample.tick.low) / 1_000_000 - coarse) / 1000)
   }
 }
+
+// Makes this packet and all the later ones this many microseconds later.
+pub fn Flight.jump(edit self, first: Int, microseconds: Int) {
+  for packet in first..@samples.size { @delay(packet, microseconds) }
+}

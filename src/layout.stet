@@ -79,6 +79,7 @@ pub type Joint =
 
 pub fn joint(earlier: Run, later: Run, criteria: Criteria) -> Joint {
   if is_reset(earlier, later, criteria.tolerance, criteria.clock.resolution()) { return :reset }
+  if later.follows_jump { return :jump }
   if corner(earlier, later, criteria.tolerance) is some(tick) { return :corner(tick) }
   if bridge(earlier, later, criteria) is some(line) { return :bridge(line) }
   :jump

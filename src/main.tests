@@ -391,3 +391,17 @@ test "an aging clock's jump leaves a gap" with scenarios {
         == "coarse,fine,utc\n1302400,0,\n1475200,0,2020-03-06T12:00:00.511340000Z\n"
   })
 }
+
+// The clock ages by 1e-9 a day, and jumps by a second before the thirteenth pass.
+test "short passes beside an aging clock's jump don't cover it" with scenarios {
+  sign = each(-1, 1)
+  input =
+    passes_of([2; 24], at => sign * aged(at) / 10 + if at < 12 * day { 0 } else { 1_000_000_000 })
+  with_tool(() => {
+    expect fit_and_convert(input, "1950460,1\n1993600,0\n2036799,255\n") == CommandResult {
+      exit_code: 1,
+      stdout: "coarse,fine,utc\n1950460,1,\n1993600,0,\n2036799,255,\n",
+      stderr: "correlate: no segment covers 3 rows, starting at line 2, so utc is empty there\n",
+    }
+  })
+}

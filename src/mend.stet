@@ -196,5 +196,5 @@ fn Search.part(self, run: Run, from: Int, to: Int) -> Run? {
   samples = members.map(at => @samples[at])
   ticks = samples.map(sample => sample.tick)
   (first_tick, last_tick) = (try ticks.min(), try ticks.max())
-  Run { members, samples, sums: Sums.of(samples), line: run.line, first_tick, last_tick }
+  Run { ..run, members, samples, sums: Sums.of(samples), first_tick, last_tick }
 }

@@ -1,12 +1,12 @@
 // Finds the runs: stretches of packets during which the clock kept a steady rate.
-part refine, changes, mend
+part refine, changes, mend, jumps
 
 import big { Integer }
 import ./clock { SpacecraftClock, Tick }
 import ./layout { joint, point_on }
 import ./line { Line, Sums, to_tick }
 import ./minimax
-import ./neighbors { Side, is_straight }
+import ./neighbors { Chord, Side, is_straight }
 import ./packets { Sample }
 import ./seconds
 import ./utc
@@ -26,7 +26,7 @@ pub fn Criteria.clock_line(self, sums: Sums) -> Line? {
 }
 
 // `line` is the least-squares line of the `samples`, unless the run has been mended at a change of
-// drift. `members` are their positions in the search.
+// drift or broken at a jump. `members` are their positions in the search.
 pub type Run {
   members: List<Int>,
   sums: Sums,
@@ -34,6 +34,7 @@ pub type Run {
   pub readonly line: Line,
   pub readonly first_tick: Tick,
   pub readonly last_tick: Tick,
+  pub readonly follows_jump: Bool = false,  // the passes show a jump, whatever the runs' lines do
 }
 
 fn Run.start(self) -> Int { @members[0] }
@@ -72,7 +73,7 @@ pub fn find_runs(samples: [Sample], criteria: Criteria) -> List<Run> {
     search.add_run(edit runs, run)
   }
 
-  search.mend(search.refine(runs))
+  search.break_at_jumps(search.mend(search.refine(runs)))
 }
 
 fn Search.holds(self, line: Line, at: Int) -> Bool { line.holds(@samples[at], @criteria.tolerance) }
