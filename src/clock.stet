@@ -29,6 +29,7 @@ pub fn SpacecraftClock.tick(self, reading: Reading) -> Tick? {
 
 // Returns none if the tick is past the clock's last reading.
 pub fn SpacecraftClock.reading(self, tick: Tick) -> Reading? {
+  claim (result is not none) == (tick.value() < (u64.max_value() + 1) * @subticks_per_second)
   claim if result is some(reading) {
     reading.fine < @subticks_per_second
       and tick.value() == reading.coarse * @subticks_per_second + reading.fine

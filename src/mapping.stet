@@ -36,11 +36,19 @@ pub table Conflict | message: Str {
 }
 
 pub fn Mapping.new(clock: SpacecraftClock, take calendar: Calendar) -> Mapping {
+  claim result.clock == clock and result.calendar == calendar and result.segments.is_empty()
+
   Mapping { clock, calendar }
 }
 
 pub fn Mapping.append(edit self, segment: Segment) {
   claim @segments == if succeeds { old @segments + [segment] } else { old @segments }
+  claim @clock == old @clock and @calendar == old @calendar
+
+  // A segment is only refused if it would break a rule.
+  claim succeeds
+    == ((every earlier in old @segments { precedes(earlier, segment) })
+      and (every leap in @calendar.leap_seconds { avoids(segment, leap) }))
 
   if @segments.last() is some(previous) {
     if not ends_before(previous, segment.partition, segment.first.tick) {

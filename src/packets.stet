@@ -52,6 +52,16 @@ fn read_sample(sheet: Sheet, clock: SpacecraftClock, calendar: Calendar) -> Samp
   Sample { tick, time }
 }
 
+// The table is fitted to these alone.
 pub fn trusted_samples(packets: [Packet]) -> List<Sample> {
+  claim result.size == packets.count(packet => packet.content is :trusted(_))
+  claim every sample in result {
+    any packet in packets { packet.content == :trusted(sample) }
+  }
+
+  claim every packet in packets {
+    if packet.content is :trusted(sample) { result.has(sample) }
+  }
+
   packets.filter_map(packet => if packet.content is :trusted(sample) { sample } else { none })
 }

@@ -32,12 +32,28 @@ pub fn Segment.of(
   last: Anchor,
   resolution: Resolution,
 ) -> Segment? {
+  claim (result is not none) == can_join(first, last, resolution)
+  claim if result is some(segment) {
+    segment.partition == partition
+      and segment.first == first
+      and segment.last == last
+      and segment.resolution == resolution
+  }
+
   tick_count = try ticks_between(first.tick, last.tick)
   length: i128 = last.time - first.time
   step_count = length / resolution
   if step_count * resolution != length or step_count < tick_count { return none }
   if tick_count == 0 and step_count != 0 { return none }
   Segment { partition, first, last, resolution, tick_count, step_count }
+}
+
+// Whether the ends are one point, or else each tick from one to the other can have a later time
+// than the last, a whole number of steps after the first.
+spec fn can_join(first: Anchor, last: Anchor, step: Resolution) -> Bool {
+  ticks = last.tick.value() - first.tick.value()
+  length = last.time - first.time
+  (ticks == 0 and length == 0) or (ticks > 0 and length % step == 0 and length >= ticks * step)
 }
 
 pub spec fn Segment.covers(self, tick: Tick) -> Bool {
@@ -56,6 +72,8 @@ pub fn Segment.time_at(self, tick: Tick) -> Instant? {
   claim (result is not none) == @covers(tick)
   claim if result is some(time) { @first.time <= time <= @last.time }
   claim if result is some(time) { @rounds_to(tick, time) }
+  claim if tick == @first.tick { result == @first.time }
+  claim if tick == @last.tick { result == @last.time }
 
   offset = try ticks_between(@first.tick, tick)
   if offset > @tick_count { return none }
