@@ -53,3 +53,14 @@ test "a repeated tick is measured in the partition that was running" {
     "7,1000000,0,2020-01-01T00:03:00.000000000Z,fit,2,2,0.000000000,",
   ]
 }
+
+test "a packet fits its segment, although its error puts it nearer to the next partition" {
+  var flight = Flight()
+  flight.send(2)
+  flight.send(1, apart: 0)
+  flight.time += 1000 * microsecond
+  flight.coarse = 0
+  flight.send(3)
+  expect report_on(flight, [:trusted(late(flight.samples[2], 900 * microsecond))])
+    == ["7,1000120,0,2020-01-01T00:02:00.000900000Z,fit,1,1,0.000900000,"]
+}
