@@ -108,3 +108,15 @@ pub proof fn events_keep_their_order(
     time_increases_strictly(mapping.segments[before.index], earlier, later)
   }
 }
+
+// In UTC's own terms: a segment has no 23:59:60, and doesn't run from a leap day into a later one.
+pub proof fn no_segment_holds_a_leap_second(mapping: Mapping, index: Size, instant: Instant) {
+  require index < mapping.segments.size
+  require mapping.segments[index].first.time <= instant <= mapping.segments[index].last.time
+
+  claim mapping.calendar.utc(instant).second_of_day < utc.seconds_per_day
+  claim every leap in mapping.calendar.leap_seconds {
+    (mapping.calendar.utc(mapping.segments[index].first.time).day <= leap.day)
+      == (mapping.calendar.utc(instant).day <= leap.day)
+  }
+}

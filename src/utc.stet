@@ -1,5 +1,5 @@
 // UTC, with its leap seconds. The standard library's times leave those out.
-import time { Date }
+import time { Date, epoch_day }
 import ./seconds { Places, second }
 
 // A point in time, as the yoctoseconds that have elapsed since 1970, counting leap seconds.
@@ -11,41 +11,130 @@ pub const earliest: i128 = 730 * seconds_per_day * second
 // This is in the last second of the year 9999, or earlier by the leap seconds until then.
 pub const latest: i128 = 2_932_897 * seconds_per_day * second - 1
 
-const seconds_per_day = 86_400
+pub const seconds_per_day = 86_400
 
 // The days that have ended with a leap second, as announced by the IERS.
-const announced_days: [Str; 27] = [
+const announced_days: List<LeapDay> = [
   "1972-06-30", "1972-12-31", "1973-12-31", "1974-12-31", "1975-12-31", "1976-12-31", "1977-12-31",
   "1978-12-31", "1979-12-31", "1981-06-30", "1982-06-30", "1983-06-30", "1985-06-30", "1987-12-31",
   "1989-12-31", "1990-12-31", "1992-06-30", "1993-06-30", "1994-06-30", "1995-12-31", "1997-06-30",
   "1998-12-31", "2005-12-31", "2008-12-31", "2012-06-30", "2015-06-30", "2016-12-31",
-]
+].map(day => LeapDay(Date.parse(day) else panic("the list holds dates")))
 
 pub type LeapDay = Date
   where it.year >= 1972 and it.day == time.days_in_month(it.year, it.month),
     "must be the last day of a month, in 1972 or later"
 
 // `start` is when 23:59:60 begins.
-pub data LeapSecond { day: Date, start: i128 }
+pub data LeapSecond { day: LeapDay, start: i128 }
 
 pub fn LeapSecond.end(self) -> i128 { @start + second }
 
-// Converts between instants and UTC. Its leap seconds are in order.
+// A time as a UTC clock shows it. `second_of_day` is 86,400 during 23:59:60.
+pub data UtcTime { day: Date, second_of_day: SecondOfDay, fraction: Fraction }
+
+pub type SecondOfDay = Int where 0 <= it <= seconds_per_day
+pub type Fraction = i128 where 0 <= it < second
+
+// Converts between instants and UTC.
 pub type Calendar { pub readonly leap_seconds: List<LeapSecond> }
+  claim every later in 0..@leap_seconds.size {
+    every earlier in 0..later {
+      epoch_day(@leap_seconds[earlier].day) < epoch_day(@leap_seconds[later].day)
+    }
+  }
+  // Each starts at its day's midnight, which the earlier ones have put off.
+  claim every earlier, leap in @leap_seconds {
+    leap.start == ((epoch_day(leap.day) + 1) * seconds_per_day + earlier) * second
+  }
+
+pub spec fn Calendar.is_leap_day(self, day: Date) -> Bool {
+  any leap in @leap_seconds { leap.day == day }
+}
+
+// Whether UTC has such a time. Only a leap day has a 23:59:60.
+pub spec fn Calendar.has(self, utc: UtcTime) -> Bool {
+  utc.second_of_day < seconds_per_day or @is_leap_day(utc.day)
+}
+
+// The time since 1970: that of ordinary days, and a second for each leap day that's over.
+pub spec fn Calendar.elapsed(self, utc: UtcTime) -> Int {
+  leaps = @leap_seconds.count(leap => epoch_day(leap.day) < epoch_day(utc.day))
+  (epoch_day(utc.day) * seconds_per_day + utc.second_of_day + leaps) * second + utc.fraction
+}
 
 // Makes a calendar with the announced leap seconds, and one at the end of each of `added_days`.
 pub fn Calendar.new(added_days: [LeapDay]) -> Calendar {
-  var days = announced_days.map(day => Date.parse(day) else panic("the list holds dates"))
-  for day in added_days { days.push_unique(day) }
-  days.sort()
+  claim every day in announced_days { result.is_leap_day(day) }
+  claim every day in added_days { result.is_leap_day(day) }
+  claim every leap in result.leap_seconds {
+    announced_days.has(leap.day) or added_days.has(leap.day)
+  }
 
+  days = in_order(announced_days + added_days)
   var leap_seconds = List<LeapSecond>()
   for earlier, day in days {
+    invariant leap_seconds.size == earlier
+    invariant every at, leap in leap_seconds {
+      leap.day == days[at]
+        and leap.start == ((epoch_day(leap.day) + 1) * seconds_per_day + at) * second
+    }
+
     start = ((day.day_number() + 1) * seconds_per_day + earlier) * second
     leap_seconds.push(LeapSecond { day, start })
   }
 
+  prove every at, day in days { leap_seconds[at].day == day }
   Calendar { leap_seconds }
+}
+
+fn in_order(days: [LeapDay]) -> List<LeapDay> {
+  claim every day in days { result.has(day) }
+  claim every day in result { days.has(day) }
+  claim every later in 0..result.size {
+    every earlier in 0..later { epoch_day(result[earlier]) < epoch_day(result[later]) }
+  }
+
+  var sorted = days.sorted()
+  sorted.dedup()
+  sorted
+}
+
+// Returns none if UTC has no such time, or it's outside the range of an instant.
+pub fn Calendar.instant(self, utc: UtcTime) -> Instant? {
+  claim (result is not none) == (@has(utc) and earliest <= @elapsed(utc) <= latest)
+  claim if result is some(instant) { instant == @elapsed(utc) }
+
+  if utc.second_of_day == seconds_per_day and not @leap_seconds.any(leap => leap.day == utc.day) {
+    return none
+  }
+
+  day_number = utc.day.day_number()
+  earlier_leaps = @leap_seconds.partition_point(leap => leap.day.day_number() < day_number)
+  count = day_number * seconds_per_day + utc.second_of_day + earlier_leaps
+  Instant.of(count * second + utc.fraction)
+}
+
+pub fn Calendar.utc(self, instant: Instant) -> UtcTime {
+  claim never panics
+  claim @has(result) and @elapsed(result) == instant
+  claim (result.second_of_day == seconds_per_day)
+    == any leap in @leap_seconds { leap.start <= instant < leap.start + second }
+  claim every leap in @leap_seconds {
+    (epoch_day(result.day) <= epoch_day(leap.day)) == (instant < leap.start + second)
+  }
+
+  started = @leap_seconds.partition_point(leap => leap.start <= instant)
+  fraction = instant % second
+  if started > 0 and instant < @leap_seconds[started - 1].end() {
+    return UtcTime { day: @leap_seconds[started - 1].day, second_of_day: seconds_per_day, fraction }
+  }
+
+  count = Int(instant / second) - started
+  prove if started > 0 { epoch_day(@leap_seconds[started - 1].day) >= 0 }
+  prove 0 <= count
+  day = Date.from_day_number(count / seconds_per_day)
+  UtcTime { day, second_of_day: count % seconds_per_day, fraction }
 }
 
 // Reads a time such as 2016-12-31T23:59:60.25Z. The Z may be left out, and the T may be a space.
@@ -55,32 +144,22 @@ pub fn Calendar.parse(self, text: Str) -> Instant? {
   day = try Date.parse(whole.bytes[..10])
   second_of_day = try parse_time_of_day(whole.bytes[11..])
   fraction = if fraction_digits is some(digits) { try seconds.parse_fraction(digits) } else { 0 }
-  if second_of_day == seconds_per_day and not @leap_seconds.any(leap => leap.day == day) {
-    return none
-  }
-
-  earlier_leaps = @leap_seconds.partition_point(leap => leap.day < day)
-  elapsed = day.day_number() * seconds_per_day + second_of_day + earlier_leaps
-  Instant.of(elapsed * second + fraction)
+  @instant(UtcTime { day, second_of_day, fraction })
 }
 
 // Reads HH:MM:SS as the seconds since midnight. Only 23:59 may have a second 60.
-fn parse_time_of_day(text: [u8]) -> Int? {
+fn parse_time_of_day(text: [u8]) -> SecondOfDay? {
   if text == "23:59:60".bytes { return seconds_per_day }
   (try time.TimeOfDay.parse(text)).ms_since_midnight() / 1000
 }
 
 // Writes at least `places` decimals, and more if it takes more to be exact.
 pub fn Calendar.format(self, instant: Instant, places: Places) -> Text {
-  started = @leap_seconds.partition_point(leap => leap.start <= instant)
-  is_in_leap = started > 0 and instant < @leap_seconds[started - 1].end()
+  utc = @utc(instant)
 
-  // A leap second comes out here as a second 23:59:59.
-  count = Int(instant / second) - started
-  day = Date.from_day_number(count / seconds_per_day)
-  hour = count % seconds_per_day / 3600
-  minute = count % 3600 / 60
-  whole = if is_in_leap { 60 } else { count % 60 }
-  fraction = seconds.format(instant % second, places)
-  "{day}T{hour.zero_pad(2)}:{minute.zero_pad(2)}:{whole.zero_pad(2)}{fraction.trim_prefix("0")}Z"
+  // A leap second belongs to the last minute of its day.
+  minutes = min(utc.second_of_day, seconds_per_day - 1) / 60
+  (hour, minute, whole) = (minutes / 60, minutes % 60, utc.second_of_day - 60 * minutes)
+  fraction = seconds.format(utc.fraction, places)
+  "{utc.day}T{hour.zero_pad(2)}:{minute.zero_pad(2)}:{whole.zero_pad(2)}{fraction.trim_prefix("0")}Z"
 }
