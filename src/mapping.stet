@@ -4,6 +4,7 @@ import ./clock { SpacecraftClock, Tick }
 import ./seconds
 import ./segment { Partition, Segment, time_increases_strictly }
 import ./utc { Calendar, Instant, LeapSecond }
+import ./utc_time { seconds_per_day }
 
 pub type Mapping {
   pub readonly clock: SpacecraftClock,
@@ -114,7 +115,7 @@ pub proof fn no_segment_holds_a_leap_second(mapping: Mapping, index: Size, insta
   require index < mapping.segments.size
   require mapping.segments[index].first.time <= instant <= mapping.segments[index].last.time
 
-  claim mapping.calendar.utc(instant).second_of_day < utc.seconds_per_day
+  claim mapping.calendar.utc(instant).second_of_day < seconds_per_day
   claim every leap in mapping.calendar.leap_seconds {
     (mapping.calendar.utc(mapping.segments[index].first.time).day <= leap.day)
       == (mapping.calendar.utc(instant).day <= leap.day)

@@ -15,12 +15,77 @@ pub fn resolution(places: Places) -> Resolution {
   worth
 }
 
+// What's after the decimal point of a number of seconds.
+pub type Fraction = i128 where 0 <= it < second
+
+pub spec fn are_decimals(digits: [u8]) -> Bool {
+  1 <= digits.size <= 24 and every digit in digits { '0' <= digit <= '9' }
+}
+
+// What these digits are worth after a decimal point.
+pub spec fn fraction_of(digits: [u8]) -> Int {
+  value_of_digits(digits + repeated_byte('0', 24 - digits.size), 10)
+}
+
 // Reads the digits after a decimal point. Returns none for any other text, or over 24 digits.
-pub fn parse_fraction(digits: Str) -> i128? {
-  places = try Places.of(digits.size)
+pub fn parse_fraction(digits: [u8]) -> Fraction? {
+  claim (result is not none) == are_decimals(digits)
+  claim if result is some(fraction) { fraction == fraction_of(digits) }
+
+  if not 1 <= digits.size <= 24 { return none }
+  spec padded = digits + repeated_byte('0', 24 - digits.size)
   var count: i128 = 0
-  for digit in digits.bytes { count = count * 10 + try digit.to_digit(10) }
-  count * resolution(places)
+  for at in 0..24 {
+    invariant count == value_of_digits(padded[..at], 10)
+    invariant every earlier in 0..min(at, digits.size) { '0' <= digits[earlier] <= '9' }
+
+    count = count * 10 + if at < digits.size { try digits[at].to_digit(10) } else { 0 }
+    prove padded[..at + 1][..at] == padded[..at]
+  }
+
+  count
+}
+
+// Writes the digits after a decimal point: at least `places`, and more if it takes more to be
+// exact.
+pub fn decimals(fraction: Fraction, places: Places) -> Text {
+  claim are_decimals(result) and result.size >= places and fraction_of(result) == fraction
+
+  digits = fraction.text().pad_start(24, '0')
+  proof int_reads_back(fraction, 24)
+  proof has_few_digits(fraction, 24)
+  prove every digit in decimal(fraction) { '0' <= digit <= '9' }
+  proof digits_are_chars(decimal(fraction))
+  prove digits == zero_padded(fraction, 24)
+  prove digits.size == 24
+  prove every digit in digits.bytes { '0' <= digit <= '9' }
+  prove value_of_digits(digits, 10) == fraction
+  var shown: Int = digits.size
+  while shown > places and digits[shown - 1] == '0' {
+    invariant places <= shown <= 24
+    invariant every at in shown..24 { digits[at] == '0' }
+
+    shown -= 1
+  }
+
+  prove digits.bytes[..shown] + repeated_byte('0', 24 - shown) == digits.bytes
+  digits[..shown]
+}
+
+proof fn has_few_digits(count: Int, size: Int) {
+  require size >= 1, 0 <= count < 10.power(size)
+
+  claim decimal(count).size <= size
+
+  if count >= 10 and size > 1 { has_few_digits(count / 10, size - 1) }
+}
+
+proof fn digits_are_chars(digits: [u8]) {
+  require every digit in digits { '0' <= digit <= '9' }
+
+  claim digits.char_count() == digits.size
+
+  if digits.size > 0 { digits_are_chars(digits[..digits.size - 1]) }
 }
 
 // Reads a number of seconds with no sign or exponent, such as 12 or 0.005.
@@ -35,8 +100,5 @@ pub fn parse(text: Str) -> i128? {
 // exact.
 pub fn format(length: i128, places: Places) -> Text {
   sign = if length < 0 { "-" } else { "" }
-  digits = (length.abs() % second).text().pad_start(24, '0')
-  var shown: Int = digits.size
-  while shown > places and digits[shown - 1] == '0' { shown -= 1 }
-  "{sign}{length.abs() / second}.{digits[..shown]}"
+  "{sign}{length.abs() / second}.{decimals(length.abs() % second, places)}"
 }

@@ -1,6 +1,7 @@
 // UTC, with its leap seconds. The standard library's times leave those out.
 import time { Date, epoch_day }
 import ./seconds { Places, second }
+import ./utc_time { UtcTime, seconds_per_day }
 
 // A point in time, as the yoctoseconds that have elapsed since 1970, counting leap seconds.
 pub type Instant = i128 where earliest <= it <= latest
@@ -10,8 +11,6 @@ pub const earliest: i128 = 730 * seconds_per_day * second
 
 // This is in the last second of the year 9999, or earlier by the leap seconds until then.
 pub const latest: i128 = 2_932_897 * seconds_per_day * second - 1
-
-pub const seconds_per_day = 86_400
 
 // The days that have ended with a leap second, as announced by the IERS.
 const announced_days: List<LeapDay> = [
@@ -29,12 +28,6 @@ pub type LeapDay = Date
 pub data LeapSecond { day: LeapDay, start: i128 }
 
 pub fn LeapSecond.end(self) -> i128 { @start + second }
-
-// A time as a UTC clock shows it. `second_of_day` is 86,400 during 23:59:60.
-pub data UtcTime { day: Date, second_of_day: SecondOfDay, fraction: Fraction }
-
-pub type SecondOfDay = Int where 0 <= it <= seconds_per_day
-pub type Fraction = i128 where 0 <= it < second
 
 // Converts between instants and UTC.
 pub type Calendar { pub readonly leap_seconds: List<LeapSecond> }
@@ -61,6 +54,13 @@ pub spec fn Calendar.has(self, utc: UtcTime) -> Bool {
 pub spec fn Calendar.elapsed(self, utc: UtcTime) -> Int {
   leaps = @leap_seconds.count(leap => epoch_day(leap.day) < epoch_day(utc.day))
   (epoch_day(utc.day) * seconds_per_day + utc.second_of_day + leaps) * second + utc.fraction
+}
+
+// Whether the text is a time that UTC has, and that time is this instant.
+pub spec fn Calendar.spells(self, text: [u8], instant: Instant) -> Bool {
+  any utc: UtcTime {
+    utc_time.spells(text, utc) and @has(utc) and @elapsed(utc) == instant
+  }
 }
 
 // Makes a calendar with the announced leap seconds, and one at the end of each of `added_days`.
@@ -139,27 +139,22 @@ pub fn Calendar.utc(self, instant: Instant) -> UtcTime {
 
 // Reads a time such as 2016-12-31T23:59:60.25Z. The Z may be left out, and the T may be a space.
 pub fn Calendar.parse(self, text: Str) -> Instant? {
-  (whole, fraction_digits) = text.trim_suffix("Z").cut('.')
-  if whole.size != 19 or whole[10] is not 'T' | ' ' { return none }
-  day = try Date.parse(whole.bytes[..10])
-  second_of_day = try parse_time_of_day(whole.bytes[11..])
-  fraction = if fraction_digits is some(digits) { try seconds.parse_fraction(digits) } else { 0 }
-  @instant(UtcTime { day, second_of_day, fraction })
-}
+  claim every instant: Instant { (result == instant) == @spells(text, instant) }
 
-// Reads HH:MM:SS as the seconds since midnight. Only 23:59 may have a second 60.
-fn parse_time_of_day(text: [u8]) -> SecondOfDay? {
-  if text == "23:59:60".bytes { return seconds_per_day }
-  (try time.TimeOfDay.parse(text)).ms_since_midnight() / 1000
+  @instant(try UtcTime.parse(text))
 }
 
 // Writes at least `places` decimals, and more if it takes more to be exact.
 pub fn Calendar.format(self, instant: Instant, places: Places) -> Text {
-  utc = @utc(instant)
+  claim @spells(result, instant)
 
-  // A leap second belongs to the last minute of its day.
-  minutes = min(utc.second_of_day, seconds_per_day - 1) / 60
-  (hour, minute, whole) = (minutes / 60, minutes % 60, utc.second_of_day - 60 * minutes)
-  fraction = seconds.format(utc.fraction, places)
-  "{utc.day}T{hour.zero_pad(2)}:{minute.zero_pad(2)}:{whole.zero_pad(2)}{fraction.trim_prefix("0")}Z"
+  @utc(instant).format(places)
+}
+
+// So a table that's written is read back with the same times.
+pub proof fn times_read_back(calendar: Calendar, instant: Instant, places: Places) {
+  claim if calendar.format(instant, places) returns text
+      and calendar.parse(text) returns read_back {
+    read_back == instant
+  }
 }
