@@ -23,6 +23,8 @@ const max_screening_rounds = 3
 // Bad packets are removed first, so that the table is just what it would be without them. Any that
 // a change of drift explains are then put back.
 pub fn fit(samples: [Sample], criteria: Criteria, calendar: Calendar) -> Mapping {
+  claim result.clock == criteria.clock and result.calendar == calendar
+
   sorted = samples.sorted_by(sample => (sample.time, sample.tick))
   var kept = copy sorted
   for _ in 0..max_screening_rounds {
@@ -37,6 +39,8 @@ pub fn fit(samples: [Sample], criteria: Criteria, calendar: Calendar) -> Mapping
 }
 
 pub fn fit_as_given(samples: [Sample], criteria: Criteria, calendar: Calendar) -> Mapping {
+  claim result.clock == criteria.clock and result.calendar == calendar
+
   var mapping = Mapping(criteria.clock, calendar)
   for stretch in stretches(find_runs(samples, criteria), criteria) {
     add_stretch(edit mapping, stretch)
@@ -125,6 +129,8 @@ fn is_reset(earlier: Run, later: Run, tolerance: Tolerance, resolution: Resoluti
 }
 
 fn add_stretch(edit mapping: Mapping, take stretch: Stretch) {
+  claim mapping.clock == old mapping.clock and mapping.calendar == old mapping.calendar
+
   // Where two stretches overlap, in ticks or in time, the earlier one keeps the overlap.
   var from = utc.earliest
   if mapping.segments.last() is some(previous) {

@@ -1,6 +1,7 @@
 import random
 import ./clock
 import ./flights { Flight, instant, microsecond, tick_at, usual }
+import ./table_file
 
 fn fitted(flight: Flight) -> Mapping { fit(flight.samples, usual, Calendar([])) }
 
@@ -153,6 +154,14 @@ test "any flight gives the same table, whatever the order of its packets" (
   segments = fit(flight.samples, criteria, Calendar([])).segments
   rng.shuffle(edit flight.samples)
   expect fit(flight.samples, criteria, Calendar([])).segments == segments
+}
+
+test "any flight's table is read back as it was fitted" (events: List<Event>, seed: u64) {
+  var flight = eventful(events)
+  flight.add_noise(100, seed)
+  mapping = fitted(flight)
+  if mapping.segments.is_empty() { return }
+  expect table_file.read(table_file.write(mapping), Calendar([])).segments == mapping.segments
 }
 
 test "any samples at all give a table" (samples: List<Sample>, criteria: Criteria) {

@@ -104,6 +104,27 @@ fn read_filter(options: FitOptions) -> QualityFilter {
 }
 
 fn run_fit(options: FitOptions, calendar: Calendar) {
+  // The table is fitted to the trusted packets alone.
+  claim before layout.fit(samples, _, _) {
+    any packets.read(_, _, _, _) returned input {
+      samples == packets.trusted_samples(input.packets)
+    }
+  }
+
+  // The report judges every packet by the table that's written, and the tolerance that was asked
+  // for.
+  claim before report.rows(judged, used, tolerance) {
+    tolerance == options.tolerance.length
+      and (any packets.read(_, _, _, _) returned input { judged == input.packets })
+      and (last layout.fit returned fitted and identical(used, fitted))
+  }
+
+  claim before table_file.write(written) {
+    last layout.fit returned fitted and identical(written, fitted)
+  }
+
+  claim layout.fit.calls.size <= 1
+
   (input, report_path, out) = (options.packets.path(), options.report.path(), options.out?.path())
   for other in [input, options.filter_file?.path()] {
     refuse_same_file(report_path, other, "--report is one of the inputs")

@@ -47,6 +47,8 @@ fn drift_ppm(segment: Segment, clock: SpacecraftClock) -> Text? {
 }
 
 pub fn read(text: Str, calendar: Calendar) -> Mapping {
+  claim if succeeds { result.calendar == calendar }
+
   var sheet = Sheet(text, defining_columns)
   if not sheet.next() { fail sheet.invalid("the table has no segments") }
 
