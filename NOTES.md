@@ -29,8 +29,8 @@
    - the next packet is a stray too, or another bad packet hides it. Of two strays in a row, the one
      that the other packets bear out is kept;
    - it makes good packets look bad, and they're removed first. Rule 9 is applied before this one, so
-     that happens if it lands on a line from which they seem to leave and return. Even if the stray is
-     then removed too, their loss can move the table;
+     that happens if it lands on a line from which they seem to leave and return, or makes a side seem
+     to head along one. Even if the stray is then removed too, their loss can move the table;
    - its pass lies on one of rule 10's lines;
    - the mission is long, and it isn't a stray among just the packets near it, or thousands of others
      are more suspect.

@@ -1,5 +1,8 @@
 // Whatever the bad packets are, the table has to be the one that the good packets give.
+import arrays
 import random
+import u128 { U128 }
+import ./excursions
 import ./flights { Flight, day, microsecond, usual }
 import ./layout
 import ./mapping { Mapping }
@@ -64,20 +67,64 @@ fn Mission.flight(self) -> Flight {
   flight
 }
 
+fn without(samples: [Sample], at: Int) -> List<Sample> { samples[..at] + samples[at + 1..] }
+
+// If the packet is a stray, this returns the table that's fitted without it.
+fn table_without_stray(samples: [Sample], at: Int) -> Mapping? {
+  (previous, next) = (try samples.get(at - 1), try samples.get(at + 1))
+  mapping = fitted(without(samples, at))
+  is_stray =
+    fits(mapping, previous) and fits(mapping, next) and (try miss(mapping, samples[at])) > 10_000
+  if is_stray { mapping } else { none }
+}
+
+// Whether rule 8 of NOTES.md lets a stray count. Its other exceptions need a lone packet or a long
+// mission, which these missions don't have.
+fn is_excepted(samples: [Sample], at: Int, actual: Mapping, wanted: Mapping) -> Bool {
+  good = without(samples, at)
+  gives_better_table = fits(actual, samples[at])
+    and flaws(actual, samples) <= flaws(wanted, good)
+    and 2 * total_error(actual, samples) < total_error(wanted, good)
+  outlasts_another_stray = [at - 1, at + 1].any(
+    other => not fits(actual, samples[other]) and table_without_stray(samples, other) is not none
+  )
+
+  // Rule 9 removes good packets that it would keep without the stray.
+  (kept_with, kept_without) =
+    (excursions.remove(samples, usual, Calendar([])), excursions.remove(good, usual, Calendar([])))
+  makes_others_look_bad = kept_without.any(sample => not kept_with.has(sample))
+
+  gives_better_table or outlasts_another_stray or makes_others_look_bad
+}
+
+// A table is simpler if it has fewer segments, gaps and outliers. An outlier counts double.
+fn flaws(mapping: Mapping, samples: [Sample]) -> Int {
+  segments = mapping.segments[..]
+  gaps =
+    segments.count(segment => mapping.convert(1, U128 { low: segment.last.tick.low + 1 }) is none)
+  segments.size + gaps + 2 * samples.count(sample => not fits(mapping, sample))
+}
+
+fn total_error(mapping: Mapping, samples: [Sample]) -> i128 {
+  samples
+    .filter(sample => fits(mapping, sample))
+    .filter_map(
+      sample => mapping.convert(1, sample.tick).map(found => (found.time - sample.time).abs())
+    )
+    .sum()
+}
+
 // Spoils each packet in turn by this many microseconds.
-fn expect_no_stray_to_count(good: Flight, error: Int) {
+fn expect_no_stray_to_count(good: Flight, error: Int, has_exceptions: Bool = false) {
   for at in 1..good.samples.size - 1 {
     var flight = good
     flight.delay(at, error)
     samples = flight.samples
-    wanted = fitted(samples[..at] + samples[at + 1..])
-    is_stray = fits(wanted, samples[at - 1])
-      and fits(wanted, samples[at + 1])
-      and miss(wanted, samples[at]) is some(off)
-      and off > 10_000
-    if not is_stray { continue }
-
+    wanted = table_without_stray(samples, at) else continue
     actual = fitted(samples)
+    is_unmoved = actual.segments == wanted.segments
+    if has_exceptions and not is_unmoved and is_excepted(samples, at, actual, wanted) { continue }
+
     expect not fits(actual, samples[at])
     expect_same_times(actual, wanted)
   }
@@ -88,7 +135,40 @@ test "a stray is an outlier wherever it falls, and doesn't move the table" (
   error: StrayError,
   is_early: Bool,
 ) {
-  expect_no_stray_to_count(mission.flight(), if is_early { -error } else { error })
+  expect_no_stray_to_count(
+    mission.flight(),
+    if is_early { -error } else { error },
+    has_exceptions: true,
+  )
+}
+
+// About one stray in 80,000 needs an exception. This keeps a change from making them common.
+test "in ordinary missions, no stray needs an exception" {
+  var rng = random.new(u64(each(0..40)))
+  mission = Mission {
+    sizes: arrays.map([0; 8], _ => PassSize(3 + rng.below(6))),
+    change_after: 1 + rng.below(5),
+    change_ppm: i8(rng.below(61) - 30),
+    aging: rng.below(11),
+    noise: rng.below(51),
+    seed: u64(rng.below(1 << 32)),
+  }
+
+  expect_no_stray_to_count(mission.flight(), (10_500 << rng.below(9)) * [1, -1][rng.below(2)])
+}
+
+// Long runs found these. In each, a stray lands on a line that the change of drift gives.
+test "a stray that counts is one of the rule's exceptions" {
+  base = Mission { sizes: [3; 8], change_after: 1, change_ppm: 1, aging: 0, noise: 0, seed: 0 }
+  late = Mission { ..base, change_after: 5, change_ppm: -3, aging: 5, noise: 8, seed: 44 }
+  (mission, error) = each(
+    (Mission { ..base, sizes: [4, 3, 3, 3, 3, 3, 3, 3], change_ppm: 2, aging: 1 }, 42_116),
+    (Mission { ..base, sizes: [3, 7, 3, 3, 3, 6, 3, 8], aging: 7 }, 20_731),
+    (Mission { ..base, sizes: [6, 3, 7, 3, 3, 6, 3, 3], change_ppm: 4, aging: 10 }, -297_473),
+    (Mission { ..base, sizes: [3, 6, 3, 8, 3, 8, 3, 3], aging: 10 }, -14_212),
+    (Mission { ..late, sizes: [3, 3, 3, 3, 3, 3, 5, 3] }, 128_957),
+  )
+  expect_no_stray_to_count(mission.flight(), error, has_exceptions: true)
 }
 
 test "a bad packet doesn't get the good one beside it removed in its place" {
