@@ -249,6 +249,15 @@ test "packets that leave a line and return are outliers, and leave no gap" (
   expect good.all(sample => fits(actual, sample)) and not bad.any(sample => fits(actual, sample))
 }
 
+test "a scattered burst isn't taken for a jump" {
+  var flight = Flight()
+  flight.slow_ppm = 3
+  for size in [7, 3, 3, 1, 1, 1, 3, 7, 3, 1] { flight.send_pass(size) }
+  wanted = fitted(flight.samples[..12] + flight.samples[18..])
+  for at in 12..18 { flight.delay(at, 2400 * [1, -2, 3][at % 3]) }
+  expect fitted(flight.samples).segments == wanted.segments
+}
+
 test "a good packet that looks bad beside a burst still counts as on the line" {
   var flight = Flight()
   for size in [5, 3, 1, 1, 1, 1, 1, 1, 1] { flight.send_pass(size) }

@@ -21,20 +21,18 @@ fn Search.middle(self, pass: Pass) -> Sample { @samples[pass.good[pass.good.size
 type Survey { passes: List<Pass>, noise: F64 }
 
 fn Search.survey(self, runs: [Run]) -> Survey {
-  Survey { passes: @passes(runs), noise: neighbors.noise(@samples) }
-}
-
-fn Search.passes(self, runs: [Run]) -> List<Pass> {
   var in_run = List.filled(@samples.size, false)
   for run in runs {
     for member in run.members { in_run[member] = true }
   }
 
-  pass_ranges(@samples).map(((from, to)) => {
+  passes = pass_ranges(@samples).map(((from, to)) => {
     held = positions(from, to).filter(at => in_run[at])
     good = if held.is_empty() { positions(from, to) } else { held }
     Pass { from, to, good, is_held: held.size == to - from }
   })
+
+  Survey { passes, noise: neighbors.noise(@samples) }
 }
 
 // Where each pass starts and ends. The samples are in the order they were sent.

@@ -287,6 +287,10 @@ test "the table follows the lines in some hard missions" {
       },
       [72, 72, 8, 24, 24, 24, 24, 24, 24, 24],
     ),
+    (
+      Mission { ..base, sizes: [:one; 10], share: 4, change: :usual, aging: -8 },
+      [24, 24, 24, 72, 8, 72, 72, 8, 24, 24],
+    ),
   )
   flight = mission.flight(hours)
   passes = mission.passes(flight)

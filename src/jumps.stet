@@ -3,7 +3,8 @@
 part of runs
 
 fn Search.break_at_jumps(self, take runs: List<Run>) -> List<Run> {
-  passes = @passes(runs)
+  survey = @survey(runs)
+  passes = survey.passes[..]
   var reached = List<Run>(), ahead = runs
   ahead.reverse()
   for next in 1..passes.size {
@@ -12,13 +13,24 @@ fn Search.break_at_jumps(self, take runs: List<Run>) -> List<Run> {
     if not is_jump(@samples_at(before), @samples_at(after), F64(@criteria.tolerance)) { continue }
 
     move_runs(edit ahead, edit reached, until: after[0])
-    if reached.last() is some(last) and last.end() > after[0] {
-      across = reached.pop() else panic("it has a last run")
-      reached.push(@part_beside_jump(across, 0, after[0], before))
-      ahead.push(@part_beside_jump(across, after[0], @samples.size, after))
+    if reached.last() is some(across) and across.end() > after[0] {
+      earlier = @part(across, 0, after[0]) else panic("it starts before the gap")
+      later = @part(across, after[0], @samples.size) else panic("it ends after the gap")
+
+      // Bad packets can look like a jump. That's what they are if the run passes over them, and has
+      // more than one pass on each side.
+      passes_over = earlier.end() <= before[before.size - 1] or later.start() > after[0]
+      if passes_over and [earlier, later].all(part => pass_ranges(part.samples).size > 1) {
+        continue
+      }
+
+      _ = reached.pop()
+      keeps_line = @is_in_change(survey, next)
+      reached.push(if keeps_line { earlier } else { @untilted(earlier, before) })
+      ahead.push(if keeps_line { later } else { @untilted(later, after) })
     }
 
-    if edit ahead.last() is some(later) { later.follows_jump = true }
+    if edit ahead.last() is some(run) { run.follows_jump = true }
   }
 
   move_runs(edit ahead, edit reached, until: @samples.size)
@@ -58,10 +70,17 @@ fn worst_error(samples: [Sample], chord: Chord) -> F64 {
 
 fn duration(samples: [Sample]) -> F64 { F64(samples[samples.size - 1].time - samples[0].time) }
 
-// What a run has in `from..to`. The jump has tilted its line, so it takes that of the passes on its
-// own `side`, if that holds it.
-fn Search.part_beside_jump(self, run: Run, from: Int, to: Int, side: [Int]) -> Run {
-  part = @part(run, from, to) else panic("the run has samples on both sides")
+// Whether the gap before the pass at `next` is among the six passes of a change of drift. The line
+// across it is then needed in that change's gap.
+fn Search.is_in_change(self, survey: Survey, next: Int) -> Bool {
+  from = max(next - side_passes + 1, side_passes)
+  to = min(next + side_passes, survey.passes.size - side_passes + 1)
+  from < to and positions(from, to).any(other => @change(survey, other) is not none)
+}
+
+// A jump tilts the line across it. So a part of that run takes the line of the passes on its own
+// `side`, if that holds it.
+fn Search.untilted(self, take part: Run, side: [Int]) -> Run {
   line = @run(side)?.line else return part
   is_in_side = side[0] <= part.start() and part.end() <= side[side.size - 1] + 1
   if is_in_side and part.members.all(at => @holds(line, at)) { Run { ..part, line } } else { part }
