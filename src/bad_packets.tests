@@ -249,6 +249,17 @@ test "packets that leave a line and return are outliers, and leave no gap" (
   expect good.all(sample => fits(actual, sample)) and not bad.any(sample => fits(actual, sample))
 }
 
+test "six late passes aren't a change of drift because noise makes their lines cross" {
+  var flight = Flight()
+  flight.slow_ppm = 3
+  for size in [11, 12, 1, 2, 2, 1, 2, 1, 11, 11] { flight.send_pass(size) }
+  flight.add_noise(1, u64(each(15..25)))
+  wanted = fitted(flight.samples[..22] + flight.samples[32..])
+  late = each(4997, 50_000)
+  for at in 22..32 { flight.delay(at, late) }
+  expect fitted(flight.samples).segments == wanted.segments
+}
+
 test "a scattered burst isn't taken for a jump" {
   var flight = Flight()
   flight.slow_ppm = 3

@@ -184,6 +184,12 @@ fn removed_passes(samples: [Sample], kept: [Sample]) -> Set<Sample> {
 fn Search.could_be_excursion(self, change: Change, kept: [Sample], removed: Set<Sample>) -> Bool {
   limit = 5 * @criteria.tolerance
   both = @run(change.before.members + change.after.members) else return false
+
+  // Noise can make the two halves of a long late burst cross.
+  if both.is_within(@criteria.tolerance) and both.samples.all(sample => removed.has(sample)) {
+    return true
+  }
+
   both.is_within(limit) and both.samples.filter(sample => removed.has(sample)).all(sample => {
     next = kept.partition_point(other => other.time < sample.time)
     0 < next < kept.size and is_straight(kept[next - 1], sample, kept[next], F64(limit))
