@@ -291,6 +291,16 @@ test "the table follows the lines in some hard missions" {
       Mission { ..base, sizes: [:one; 10], share: 4, change: :usual, aging: -8 },
       [24, 24, 24, 72, 8, 72, 72, 8, 24, 24],
     ),
+    (
+      Mission {
+        ..early,
+        sizes: [:one, :one, :one, :one, :three, :one, :one, :one, :one, :one],
+        share: 100,
+        change: :large,
+        aging: -7,
+      },
+      [24, 24, 24, 24, 72, 24, 24, 24, 24, 24],
+    ),
   )
   flight = mission.flight(hours)
   passes = mission.passes(flight)

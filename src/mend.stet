@@ -16,7 +16,7 @@ fn Search.mend(self, take runs: List<Run>) -> List<Run> {
     if @is_plain(reached, around) { continue }
     change = @change(survey, next) else continue
     move_runs(edit ahead, edit reached, until: change.after.end())
-    if not @needs_mending(reached, change) { continue }
+    if not @needs_mending(reached, change) or @drops_good_packet(change, survey, next) { continue }
 
     // An earlier change keeps its gap, and the first packet after that.
     if @undone_by(change.before, survey, next)?.after.start() is some(kept)
@@ -68,6 +68,21 @@ fn Search.needs_mending(self, runs: [Run], change: Change) -> Bool {
   is_right = @follows(runs, change)
     and change.beside.all(at => run_around(runs, at) is some(run) and @holds(run.line, at))
   not (is_right or @hides_jump(runs, change))
+}
+
+// If the drift changed just before a pass, the start of it is still on the old line. So the change
+// can also seem to come after the pass, with its last packet bad.
+fn Search.drops_good_packet(self, change: Change, survey: Survey, next: Int) -> Bool {
+  pass = survey.passes[next - 1]
+  next > side_passes
+    and not change.before.has_all(pass)
+    and @change(survey, next - 1) is some(earlier)
+    and earlier.before.has_all(survey.passes[next - 2])
+    and earlier.after.has_all(pass)
+}
+
+fn Run.has_all(self, pass: Pass) -> Bool {
+  @members.count(at => pass.from <= at < pass.to) == pass.to - pass.from
 }
 
 // Two passes that are close together lie on a line with almost any that's far off, even beyond a
