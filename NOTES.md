@@ -53,7 +53,7 @@
     crossing, and of the later one after it. No good packet of the two passes beside the gap is an
     outlier. Where the packets can be read either way, the other reading may be taken:
     - a slight change may be one line, with noise or with packets that leave it and return (rule 9);
-    - an outermost pass of the six may be bad packets, by rule 8 or 9;
+    - an outermost pass of the six may be bad packets, as a stray or for leaving a line and returning;
     - a jump among the six passes stays if its gap is over four times as long as this one.
 11. If three passes in a row lie on one line within the tolerance, the next three lie on another, and
     the lines are over eight tolerances apart all through the gap between them, then the clock jumped,

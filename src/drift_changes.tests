@@ -53,7 +53,7 @@ fn expect_to_follow(samples: [Sample], passes: [List<Point>]) {
   // An outermost pass can meet a rule about bad packets too. Then it's only those rules that may
   // keep the table from the lines.
   var mapping = fitted(samples)
-  if [passes[0], passes[5]].any(pass => not pass.any(packet => is_within(mapping, packet, 2000))) {
+  if [passes[0], passes[5]].any(pass => not pass.any(packet => is_within(mapping, packet, 1001))) {
     mapping = layout.fit_as_given(samples, usual, Calendar([]))
   }
 
@@ -300,6 +300,17 @@ test "the table follows the lines in some hard missions" {
         aging: -7,
       },
       [24, 24, 24, 24, 72, 24, 24, 24, 24, 24],
+    ),
+    (
+      Mission {
+        ..base,
+        sizes: [:two, :several, :two, :many, :one, :one, :one, :one, :one, :several],
+        changed: 3,
+        share: 3,
+        change: :faster,
+        aging: 3,
+      },
+      [8, 72, 72, 24, 72, 24, 72, 8, 24, 24],
     ),
   )
   flight = mission.flight(hours)
