@@ -2,8 +2,7 @@
 // the last pass before a jump can take in the first one after it, and cover the gap.
 part of runs
 
-fn Search.break_at_jumps(self, take runs: List<Run>) -> List<Run> {
-  survey = @survey(runs)
+fn Search.break_at_jumps(self, take runs: List<Run>, survey: Survey) -> List<Run> {
   passes = survey.passes[..]
   var reached = List<Run>(), ahead = runs
   ahead.reverse()

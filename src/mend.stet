@@ -3,8 +3,7 @@
 part of runs
 
 // Runs that already follow a change are left alone, since a longer run has the better line.
-fn Search.mend(self, take runs: List<Run>) -> List<Run> {
-  survey = @survey(runs)
+fn Search.mend(self, take runs: List<Run>, survey: Survey) -> List<Run> {
   passes = survey.passes[..]
 
   // Runs are moved over as they're needed, so that mending never shifts a long list.

@@ -73,7 +73,9 @@ pub fn find_runs(samples: [Sample], criteria: Criteria) -> List<Run> {
     search.add_run(edit runs, run)
   }
 
-  search.break_at_jumps(search.mend(search.refine(runs)))
+  refined = search.refine(runs)
+  survey = search.survey(refined)
+  search.break_at_jumps(search.mend(refined, survey), survey)
 }
 
 fn Search.holds(self, line: Line, at: Int) -> Bool { line.holds(@samples[at], @criteria.tolerance) }
