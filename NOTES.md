@@ -59,7 +59,8 @@
     the lines are over eight tolerances apart all through the gap between them, then the clock jumped,
     and no tick in the gap gets a time. That's for evenly spaced passes. In general it takes
     6 + 4 × gap ÷ side tolerances, where the side is the shorter time that three of the passes span.
-    Rules 8 and 9 come first, and a pass that they remove doesn't count.
+    Rules 8 and 9 come first, so it needn't hold if one of the six passes can be read as bad packets, and
+    is listed as outliers.
 
 ## Other rules
 

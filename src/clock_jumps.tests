@@ -105,16 +105,25 @@ fn Mission.is_covered(self, mapping: Mapping, flight: Flight) -> Bool {
   covers_gap_before(mapping, flight, @start(@jumped))
 }
 
-// Short passes beside a jump can also be read as bad packets that leave a line and return. If one
-// of the six passes is removed, it's only the rules about bad packets that may cover the jump.
+// Whether every packet of a pass is an outlier.
+fn Mission.misses(self, pass: Int, mapping: Mapping, flight: Flight) -> Bool {
+  not flight.samples[@start(pass)..@start(pass + 1)].any(sample => fits(mapping, sample))
+}
+
+// Short passes beside a jump can also be read as bad packets that leave a line and return, and the
+// rules about those come first. Even with no packet removed, a run may pass over the nearest pass.
 fn Mission.expect_gap(self, flight: Flight) {
-  expect not @is_covered(layout.fit_as_given(flight.samples, usual, Calendar([])), flight)
-  mapping = fitted(flight)
-  if not @is_covered(mapping, flight) { return }
-  expect [-3, -2, -1, 0, 1, 2].any(offset => {
-    pass = flight.samples[@start(@jumped + offset)..@start(@jumped + offset + 1)]
-    not pass.any(sample => fits(mapping, sample))
-  })
+  for (mapping, reach) in [
+    (fitted(flight), 3),
+    (layout.fit_as_given(flight.samples, usual, Calendar([])), 1),
+  ] {
+    var is_excepted = false
+    for pass in @jumped - reach..@jumped + reach {
+      if @misses(pass, mapping, flight) { is_excepted = true }
+    }
+
+    expect is_excepted or not @is_covered(mapping, flight)
+  }
 }
 
 // Three daily passes still lie on a line, and aging takes up to 4 ms from the jump between two.
@@ -143,6 +152,20 @@ test "with uneven passes, no tick across a jump gets a time" (
   aging: SlowAging,
 ) {
   mission.expect_gap(mission.flight(silences.map(silence => silence.hours), aging, least: 28_000))
+}
+
+// A long run found this. The lone packet before the jump is off a line through four other passes.
+test "a jump that's covered is one of the rule's exceptions" {
+  mission = Mission {
+    sizes: [:many, :many, :one, :two, :three, :two, :one, :one, :one, :several, :one, :two],
+    jumped: 3,
+    excess: 0,
+    is_early: false,
+    noise: 2,
+    seed: 0,
+  }
+
+  mission.expect_gap(mission.flight([8, 72, 72, 8] + [24; 8], aging: 3, least: 28_000))
 }
 
 test "a jump is found although the passes beside it are in no run" {
