@@ -42,13 +42,36 @@ fn is_within(mapping: Mapping, wanted: Point, limit: F64) -> Bool {
     and (point(Sample { tick, time: found.time }).late - wanted.late).abs() <= limit
 }
 
-// Checks the gap in the middle of six passes, if they meet the rule.
-fn expect_to_follow(samples: [Sample], passes: [List<Point>]) {
-  (some(before), some(after)) =
-    (line_through(passes[..3].flatten()), line_through(passes[3..].flatten())) else return
-  (first, last) = (passes[2][passes[2].size - 1].tick, passes[3][0].tick)
+// Two lines that cross in the gap from `first` to `last`.
+data Corner { before: Straight, after: Straight, first: F64, crossing: F64, last: F64 }
+
+fn corner_between(earlier: [Point], later: [Point]) -> Corner? {
+  (before, after) = (try line_through(earlier), try line_through(later))
+  (first, last) = (earlier[earlier.size - 1].tick, later[0].tick)
   (opening, closing) = (before.at(first) - after.at(first), before.at(last) - after.at(last))
-  if opening * closing >= 0 { return }
+  if opening * closing >= 0 { return none }
+  crossing = first + (last - first) * opening / (opening - closing)
+  Corner { before, after, first, crossing, last }
+}
+
+// Lines are furthest apart where one of them ends, and that's where a gap would start.
+fn follows(mapping: Mapping, corner: Corner) -> Bool {
+  ends = mapping.segments.flat_map(segment => {
+    end = F64(segment.last.tick.low)
+    [end, end + 1]
+  })
+
+  inside = ends.filter(end => corner.first < end < corner.last)
+  (inside + [corner.first, corner.crossing, corner.last]).all(tick => {
+    line = if tick <= corner.crossing { corner.before } else { corner.after }
+    is_within(mapping, Point { tick, late: line.at(tick) }, 5000)
+  })
+}
+
+// Checks the gap in the middle of six passes, if they meet the rule. The table may follow one of
+// the `other_corners` instead.
+fn expect_to_follow(samples: [Sample], passes: [List<Point>], other_corners: [Corner] = []) {
+  corner = corner_between(passes[..3].flatten(), passes[3..].flatten()) else return
 
   // An outermost pass can meet a rule about bad packets too. Then it's only those rules that may
   // keep the table from the lines.
@@ -57,17 +80,7 @@ fn expect_to_follow(samples: [Sample], passes: [List<Point>]) {
     mapping = layout.fit_as_given(samples, usual, Calendar([]))
   }
 
-  // Lines are furthest apart where one of them ends, and that's where a gap would start.
-  crossing = first + (last - first) * opening / (opening - closing)
-  ends = mapping.segments.flat_map(segment => {
-    end = F64(segment.last.tick.low)
-    [end, end + 1]
-  })
-
-  for tick in ends.filter(end => first < end < last) + [first, crossing, last] {
-    line = if tick <= crossing { before } else { after }
-    expect is_within(mapping, Point { tick, late: line.at(tick) }, 5000)
-  }
+  expect follows(mapping, corner) or other_corners.any(other => follows(mapping, other))
 
   // A change this slight can also be read as bad packets that leave one line and return.
   if line_through(passes.flatten(), limit: 5000) is none {
@@ -145,13 +158,52 @@ table Silence | hours: Int {
   weekend     | 72
 }
 
+// A side may have more than three passes while they span under a third of the gap before `next`.
+fn corners_of_longer_sides(passes: [List<Point>], next: Int) -> List<Corner> {
+  gap = span(passes[next - 1].last_items(1) + passes[next].first_items(1))
+  var corners = List<Corner>()
+  for from in reverse 0..=next - 3 {
+    for to in next + 3..=passes.size {
+      (earlier, later) = (passes[from..next].flatten(), passes[next..to].flatten())
+      if corner_between(earlier, later) is some(corner) { corners.push(corner) }
+      if 3 * span(later) >= gap { break }
+    }
+
+    if 3 * span(passes[from..next].flatten()) >= gap { break }
+  }
+
+  corners
+}
+
+fn span(points: [Point]) -> F64 { points[points.size - 1].tick - points[0].tick }
+
+fn Mission.expect_uneven_to_follow(self, hours: [Int]) {
+  flight = @flight(hours)
+  passes = @passes(flight)
+  others = corners_of_longer_sides(passes, @changed)
+  expect_to_follow(flight.samples, passes[@changed - 3..@changed + 3], others)
+}
+
 test "with uneven passes, the table follows the lines across a change of drift" (
   mission: Mission,
   silences: [Silence; 10],
 ) {
-  flight = mission.flight(silences.map(silence => silence.hours))
-  passes = mission.passes(flight)
-  expect_to_follow(flight.samples, passes[mission.changed - 3..mission.changed + 3])
+  mission.expect_uneven_to_follow(silences.map(silence => silence.hours))
+}
+
+// With so few packets, the aging and the change pass for noise.
+test "three close passes may need a fourth to cross a long gap" {
+  mission = Mission {
+    sizes: [:one; 10],
+    changed: 4,
+    share: 0,
+    change: :usual,
+    aging: 12,
+    noise: 0,
+    seed: 0,
+  }
+
+  mission.expect_uneven_to_follow([24, 24, 24, 72, 8, 8, 72, 72, 24, 24])
 }
 
 // These are the ticket's missions, with the change anywhere in a gap.
