@@ -45,8 +45,8 @@ fn is_within(mapping: Mapping, wanted: Point, limit: F64) -> Bool {
 // Two lines that cross in the gap from `first` to `last`.
 data Corner { before: Straight, after: Straight, first: F64, crossing: F64, last: F64 }
 
-fn corner_between(earlier: [Point], later: [Point]) -> Corner? {
-  (before, after) = (try line_through(earlier), try line_through(later))
+fn corner_between(earlier: [Point], later: [Point], limit: F64 = 1000) -> Corner? {
+  (before, after) = (try line_through(earlier, limit), try line_through(later, limit))
   (first, last) = (earlier[earlier.size - 1].tick, later[0].tick)
   (opening, closing) = (before.at(first) - after.at(first), before.at(last) - after.at(last))
   if opening * closing >= 0 { return none }
@@ -159,13 +159,14 @@ table Silence | hours: Int {
 }
 
 // A side may have more than three passes while they span under a third of the gap before `next`.
+// Some line may hold them all although least squares misses one by up to twice the tolerance.
 fn corners_of_longer_sides(passes: [List<Point>], next: Int) -> List<Corner> {
   gap = span(passes[next - 1].last_items(1) + passes[next].first_items(1))
   var corners = List<Corner>()
   for from in reverse 0..=next - 3 {
     for to in next + 3..=passes.size {
       (earlier, later) = (passes[from..next].flatten(), passes[next..to].flatten())
-      if corner_between(earlier, later) is some(corner) { corners.push(corner) }
+      if corner_between(earlier, later, limit: 2000) is some(corner) { corners.push(corner) }
       if 3 * span(later) >= gap { break }
     }
 
@@ -204,6 +205,8 @@ test "three close passes may need a fourth to cross a long gap" {
   }
 
   mission.expect_uneven_to_follow([24, 24, 24, 72, 8, 8, 72, 72, 24, 24])
+  slight = Mission { ..mission, changed: 5, change: :slight, aging: 21 }
+  slight.expect_uneven_to_follow([24, 24, 24, 24, 72, 8, 8, 72, 24, 24])
 }
 
 // These are the ticket's missions, with the change anywhere in a gap.
