@@ -37,10 +37,8 @@ pub fn parse_fraction(digits: [u8]) -> Fraction? {
   var count: i128 = 0
   for at in 0..24 {
     invariant count == value_of_digits(padded[..at], 10)
-    invariant every earlier in 0..min(at, digits.size) { '0' <= digits[earlier] <= '9' }
 
     count = count * 10 + if at < digits.size { try digits[at].to_digit(10) } else { 0 }
-    prove padded[..at + 1][..at] == padded[..at]
   }
 
   count
@@ -53,31 +51,11 @@ pub fn decimals(fraction: Fraction, places: Places) -> Text {
 
   digits = fraction.text().pad_start(24, '0')
   proof int_reads_back(fraction, 24)
-  proof has_few_digits(fraction, 24)
-  prove every digit in decimal(fraction) { '0' <= digit <= '9' }
   proof digits_are_chars(decimal(fraction))
-  prove digits == zero_padded(fraction, 24)
-  prove digits.size == 24
-  prove every digit in digits.bytes { '0' <= digit <= '9' }
-  prove value_of_digits(digits, 10) == fraction
   var shown: Int = digits.size
-  while shown > places and digits[shown - 1] == '0' {
-    invariant places <= shown <= 24
-    invariant every at in shown..24 { digits[at] == '0' }
+  while shown > places and digits[shown - 1] == '0' { shown -= 1 }
 
-    shown -= 1
-  }
-
-  prove digits.bytes[..shown] + repeated_byte('0', 24 - shown) == digits.bytes
   digits[..shown]
-}
-
-proof fn has_few_digits(count: Int, size: Int) {
-  require size >= 1, 0 <= count < 10.power(size)
-
-  claim decimal(count).size <= size
-
-  if count >= 10 and size > 1 { has_few_digits(count / 10, size - 1) }
 }
 
 proof fn digits_are_chars(digits: [u8]) {

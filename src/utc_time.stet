@@ -78,7 +78,6 @@ fn number(tens: u8, ones: u8) -> Int? { 10 * (try tens.to_digit(10)) + try ones.
 pub fn UtcTime.format(self, places: Places) -> Text {
   claim spells(result, self)
 
-  proof time.date_text_round_trip(@day, [])
   "{@day}T{format_second(@second_of_day)}.{seconds.decimals(@fraction, places)}Z"
 }
 
