@@ -43,7 +43,8 @@ straight line between them. A segment starts at a leap second, or where three pa
 **A sudden change of drift** between passes is found if the three passes before it lie on one line,
 within the tolerance, the three after it lie on another, and the lines cross in the gap. Times in the
 gap then follow the earlier line up to the crossing and the later one after it, to within five
-tolerances. A silence of over 45 minutes ends a pass.
+tolerances. A silence of over 45 minutes ends a pass. Beside a long gap, three passes that are close
+together and seem noisy may be fitted with more, and the table then follows that line.
 
 With fewer than three such passes on a side, the packets may not settle where the drift changed. That's
 so near the start or end of the data, near a jump or another change, and if the clock ages too fast for
@@ -106,24 +107,44 @@ and 3 if output couldn't be written. Outliers aren't an error.
 
 ## How sure it is
 
-**Proved:**
+**Proved,** for every run that doesn't crash:
 - A reading's tick is exactly `coarse × subticks + fine`.
-- A segment gives each of its ticks the time on the exact line between its ends, to within half of
-  the last decimal.
+- A segment keeps the ends that it was made from, and gives each of its ticks the time on the exact line
+  between them, to within half a step. That a step is the last decimal is only tested.
 - In one partition, a later tick gets a strictly later time, even after that rounding and across
   segments.
 - A tick gets a time exactly when a segment of its partition covers it.
-- The report has a row for every packet, and each that passed the filter is marked `fit` or `outlier`.
-  One that's marked `fit` is covered by the segment that its row names, and is within the tolerance.
+- The tool knows a leap second at the end of each day that's built in or given, and no others.
+- A UTC time is read exactly when it's well formed, exists and is in range, and as the time that has
+  elapsed with those leap seconds. Every time is written exactly, and reads back the same. So `:60` is
+  read and written only in a leap second.
+- The table is fitted to the packets that passed the filter, and no others. The report judges every
+  packet by the table that's written, with the tolerance that was given.
+- The report has a row for every packet, with that packet's line, tick and time. One that passed the
+  filter is marked `fit` exactly when some segment gives its tick a time within the tolerance, and its
+  row then names that segment. Otherwise it's an `outlier`.
+- A packet has an exact residual if it's `fit`, or if its tick is covered in the partition that's nearest
+  in time.
 
-**Checked on every run,** by a check that's proved to let nothing else through: a table's segments
-cover increasing ranges of ticks and times that never overlap, and none contains a leap second that
-the tool knows. That goes for a table that's read from a file, too.
+**Checked on every run:** a table's segments cover increasing ranges of ticks and times that never
+overlap, and their times rise by a step or more with each tick. None contains a leap second that the
+tool knows, so none has a `23:59:60` or runs on past the end of such a day. The check is proved to
+accept just the segments that keep these rules. `convert` refuses a table that fails it. `fit` would
+crash, and it's only tested that it never does.
 
-**Only tested:** the list of leap seconds; reading and writing CSV and UTC; the filter, and that
-rejected packets don't affect the table; and the fitting itself, which is the choice of lines,
-boundaries, resets and outliers, and of the partition that a packet is measured in. test/mission.py
-checks a three-year mission against its true times, src/bad_packets.tests spoils drawn missions and
-compares their tables with the good packets', and src/drift_changes.tests checks the times across
-drawn changes of drift. A million packets took 5 to 15 s and up to 350 MB, or about a minute when
-over a quarter were outliers, as with a tolerance below their noise.
+**Only tested:**
+- that the built-in leap days are those of the IERS;
+- reading and writing CSV, which includes putting the proved values in the right cells, and reading
+  light times and the tolerance;
+- which packets the filter passes;
+- the residual of a packet that no segment covers;
+- the fitting itself, which is the choice of lines, boundaries, resets, jumps and bad packets. The proofs
+  would allow a table with no segments, or one that's wrong between its packets.
+
+test/mission.py checks a three-year mission against its true times. src/bad_packets.tests spoils drawn
+missions and compares their tables with the good packets', src/drift_changes.tests checks the times
+across drawn changes of drift, and src/clock_jumps.tests checks that drawn jumps leave gaps. Each allows
+the exceptions that NOTES.md lists.
+
+A million packets took 5 to 15 s and up to 350 MB, or about a minute when over a quarter were outliers,
+as with a tolerance below their noise.
