@@ -1,5 +1,4 @@
 // Whatever the bad packets are, the table has to be the one that the good packets give.
-import arrays
 import random
 import u128 { U128 }
 import ./excursions
@@ -145,8 +144,10 @@ test "a stray is an outlier wherever it falls, and doesn't move the table" (
 // About one stray in 80,000 needs an exception. This keeps a change from making them common.
 test "in ordinary missions, no stray needs an exception" {
   var rng = random.new(u64(each(0..40)))
+  var sizes: [PassSize; 8] = [3; 8]
+  for edit size in sizes { size = 3 + rng.below(6) }
   mission = Mission {
-    sizes: arrays.map([0; 8], _ => PassSize(3 + rng.below(6))),
+    sizes,
     change_after: 1 + rng.below(5),
     change_ppm: i8(rng.below(61) - 30),
     aging: rng.below(11),
