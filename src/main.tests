@@ -405,3 +405,33 @@ test "short passes beside an aging clock's jump don't cover it" with scenarios {
     }
   })
 }
+
+// Packets from a clock that keeps perfect time. Each has the seconds since the first, and a
+// reading.
+fn packets_at(readings: [(Int, Int)]) -> Text {
+  var csv = "coarse,fine,received\n"
+  for (elapsed, coarse) in readings {
+    time = instant("2020-03-01T00:00:00Z") + elapsed * 1_000_000 * microsecond
+    csv.add("{coarse},0,{Calendar([]).format(time, 1)}\n")
+  }
+
+  csv
+}
+
+test "a clock that's set back over a few packets starts a partition" with scenarios {
+  input =
+    packets_at(List.filled_by(20, at => (60 * at, 60 * at + if at < 10 { 1000 } else { 850 })))
+  with_tool(() => expect_fit(input, "2 segments; packets: 20 fit, 0 outlier", [
+    "1,1,256,1000,0,2020-03-01T00:00:00.000000000Z,1540,0,2020-03-01T00:09:00.000000000Z,0.000000",
+    "2,2,256,1450,0,2020-03-01T00:10:00.000000000Z,1990,0,2020-03-01T00:19:00.000000000Z,0.000000",
+  ]))
+}
+
+test "the last packet before a reset fits, although its reading comes round again" with scenarios {
+  before = List.filled_by(5, at => (at * day, 1000 + at * day))
+  after = List.filled_by(7, at => (4 * day + 60 + at * day, at * day))
+  with_tool(() => expect_fit(packets_at(before + after), "2 segments; packets: 12 fit, 0 outlier", [
+    "1,1,256,1000,0,2020-03-01T00:00:00.000000000Z,346600,0,2020-03-05T00:00:00.000000000Z,0.000000",
+    "2,2,256,0,0,2020-03-05T00:01:00.000000000Z,518400,0,2020-03-11T00:01:00.000000000Z,0.000000",
+  ]))
+}
