@@ -1,0 +1,68 @@
+// After a reset the clock counts old ticks again. Every packet here is good, so each has to get its
+// own time, in its own partition.
+import ./flights { Flight, day, usual }
+import ./layout
+import ./mapping { Mapping }
+import ./packets { Sample }
+import ./utc { Calendar }
+
+// The time from one packet to the next. Two that are much closer lie on almost any line, so they
+// can't show a small reset.
+table Silence | seconds: Int {
+  minute      | 60
+  hour        | 3600
+  overnight   | day
+}
+
+// It takes three packets to start a segment.
+type PacketCount = Int where 3 <= it <= 12
+
+// The packets of one partition.
+data Era { packets: PacketCount, silences: [Silence; 11] }
+
+fn Flight.fly(edit self, era: Era) -> List<Sample> {
+  for silence in era.silences[..era.packets - 1] { @send(1, apart: silence.seconds) }
+  @send(1, apart: 0)
+  replace(edit @samples, [])
+}
+
+type Setback = Int where 1 <= it <= 400
+
+type Restart =
+  | from_zero              // just after a packet, so it may pass its old count before the next
+  | seconds_back(Setback)  // the next packet reads this much less than the last
+  | hours_back(Setback)
+
+fn Flight.reset(edit self, restart: Restart, silence: Silence) {
+  last = @coarse
+  @wait(1)
+  @coarse = 0
+  @wait(silence.seconds)
+  match restart {
+    :from_zero => {}
+    :seconds_back(count) => @coarse = max(0, last - count)
+    :hours_back(count) => @coarse = max(0, last - count * 3600)
+  }
+}
+
+fn fits(mapping: Mapping, partition: Int, sample: Sample) -> Bool {
+  mapping.convert(partition, sample.tick) is some(found)
+    and (found.time - sample.time).abs() <= usual.tolerance
+}
+
+test "a steady clock's reset starts a partition, and loses no packet" (
+  first_reading: u32,
+  slow_ppm: i8,
+  eras: [Era; 2],
+  restart: Restart,
+  silence: Silence,
+) {
+  var flight = Flight { ..Flight(), coarse: first_reading, slow_ppm }
+  before = flight.fly(eras[0])
+  flight.reset(restart, silence)
+  after = flight.fly(eras[1])
+
+  mapping = layout.fit(before + after, usual, Calendar([]))
+  expect before.all(sample => fits(mapping, 1, sample))
+  expect after.all(sample => fits(mapping, 2, sample))
+}
