@@ -22,6 +22,8 @@
    reading, and misses it by over ten times the tolerance. A stray is listed as an outlier, and never
    pulls a converted time off by more than the tolerance, except that it may be kept if:
    - it lies on the curve that both sides follow, as a lone packet on a fast-aging clock does;
+   - its reading isn't between its neighbors', and the table with it fits it and is as simple, as when
+     it's the last packet before a reset or the first after one;
    - it's within five tolerances both of the chord between its neighbors and of where one side was
      heading;
    - the table with it is as simple and has under half the error, as when it's all that shows where
@@ -61,6 +63,11 @@
     6 + 4 × gap ÷ side tolerances, where the side is the shorter time that three of the passes span.
     Rules 8 and 9 come first, so it needn't hold if one of the six passes can be read as bad packets, and
     is listed as outliers.
+12. If a steady clock is reset, with `--min-packets` good packets on each side, then a partition starts
+    there and none of them is an outlier. That's so even if one packet is all that shows that the clock
+    went back. But a packet beside it may be taken for bad, which can hide the reset, if:
+    - it's the only one of its partition in its pass, and noise, aging or another reset is near;
+    - the packets come in pairs so close together that a line across the reset holds them.
 
 ## Other rules
 

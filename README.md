@@ -87,7 +87,8 @@ the table or leave a gap in it. That can happen:
   change of drift.
 
 The other way round, a few good packets between a jump and a change of drift may be taken for bad. So
-may those at a change so slight that six passes stay within five tolerances of one line.
+may those at a change so slight that six passes stay within five tolerances of one line, and, rarely,
+a lone packet beside a reset (NOTES.md, rule 12).
 
 To stay quick, the search refits only the packets near each suspect in a long mission. If thousands
 are suspect, as with a tolerance far below the noise, it tries only the worst.

@@ -92,7 +92,13 @@ pub fn Trial.refit_without(self, place: Place, limit: i128) -> Refit? {
 
   refit = @refit(around)
   is_missed = (try refit.distance(place.sample)) > limit
-  if is_missed and refit.fits(previous) and refit.fits(next) { refit } else { none }
+  if not (is_missed and refit.fits(previous) and refit.fits(next)) { return none }
+
+  // Beside a reset, readings are out of order, and the table may only have the same tick from the
+  // other side. That's so if a table with the sample fits it, and has no more segments or outliers.
+  if previous.tick <= place.sample.tick <= next.tick { return refit }
+  with_it = @refit(refit.samples + [place.sample])
+  if with_it.fits(place.sample) and with_it.flaws().0 <= refit.flaws().0 { none } else { refit }
 }
 
 fn Trial.refit(self, take samples: List<Sample>) -> Refit {
