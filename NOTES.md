@@ -104,4 +104,4 @@
   `--subticks` has digits, if that's more. Negative leap seconds, which have never happened, can't be given.
 - `drift_ppm` is positive if the clock runs fast. It and `segment` are ignored when a table is read.
 - `fit` writes the report and then the table, each as a whole. With no segment, it leaves an old table
-  alone. No output may be one of the inputs.
+  alone. No output may be one of the inputs, or the other output, even by way of `<`, `>` or `>>`.

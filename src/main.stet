@@ -97,6 +97,21 @@ fn refuse_same_file(output: Path?, other: Path?, message: Str) {
   if is_same { fail bad_input(message) }
 }
 
+// The file that the shell has redirected a standard stream to, if it has. A terminal or a pipe has
+// nothing to lose, and may well be both an input and an output.
+fn redirected(stream: Path) -> Path? {
+  stat = io.stat(stream) catch e { fail bad_input("{e}") }
+  if stat?.kind == :file { stream } else { none }
+}
+
+// Where the main output goes, and what a message calls it.
+data Destination { file: Path?, name: Text }
+
+fn destination(out: Path?) -> Destination {
+  if out is not none { return Destination { file: out, name: "--out" } }
+  Destination { file: redirected("/dev/stdout"), name: "standard output" }
+}
+
 fn read_filter(options: FitOptions) -> QualityFilter {
   from_file = options.filter_file.map(file => read_text(file.path(), file.text()))
   text = (from_file else options.filter) else return quality.trust_all()
@@ -126,12 +141,13 @@ fn run_fit(options: FitOptions, calendar: Calendar) {
   claim layout.fit.calls.size <= 1
 
   (input, report_path, out) = (options.packets.path(), options.report.path(), options.out?.path())
-  for other in [input, options.filter_file?.path()] {
+  output = destination(out)
+  for other in [input else redirected("/dev/stdin"), options.filter_file?.path()] {
     refuse_same_file(report_path, other, "--report is one of the inputs")
-    refuse_same_file(out, other, "--out is one of the inputs")
+    refuse_same_file(output.file, other, "{output.name} is one of the inputs")
   }
 
-  refuse_same_file(out, report_path, "--out and --report are the same file")
+  refuse_same_file(output.file, report_path, "{output.name} and --report are the same file")
 
   clock = SpacecraftClock { subticks_per_second: options.subticks }
   criteria = Criteria {
@@ -172,8 +188,10 @@ fn summary(file: PacketFile, rows: [Row], mapping: Mapping) -> Text {
 
 fn run_convert(options: ConvertOptions, calendar: Calendar) {
   (ticks, table, out) = (options.ticks.path(), options.table.path(), options.out?.path())
-  refuse_same_file(out, ticks, "--out is the file of ticks")
-  refuse_same_file(out, table, "--out is the table")
+  output = destination(out)
+  ticks_file = ticks else redirected("/dev/stdin")
+  refuse_same_file(output.file, ticks_file, "{output.name} is the file of ticks")
+  refuse_same_file(output.file, table, "{output.name} is the table")
 
   mapping = table_file.read(read_text(table, options.table.text()), calendar) catch InvalidLine(e) {
     fail invalid_file(options.table.text(), e)
