@@ -53,3 +53,8 @@ test "a mistake in a filter is an error" {
   expect passing(each("margin >", "", "link.margin > 3", "^margin > 3")) fails InvalidFilter { .. }
   expect passing("(".repeat(100_000)) fails InvalidFilter { .. }
 }
+
+test "a packet that was received in a leap second belongs to the old year" {
+  expect passing("received >= 2017-01-01") == [3, 4]
+  expect passing("received < 2017-01-01T00:00:00.25Z") == [2]
+}
