@@ -1,4 +1,6 @@
+import ./flights { instant, microsecond }
 import ./sheet { InvalidLine }
+import ./utc { Calendar }
 
 const rows = """
   station,margin,locked,received
@@ -57,4 +59,39 @@ test "a mistake in a filter is an error" {
 test "a packet that was received in a leap second belongs to the old year" {
   expect passing("received >= 2017-01-01") == [3, 4]
   expect passing("received < 2017-01-01T00:00:00.25Z") == [2]
+}
+
+// Quarters of a second from the start of a leap second.
+type Quarters = Int where -8 <= it <= 12
+
+fn near_leap(quarters: Quarters) -> Text {
+  Calendar([]).format(instant("2016-12-31T23:59:60Z") + quarters * 250_000 * microsecond, 2)
+}
+
+test "around a leap second, the filter puts times in the order in which they happened" (
+  received: Quarters,
+  limit: Quarters,
+) {
+  (operator, is_true) = each(
+    ("<", received < limit),
+    ("<=", received <= limit),
+    ("=", received == limit),
+    (">=", received >= limit),
+    (">", received > limit),
+  )
+  filter_text = "received {operator} {near_leap(limit)}"
+
+  // A filter has no way to hold a time in a leap second.
+  if 0 <= limit < 4 {
+    expect parse(filter_text) fails InvalidFilter { .. }
+    return
+  }
+
+  var sheet = Sheet("received\n{near_leap(received)}\n", [])
+  expect sheet.next() and parse(filter_text).trusts(sheet) == is_true
+}
+
+test "a time in a leap second can be compared as text" {
+  expect passing(`received = "2016-12-31T23:59:60.5Z"`) == [2]
+  expect passing(`received starts_with '2016-12-31T23:59:60'`) == [2]
 }
