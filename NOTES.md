@@ -100,6 +100,8 @@
 - A trusted packet with an unreadable reading or time stops the run. A rejected one is only noted.
 - A filter that names a missing column, or compares text with a number, stops the run. A column that it
   compares with quoted text is read as text.
+- A filter compares times to the microsecond, and a leap second counts as the last microsecond of its
+  day. A filter that has `23:59:60` outside quotes is refused.
 - Times run from 1972 to 9999. They're written to the nanosecond, or with one more decimal than
   `--subticks` has digits, if that's more. Negative leap seconds, which have never happened, can't be given.
 - `drift_ppm` is positive if the clock runs fast. It and `segment` are ignored when a table is read.

@@ -22,6 +22,12 @@ pub fn parse(text: Str) -> QualityFilter {
     fail InvalidFilter { message: "it has a ^ before a name, or it's nested too deeply" }
   }
 
+  // The library would read 23:59:60 as the next day's first second. Outside quotes, :60 can only be
+  // in a time, and no time has a second 61.
+  _ = filters.parse(text.replace(":60", ":61")) catch _ {
+    fail InvalidFilter { message: "a time in a leap second can only be compared as quoted text" }
+  }
+
   var quality = QualityFilter { filter }
   quality.note_columns(filter)
   quality
@@ -73,8 +79,13 @@ fn QualityFilter.value(self, column: Str, cell: Str) -> Value {
   if cell.equals_no_case_ascii("true") { return :bool(true) }
   if cell.equals_no_case_ascii("false") { return :bool(false) }
   if time.Date.parse(cell) is some(date) { return :date(date) }
-
-  // A time is UTC whether or not it ends in Z.
-  if (time.parse(cell) else time.parse("{cell}Z")) is some(moment) { return :time(moment) }
+  if parse_time(cell) is some(moment) { return :time(moment) }
   :text(cell)
+}
+
+// A time is UTC whether or not it ends in Z. Moments have no leap seconds, so a time in one counts
+// as the last microsecond of its day.
+fn parse_time(cell: Str) -> Moment? {
+  moment = try (time.parse(cell) else time.parse("{cell}Z"))
+  if cell.contains(":60") { moment.round_down(1s) - 1us } else { moment }
 }
