@@ -1,0 +1,36 @@
+#!/usr/bin/env python3
+"""Bad packets mustn't make the built program much slower than good ones do. This compares CPU times
+on one machine, so it doesn't matter how fast that is.
+"""
+import os
+import resource
+import subprocess
+from datetime import datetime, timedelta
+
+PACKETS = 100_000
+START = datetime(2020, 3, 1)
+
+# None of these takes much over three times as long, and the rest is room for a busy machine.
+MAX_SLOWDOWN = 10
+
+# Each gives the reading and the receipt time of the packet that was sent at some second.
+FAULTS = {
+    "a placeholder for a fifth of the times": lambda at: (at, at if at % 5 else -(10**8)),
+}
+
+
+def cpu_seconds(packet):
+    with open("packets.csv", "w") as file:
+        file.write("coarse,fine,received\n")
+        for coarse, received in map(packet, range(PACKETS)):
+            file.write(f"{coarse},0,{(START + timedelta(seconds=received)).isoformat()}Z\n")
+
+    options = "--subticks 256 --tolerance 0.001 --report report.csv --out table.csv".split()
+    before = resource.getrusage(resource.RUSAGE_CHILDREN).ru_utime
+    subprocess.run([os.environ["PROGRAM"], "fit", "packets.csv", *options], check=True)
+    return resource.getrusage(resource.RUSAGE_CHILDREN).ru_utime - before
+
+
+usual = cpu_seconds(lambda at: (at, at))
+slowdowns = {name: round(cpu_seconds(packet) / usual, 1) for name, packet in FAULTS.items()}
+assert max(slowdowns.values()) <= MAX_SLOWDOWN, slowdowns
