@@ -16,6 +16,14 @@ MAX_SLOWDOWN = 10
 # Each gives the reading and the receipt time of the packet that was sent at some second.
 FAULTS = {
     "a placeholder for a fifth of the times": lambda at: (at, at if at % 5 else -(10**8)),
+    "a placeholder in the future": lambda at: (at, at if at % 5 else 10**8),
+    "a station's clock that stops": lambda at: (at, min(at, PACKETS // 4)),
+    "times that are stamped in batches": lambda at: (at, at if at < 1000 else at - at % 10_000),
+    "scattered times": lambda at: (at, at if at % 5 else at * 7919 % 10**8),
+    "a placeholder for a fifth of the readings": lambda at: (at if at % 5 else 0, at),
+    "a spacecraft's clock that stops": lambda at: (min(at, PACKETS // 4), at),
+    "scattered readings": lambda at: (at if at % 5 else at * 7919 % 10**8, at),
+    "one packet over and over": lambda at: (at, at) if at % 2 else (PACKETS // 2, PACKETS // 2),
 }
 
 
