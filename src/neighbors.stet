@@ -61,9 +61,11 @@ pub fn Side.nearest(self, count: Size) -> [Sample] {
 // How many samples were sent within `length` of the nearest one.
 pub fn Side.count_within(self, length: i128) -> Size {
   nearest = @get(0) else return 0
-  var count: Size = 1
-  while @get(count) is some(sample) and (sample.time - nearest.time).abs() <= length { count += 1 }
-  count
+  if @is_earlier {
+    @samples.size - @samples.partition_point(sample => nearest.time - sample.time > length)
+  } else {
+    @samples.partition_point(sample => sample.time - nearest.time <= length)
+  }
 }
 
 // Where this side is heading. One pass says little about the next, so the chord reaches back at

@@ -83,9 +83,11 @@ pub fn Trial.refit_without(self, place: Place, limit: i128) -> Refit? {
   (previous, next) = (try place.earlier.get(0), try place.later.get(0))
 
   // A line across a gap needs samples from well beyond it, and room for a few runs to start.
+  // Samples that all have one time have no gap, however many they are.
+  gap = next.time - previous.time
   var around = List<Sample>()
   for side in [place.earlier, place.later] {
-    beyond_gap = min(side.count_within(2 * (next.time - previous.time)), refit_budget)
+    beyond_gap = if gap == 0 { 0 } else { min(side.count_within(2 * gap), refit_budget) }
     room = 4 * min(@criteria.min_packets, side.samples.size)
     around.extend(side.nearest(beyond_gap + room + @extra))
   }
