@@ -68,6 +68,20 @@ fn follows(mapping: Mapping, corner: Corner) -> Bool {
   })
 }
 
+// Whether the table has a jump among six passes, in a gap over four times as long as the middle
+// one. Rule 10 lets that stay, even if a packet beside the middle gap is then an outlier.
+fn has_jump_that_stays(mapping: Mapping, passes: [List<Point>]) -> Bool {
+  [1, 2, 4, 5].any(next => {
+    halfway = passes[next][0].tick - gap_before(passes, next) / 2
+    gap_before(passes, next) > 4 * gap_before(passes, 3)
+      and not is_within(mapping, Point { tick: halfway, late: 0 }, F64.infinity())
+  })
+}
+
+fn gap_before(passes: [List<Point>], next: Int) -> F64 {
+  span(passes[next - 1].last_items(1) + passes[next].first_items(1))
+}
+
 // Checks the gap in the middle of six passes, if they meet the rule. The table may follow one of
 // the `other_corners` instead.
 fn expect_to_follow(samples: [Sample], passes: [List<Point>], other_corners: [Corner] = []) {
@@ -83,7 +97,8 @@ fn expect_to_follow(samples: [Sample], passes: [List<Point>], other_corners: [Co
   expect follows(mapping, corner) or other_corners.any(other => follows(mapping, other))
 
   // A change this slight can also be read as bad packets that leave one line and return.
-  if line_through(passes.flatten(), limit: 5000) is none {
+  if line_through(passes.flatten(), limit: 5000) is none
+      and not has_jump_that_stays(mapping, passes) {
     expect (passes[2] + passes[3]).all(packet => is_within(mapping, packet, 1001))
   }
 }
@@ -161,7 +176,7 @@ table Silence | hours: Int {
 // A side may have more than three passes while they span under a third of the gap before `next`.
 // Some line may hold them all although least squares misses one by up to twice the tolerance.
 fn corners_of_longer_sides(passes: [List<Point>], next: Int) -> List<Corner> {
-  gap = span(passes[next - 1].last_items(1) + passes[next].first_items(1))
+  gap = gap_before(passes, next)
   var corners = List<Corner>()
   for from in reverse 0..=next - 3 {
     for to in next + 3..=passes.size {
@@ -207,6 +222,21 @@ test "three close passes may need a fourth to cross a long gap" {
   mission.expect_uneven_to_follow([24, 24, 24, 72, 8, 8, 72, 72, 24, 24])
   slight = Mission { ..mission, changed: 5, change: :slight, aging: 21 }
   slight.expect_uneven_to_follow([24, 24, 24, 24, 72, 8, 8, 72, 24, 24])
+}
+
+// The weekend after the change looks like a jump, and the lone packet before it is left an outlier.
+test "a jump in a much longer gap may stay beside a change" {
+  mission = Mission {
+    sizes: [:one, :one, :many, :one, :many, :one, :one, :one, :one, :one],
+    changed: 4,
+    share: 5,
+    change: :slight,
+    aging: -11,
+    noise: 0,
+    seed: 0,
+  }
+
+  mission.expect_uneven_to_follow([8, 24, 24, 8, 72, 8, 24, 24, 24, 24])
 }
 
 // These are the ticket's missions, with the change anywhere in a gap.
