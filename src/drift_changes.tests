@@ -239,6 +239,20 @@ test "a jump in a much longer gap may stay beside a change" {
   mission.expect_uneven_to_follow([8, 24, 24, 8, 72, 8, 24, 24, 24, 24])
 }
 
+test "a lone packet on the chord between its neighbors isn't a late pass at a slight change" {
+  mission = Mission {
+    sizes: [:one; 10],
+    changed: 6,
+    share: 18,
+    change: :slight,
+    aging: -27,
+    noise: 0,
+    seed: 0,
+  }
+
+  mission.expect_uneven_to_follow([24, 24, 72, 8, 72, 72, 24, 24, 72, 24])
+}
+
 // These are the ticket's missions, with the change anywhere in a gap.
 test "an aging clock's times are right all through a mission with a change of drift" {
   var flight = Flight(), truth = Flight(), rng = random.new(u64(each(0..50)))
