@@ -47,8 +47,8 @@
    - other bad packets hide them, or the packets around them are too noisy or curved to follow a chord
      within one and a half tolerances;
    - they're whole passes that lie on rule 10's lines, unless that change is *slight*: all six passes
-     are within five tolerances of one line, and these are as near to the chord across them. Six such
-     passes that lie on one line aren't a change at all.
+     are within five tolerances of one line, and these are as near to the chord across them, but not all
+     within one. Six such passes that lie on one line aren't a change at all.
 10. If three passes in a row lie on one line within the tolerance, the next three lie on another, and
     the lines cross in the gap between them, then the drift changed once, there. Every tick in the gap,
     outside a leap second, gets a time within five times the tolerance of the earlier line up to the

@@ -180,7 +180,8 @@ fn removed_passes(samples: [Sample], kept: [Sample]) -> Set<Sample> {
 }
 
 // Passes that are a few tolerances late can look like a slight change. So they stay outliers if
-// they're that close to the chord across them, and both sides are that close to one line.
+// they're that close to the chord across them, and both sides are that close to one line. If
+// they're right on the chord, they aren't late.
 fn Search.could_be_excursion(self, change: Change, kept: [Sample], removed: Set<Sample>) -> Bool {
   limit = 5 * @criteria.tolerance
   both = @run(change.before.members + change.after.members) else return false
@@ -190,8 +191,14 @@ fn Search.could_be_excursion(self, change: Change, kept: [Sample], removed: Set<
     return true
   }
 
-  both.is_within(limit) and both.samples.filter(sample => removed.has(sample)).all(sample => {
-    next = kept.partition_point(other => other.time < sample.time)
-    0 < next < kept.size and is_straight(kept[next - 1], sample, kept[next], F64(limit))
-  })
+  doubted = both.samples.filter(sample => removed.has(sample))
+  both.is_within(limit)
+    and doubted.all(sample => is_near_chord(sample, kept, limit))
+    and not doubted.all(sample => is_near_chord(sample, kept, @criteria.tolerance))
+}
+
+// Whether a sample is near the chord between the kept ones on each side of it.
+fn is_near_chord(sample: Sample, kept: [Sample], limit: i128) -> Bool {
+  next = kept.partition_point(other => other.time < sample.time)
+  0 < next < kept.size and is_straight(kept[next - 1], sample, kept[next], F64(limit))
 }
