@@ -82,23 +82,39 @@ fn gap_before(passes: [List<Point>], next: Int) -> F64 {
   span(passes[next - 1].last_items(1) + passes[next].first_items(1))
 }
 
+fn misses(mapping: Mapping, pass: [Point]) -> Bool {
+  not pass.any(packet => is_within(mapping, packet, 1001))
+}
+
+// Whether a pass is outliers, and one segment runs from the pass before it to the pass after.
+fn leaves_one_line(mapping: Mapping, passes: [List<Point>], at: Int) -> Bool {
+  (from, to) = (passes[at - 1][passes[at - 1].size - 1].tick, passes[at + 1][0].tick)
+  misses(mapping, passes[at])
+    and mapping.segments.any(
+      segment => F64(segment.first.tick.low) <= from and to <= F64(segment.last.tick.low)
+    )
+}
+
 // Checks the gap in the middle of six passes, if they meet the rule. The table may follow one of
 // the `other_corners` instead.
 fn expect_to_follow(samples: [Sample], passes: [List<Point>], other_corners: [Corner] = []) {
   corner = corner_between(passes[..3].flatten(), passes[3..].flatten()) else return
 
-  // An outermost pass can meet a rule about bad packets too. Then it's only those rules that may
-  // keep the table from the lines.
+  // A change this slight can also be read as bad packets that leave one line and return.
+  is_slight = line_through(passes.flatten(), limit: 5000) is not none
+
+  // An outermost pass can meet a rule about bad packets too. In either case, it's only those rules
+  // that may keep the table from the lines.
   var mapping = fitted(samples)
-  if [passes[0], passes[5]].any(pass => not pass.any(packet => is_within(mapping, packet, 1001))) {
+  if misses(mapping, passes[0])
+      or misses(mapping, passes[5])
+      or (is_slight and [2, 3].any(at => leaves_one_line(mapping, passes, at))) {
     mapping = layout.fit_as_given(samples, usual, Calendar([]))
   }
 
   expect follows(mapping, corner) or other_corners.any(other => follows(mapping, other))
 
-  // A change this slight can also be read as bad packets that leave one line and return.
-  if line_through(passes.flatten(), limit: 5000) is none
-      and not has_jump_that_stays(mapping, passes) {
+  if not (is_slight or has_jump_that_stays(mapping, passes)) {
     expect (passes[2] + passes[3]).all(packet => is_within(mapping, packet, 1001))
   }
 }
@@ -251,6 +267,21 @@ test "a lone packet on the chord between its neighbors isn't a late pass at a sl
   }
 
   mission.expect_uneven_to_follow([24, 24, 72, 8, 72, 72, 24, 24, 72, 24])
+}
+
+// The lone packet before the change is 4.8 ms from a line through the passes around it.
+test "a slight change may be one line that a pass leaves" {
+  mission = Mission {
+    sizes: [:one, :one, :one, :one, :one, :one, :several, :several, :one, :one],
+    changed: 6,
+    share: 42,
+    change: :slight,
+    aging: -7,
+    noise: 0,
+    seed: 0,
+  }
+
+  mission.expect_uneven_to_follow([24, 24, 24, 24, 72, 72, 24, 24, 24, 24])
 }
 
 // These are the ticket's missions, with the change anywhere in a gap.
