@@ -85,8 +85,9 @@
   and one by a tenth. So two opposite changes of drift, at two passes in a row, may leave a gap.
 - Rule 10's lines are least-squares lines, or the line whose worst error is least if that holds packets
   that least squares misses. A side has more than three passes if it needs them for `--min-packets`, or
-  if three are too noisy and close together to cross the gap, so long as they all lie on a line. One bad
-  packet on a side doesn't stop the rule from applying.
+  if three are too noisy and close together to cross the gap, so long as they all lie on a line. If the
+  longer sides' lines don't cross, the gap may get no times. With few packets, aging can pass for noise.
+  One bad packet on a side doesn't stop the rule from applying.
 - A jump is a reset if the clock went back over ticks that it had counted, or lost so much that it could
   have started again from zero.
 - Packets that leave a line by less than twice the tolerance and return may be outliers too, or may

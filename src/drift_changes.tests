@@ -71,11 +71,16 @@ fn follows(mapping: Mapping, corner: Corner) -> Bool {
 // Whether the table has a jump among six passes, in a gap over four times as long as the middle
 // one. Rule 10 lets that stay, even if a packet beside the middle gap is then an outlier.
 fn has_jump_that_stays(mapping: Mapping, passes: [List<Point>]) -> Bool {
-  [1, 2, 4, 5].any(next => {
-    halfway = passes[next][0].tick - gap_before(passes, next) / 2
-    gap_before(passes, next) > 4 * gap_before(passes, 3)
-      and not is_within(mapping, Point { tick: halfway, late: 0 }, F64.infinity())
-  })
+  [1, 2, 4, 5].any(
+    next => gap_before(passes, next) > 4 * gap_before(passes, 3)
+      and is_uncovered(mapping, passes, next)
+  )
+}
+
+// Whether the middle of the gap before the pass at `next` has no time.
+fn is_uncovered(mapping: Mapping, passes: [List<Point>], next: Int) -> Bool {
+  halfway = passes[next][0].tick - gap_before(passes, next) / 2
+  not is_within(mapping, Point { tick: halfway, late: 0 }, F64.infinity())
 }
 
 fn gap_before(passes: [List<Point>], next: Int) -> F64 {
@@ -190,14 +195,18 @@ table Silence | hours: Int {
 }
 
 // A side may have more than three passes while they span under a third of the gap before `next`.
-// Some line may hold them all although least squares misses one by up to twice the tolerance.
-fn corners_of_longer_sides(passes: [List<Point>], next: Int) -> List<Corner> {
+// Some line may hold them all although least squares misses one by up to twice the tolerance. Each
+// choice of sides gives a corner, or none if its lines don't cross in the gap.
+fn corners_of_longer_sides(passes: [List<Point>], next: Int) -> List<Corner?> {
   gap = gap_before(passes, next)
-  var corners = List<Corner>()
+  var corners = List<Corner?>()
   for from in reverse 0..=next - 3 {
     for to in next + 3..=passes.size {
       (earlier, later) = (passes[from..next].flatten(), passes[next..to].flatten())
-      if corner_between(earlier, later, limit: 2000) is some(corner) { corners.push(corner) }
+      if [earlier, later].all(side => line_through(side, limit: 2000) is not none) {
+        corners.push(corner_between(earlier, later, limit: 2000))
+      }
+
       if 3 * span(later) >= gap { break }
     }
 
@@ -213,7 +222,14 @@ fn Mission.expect_uneven_to_follow(self, hours: [Int]) {
   flight = @flight(hours)
   passes = @passes(flight)
   others = corners_of_longer_sides(passes, @changed)
-  expect_to_follow(flight.samples, passes[@changed - 3..@changed + 3], others)
+
+  // If the longer sides' lines don't cross, the clock may have jumped.
+  if others.any(other => other is none) and is_uncovered(fitted(flight.samples), passes, @changed) {
+    return
+  }
+
+  around = passes[@changed - 3..@changed + 3]
+  expect_to_follow(flight.samples, around, others.filter_map(other => other))
 }
 
 test "with uneven passes, the table follows the lines across a change of drift" (
@@ -238,6 +254,10 @@ test "three close passes may need a fourth to cross a long gap" {
   mission.expect_uneven_to_follow([24, 24, 24, 72, 8, 8, 72, 72, 24, 24])
   slight = Mission { ..mission, changed: 5, change: :slight, aging: 21 }
   slight.expect_uneven_to_follow([24, 24, 24, 24, 72, 8, 8, 72, 24, 24])
+
+  // With the fourth pass, these lines don't cross.
+  uncrossed = Mission { ..slight, share: 55, aging: -14 }
+  uncrossed.expect_uneven_to_follow([8, 72, 8, 8, 72, 72, 8, 72, 24, 24])
 }
 
 // The weekend after the change looks like a jump, and the lone packet before it is left an outlier.
