@@ -117,9 +117,12 @@ fn expect_to_follow(samples: [Sample], passes: [List<Point>], other_corners: [Co
     mapping = layout.fit_as_given(samples, usual, Calendar([]))
   }
 
-  expect follows(mapping, corner) or other_corners.any(other => follows(mapping, other))
+  keeps_jump = has_jump_that_stays(mapping, passes)
+  expect follows(mapping, corner)
+    or other_corners.any(other => follows(mapping, other))
+    or (keeps_jump and is_uncovered(mapping, passes, 3))
 
-  if not (is_slight or has_jump_that_stays(mapping, passes)) {
+  if not (is_slight or keeps_jump) {
     expect (passes[2] + passes[3]).all(packet => is_within(mapping, packet, 1001))
   }
 }
@@ -273,6 +276,22 @@ test "a jump in a much longer gap may stay beside a change" {
   }
 
   mission.expect_uneven_to_follow([8, 24, 24, 8, 72, 8, 24, 24, 24, 24])
+
+  // Here the pass between the change and the weekend is outliers, so neither gap has times.
+  sizes: [PassSize; 10] = [
+    :several,
+    :several,
+    :many,
+    :one,
+    :one,
+    :one,
+    :several,
+    :several,
+    :many,
+    :two,
+  ]
+  wider = Mission { ..mission, sizes, changed: 6, share: 24, noise: 82 }
+  wider.expect_uneven_to_follow([24, 24, 24, 24, 24, 8, 72, 8, 24, 24])
 }
 
 test "a lone packet on the chord between its neighbors isn't a late pass at a slight change" {
