@@ -7,6 +7,12 @@
 - **Should a gap that may hide a jump be covered?** Beside the first or last pass, a jump looks just
   like a change of drift at the next pass. If one line holds both passes, the gap is covered. The other
   choice is to give no times in the first and last gaps unless they continue a line.
+- **Should a long silence be covered?** It is, however long, although aging then puts its times many
+  tolerances off. The other choice is an option for the longest gap that gets times.
+- **Should `fit` warn of a reset that it can't confirm?** Too few packets after one are just outliers, so
+  `convert` can give later readings the old partition's times. The other way round, three replayed or
+  very late packets at either end of the data make a partition. The other choice is to let the analyst
+  list the resets.
 
 ## Rules that must always hold
 

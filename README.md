@@ -52,6 +52,9 @@ three passes to lie on a line. The table may then cut the corner, so that times 
 tolerances wrong with no warning, or leave a gap, or call a short pass outliers. The same goes for a
 change so near a pass that an aging clock's lines cross outside the gap.
 
+**A long silence** is crossed by straight lines too, with no warning. If the clock's rate ages by 1e-9 a
+day, times in the middle of a two-week silence are about 3 ms wrong, and of a two-month one 40 ms.
+
 **A jump** between passes is found if the three passes before it lie on one line, the three after it
 lie on another, and the lines are over eight tolerances apart all through the gap. It takes more if the
 gap is longer than those around it (NOTES.md, rule 11). No tick in the gap then gets a time.
@@ -77,7 +80,7 @@ exceptions that NOTES.md lists, these are outliers:
   on each side, such as a late pass or a late station's copies of one.
 
 The packets can't always settle which of them are bad. Bad ones may then be reported as fit, and bend
-the table or leave a gap in it. That can happen:
+the table, leave a gap in it, or pass for a reset and so shift the partitions' numbers. That can happen:
 - at the very start or end of the data, or beside a jump or a reset;
 - to a whole late pass that has fewer than twice its packets on either side, before the data ends or
   the drift changes;
@@ -102,6 +105,10 @@ Leap seconds are built in through the one on 2016-12-31. For each later one, giv
 reset it also needs a `partition` column, or `--partition N`. It never extrapolates: `utc` is empty
 for a tick that's outside a partition's packets, in a leap second, or between the packets on either
 side of a jump that `fit` found.
+
+A reset with fewer than `--min-packets` trusted packets after it isn't in the table, and shows only as
+outliers. `convert` then asks for no partition, and a reading from after the reset may get the time at
+which the clock first counted it.
 
 The exit code is 1 if a tick got no time or no segment could be fitted, 2 for bad options or input,
 and 3 if output couldn't be written. Outliers aren't an error.
@@ -137,15 +144,18 @@ crash, and it's only tested that it never does.
 - that the built-in leap days are those of the IERS;
 - reading and writing CSV, which includes putting the proved values in the right cells, and reading
   light times and the tolerance;
+- passing `--subticks`, `--leap-second` and each row's partition to the proved code, and subtracting the
+  light time;
 - which packets the filter passes;
+- that no output is written over an input;
 - the residual of a packet that no segment covers;
 - the fitting itself, which is the choice of lines, boundaries, resets, jumps and bad packets. The proofs
   would allow a table with no segments, or one that's wrong between its packets.
 
 test/mission.py checks a three-year mission against its true times. src/bad_packets.tests spoils drawn
 missions and compares their tables with the good packets', src/drift_changes.tests checks the times
-across drawn changes of drift, and src/clock_jumps.tests checks that drawn jumps leave gaps. Each allows
-the exceptions that NOTES.md lists.
+across drawn changes of drift, src/clock_jumps.tests checks that drawn jumps leave gaps, and
+src/resets.tests that drawn resets lose no packet. Each allows the exceptions that NOTES.md lists.
 
 A million packets took 5 to 15 s and up to 350 MB, or about a minute when over a quarter were outliers,
 as with a tolerance below their noise.
