@@ -435,3 +435,31 @@ test "the last packet before a reset fits, although its reading comes round agai
     "2,2,256,0,0,2020-03-05T00:01:00.000000000Z,518400,0,2020-03-11T00:01:00.000000000Z,0.000000",
   ]))
 }
+
+// The clock ages by 1e-9 a day.
+test "a jump before the last pass leaves a gap" with scenarios {
+  input = passes_of([3; 5], at => aged(at) / 10 + if at < 4 * day { 0 } else { 20_000_000 })
+  with_tool(() => {
+    converted = fit_and_convert(input, "1259321,0\n1302400,0\n1345599,255\n")
+    expect converted.stdout == "coarse,fine,utc\n1259321,0,\n1302400,0,\n1345599,255,\n"
+    expect converted.exit_code == 1
+  })
+}
+
+test "a jump after a short first pass leaves a gap, and that pass is outliers" with scenarios {
+  input = daily_passes(5, 2, at => if at < day { 1_000_000 } else { 0 })
+  with_tool(() => {
+    fitted = run_command("fit - --subticks 256 --tolerance 0.001 --report r -o t", input: input)
+    ticks = "coarse,fine\n1043200,0\n1086400,0\n1129600,0\n"
+    converted = run_command("convert - --table t", input: ticks)
+    expect converted.stdout == """
+      coarse,fine,utc
+      1043200,0,
+      1086400,0,2020-03-02T00:00:00.000000000Z
+      1129600,0,2020-03-02T12:00:00.000000000Z
+
+      """
+    expect converted.exit_code == 1
+    expect fitted.exit_code == 0 and fitted.stderr.contains("8 fit, 2 outlier")
+  })
+}
