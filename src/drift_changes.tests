@@ -1,46 +1,14 @@
 // Wherever three passes lie on one line, the next three lie on another, and the lines cross between
 // them, the table has to follow those lines. The lines here share no code with the fitting.
 import random
-import u128 { U128 }
-import ./flights { Flight, day, microsecond, usual }
+import ./flights { Flight, day, usual }
 import ./layout
 import ./mapping { Mapping }
 import ./packets { Sample }
+import ./plain_lines { Point, Straight, is_within, line_through, origin, point, span }
 import ./utc { Calendar }
 
 fn fitted(samples: [Sample]) -> Mapping { layout.fit(samples, usual, Calendar([])) }
-
-// A reading, and how much later its time is than the clock says. Both are in microseconds.
-data Point { tick: F64, late: F64 }
-
-const origin = Flight()
-
-fn point(sample: Sample) -> Point {
-  tick = F64(sample.tick.low)
-  Point { tick, late: F64((sample.time - origin.time) / microsecond) - tick }
-}
-
-data Straight { center: Point, slope: F64 }
-
-fn Straight.at(self, tick: F64) -> F64 { @center.late + @slope * (tick - @center.tick) }
-
-// The least-squares line, if every point is within `limit` of it.
-fn line_through(points: [Point], limit: F64 = 1000) -> Straight? {
-  center = Point {
-    tick: points.sum(p => p.tick) / F64(points.size),
-    late: points.sum(p => p.late) / F64(points.size),
-  }
-
-  rise = points.sum(p => (p.tick - center.tick) * (p.late - center.late))
-  line = Straight { center, slope: rise / points.sum(p => (p.tick - center.tick).powi(2)) }
-  if points.all(p => (p.late - line.at(p.tick)).abs() < limit) { line } else { none }
-}
-
-fn is_within(mapping: Mapping, wanted: Point, limit: F64) -> Bool {
-  tick = U128 { low: u64(wanted.tick.round().to_int() else panic("it's a reading")) }
-  mapping.convert(1, tick) is some(found)
-    and (point(Sample { tick, time: found.time }).late - wanted.late).abs() <= limit
-}
 
 // Two lines that cross in the gap from `first` to `last`.
 data Corner { before: Straight, after: Straight, first: F64, crossing: F64, last: F64 }
@@ -218,8 +186,6 @@ fn corners_of_longer_sides(passes: [List<Point>], next: Int) -> List<Corner?> {
 
   corners
 }
-
-fn span(points: [Point]) -> F64 { points[points.size - 1].tick - points[0].tick }
 
 fn Mission.expect_uneven_to_follow(self, hours: [Int]) {
   flight = @flight(hours)
