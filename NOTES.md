@@ -2,11 +2,10 @@
 
 ## Open questions about the spec
 
-- **What is a pass, for rules 10 and 11?** The packets don't say. A silence of over 45 minutes ends
-  one, so packets that are further apart are each a pass, and the rules don't apply to a shorter gap.
-- **Should a gap that may hide a jump be covered?** Beside the first or last pass, a jump looks just
-  like a change of drift at the next pass. If one line holds both passes, the gap is covered. The other
-  choice is to give no times in the first and last gaps unless they continue a line.
+- **Should rule 13 outrank rules 8 and 9 where the packets can be read either way?** It doesn't, so a
+  jump at an end is still covered if good packets beside it are taken for bad. That happens to a few short
+  passes between a long end pass and another long one, and to a lone packet among the three passes if
+  the jump isn't found without it. The report then lists them as outliers.
 - **Should a long silence be covered?** It is, however long, although aging then puts its times many
   tolerances off. The other choice is an option for the longest gap that gets times.
 - **Should `fit` warn of a reset that it can't confirm?** Too few packets after one are just outliers, so
@@ -74,9 +73,16 @@
     went back. But a packet beside it may be taken for bad, which can hide the reset, if:
     - it's the only one of its partition in its pass, and noise, aging or another reset is near;
     - the packets come in pairs so close together that a line across the reset holds them.
+13. If the three passes before the last one lie on one line within the tolerance, and every packet of the
+    last pass is over 6 + 4 × gap ÷ side tolerances from it, then no tick in the last gap gets a time,
+    even if the clock only changed its drift. The side is the time that the three passes span. They keep
+    their times, and the last pass has a segment of its own if it has `--min-packets` good packets, and
+    is otherwise outliers. The same holds, mirrored, for the first pass. Rules 8 to 10 come first, so the
+    packets that they remove don't count.
 
 ## Other rules
 
+- A silence of over 45 minutes ends a pass, so packets that are further apart are each a pass.
 - Each reset starts a new *partition*, as in SPICE, and ticks are ordered by partition first.
   Partitions are numbered from 1 by the resets that the trusted packets show. So they may differ from
   a mission's own numbers, and a reset with fewer than `--min-packets` after it shows only as outliers.
@@ -94,7 +100,11 @@
   if three are too noisy and close together to cross the gap, so long as they all lie on a line. If the
   longer sides' lines don't cross, the gap may get no times. With few packets, aging can pass for noise.
   One bad packet on a side doesn't stop the rule from applying.
-- A jump is a reset if the clock went back over ticks that it had counted, or lost so much that it could
+- Rule 13's line is found as rule 10's are, from just three passes. It may leave out their outliers, but
+  not a whole pass. Passes that would have been outliers get times from it too, unless the three have
+  under `--min-packets` in all, or one of their two gaps is over four times the rest and more passes show
+  a jump or a corner in it. With only four passes, both ends may be cut off.
+ the clock went back over ticks that it had counted, or lost so much that it could
   have started again from zero.
 - Packets that leave a line by less than twice the tolerance and return may be outliers too, or may
   get segments of their own.

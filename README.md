@@ -59,10 +59,16 @@ day, times in the middle of a two-week silence are about 3 ms wrong, and of a tw
 lie on another, and the lines are over eight tolerances apart all through the gap. It takes more if the
 gap is longer than those around it (NOTES.md, rule 11). No tick in the gap then gets a time.
 
+**The first and last gaps** have only one pass beyond them. If the three passes beside an end pass lie on
+one line, and all of its packets are as far from that line as a jump has to be, no tick in the gap gets a
+time. That's so even if only the drift changed, and a later fit with more passes may then cover the gap.
+The end pass has a segment of its own if it has `--min-packets` good packets, and is otherwise outliers.
+
 Other jumps usually leave a gap too. But any two passes lie on a line, so a jump can be taken for a
 change of drift. It's then covered with no warning, by times that are wrong by up to its size. That can
 happen:
-- just after the first pass or before the last, where it's likely unless those passes are long;
+- just after the first pass or before the last, if the jump is under about eight tolerances, there aren't
+  three passes on a line beside it, or those are short enough to be taken for bad packets (NOTES.md);
 - within three passes of a change of drift, another jump or bad packets, or if the clock ages too fast
   for three passes to lie on a line;
 - if the passes beside it also look like bad packets, which is likeliest if they're short, the jump is

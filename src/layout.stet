@@ -8,7 +8,7 @@ import ./excursions
 import ./line { Line, Sums, from_tick, to_tick }
 import ./mapping { Mapping }
 import ./packets { Sample }
-import ./runs { Criteria, Run, Tolerance, find_runs, wrongly_removed }
+import ./runs { Criteria, Extent, Run, Tolerance, find_runs, wrongly_removed }
 import ./seconds { Resolution }
 import ./segment { Anchor, Partition, Segment }
 import ./strays
@@ -38,11 +38,16 @@ pub fn fit(samples: [Sample], criteria: Criteria, calendar: Calendar) -> Mapping
   fit_as_given(kept, criteria, calendar)
 }
 
-pub fn fit_as_given(samples: [Sample], criteria: Criteria, calendar: Calendar) -> Mapping {
+pub fn fit_as_given(
+  samples: [Sample],
+  criteria: Criteria,
+  calendar: Calendar,
+  extent: Extent = :whole,
+) -> Mapping {
   claim result.clock == criteria.clock and result.calendar == calendar
 
   var mapping = Mapping(criteria.clock, calendar)
-  for stretch in stretches(find_runs(samples, criteria), criteria) {
+  for stretch in stretches(find_runs(samples, criteria, extent), criteria) {
     add_stretch(edit mapping, stretch)
   }
 

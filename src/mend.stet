@@ -64,9 +64,12 @@ fn Search.is_plain(self, runs: [Run], passes: [Pass]) -> Bool {
 }
 
 fn Search.needs_mending(self, runs: [Run], change: Change) -> Bool {
-  is_right = @follows(runs, change)
-    and change.beside.all(at => run_around(runs, at) is some(run) and @holds(run.line, at))
+  is_right = @follows(runs, change) and @all_fit(runs, change.beside)
   not (is_right or @hides_jump(runs, change))
+}
+
+fn Search.all_fit(self, runs: [Run], members: [Int]) -> Bool {
+  members.all(at => run_around(runs, at) is some(run) and @holds(run.line, at))
 }
 
 // If the drift changed just before a pass, the start of it is still on the old line. So the change
@@ -197,11 +200,17 @@ fn Search.past(self, kept: Int, runs: [Run], change: Change) -> Run? {
 // A side of a change together with its neighbor, if one line holds both and does as well in the
 // gap.
 fn Search.extended(self, side: Run, neighbor: Run, change: Change) -> Run? {
-  both = try @run((side.members + neighbor.members).sorted())
+  both = try @joined(side, neighbor)
   stays = [change.before.last_tick, change.after.first_tick].all(
     tick => both.line.is_near(side.line, tick, @criteria.tolerance)
   )
-  if stays and both.is_within(@criteria.tolerance) { both } else { none }
+  if stays { both } else { none }
+}
+
+// Two runs as one, if its line holds them both.
+fn Search.joined(self, run: Run, neighbor: Run) -> Run? {
+  both = try @run((run.members + neighbor.members).sorted())
+  if both.is_within(@criteria.tolerance) { both } else { none }
 }
 
 // What a run has in `from..to`. That keeps the run's line, since it may be too short for its own.

@@ -1,5 +1,5 @@
 // Finds the runs: stretches of packets during which the clock kept a steady rate.
-part refine, changes, mend, jumps
+part refine, changes, mend, jumps, ends
 
 import big { Integer }
 import ./clock { SpacecraftClock, Tick }
@@ -58,30 +58,49 @@ fn Search.new(samples: [Sample], criteria: Criteria) -> Search {
   Search { samples: samples.sorted_by(sample => (sample.time, sample.tick)), criteria }
 }
 
+// Whether the samples are all of the data. An excerpt has no first or last pass.
+pub type Extent = whole | excerpt
+
 // Returns the runs in order of time. The order of the samples makes no difference.
-pub fn find_runs(samples: [Sample], criteria: Criteria) -> List<Run> {
+pub fn find_runs(samples: [Sample], criteria: Criteria, extent: Extent = :whole) -> List<Run> {
   search = Search(samples, criteria)
+  var runs = search.grow_all()
+  survey = search.survey(runs)
+  end_jumps = match extent {
+    :whole => End.all.filter_map(end => search.end_jump(survey, end))
+    :excerpt => []
+  }
+
+  // A side is restored first, so that a change of drift or a jump near it has the last word.
+  for jump in end_jumps { search.restore_side(edit runs, jump) }
+  runs = search.break_at_jumps(search.mend(runs, survey), survey)
+  for jump in end_jumps { search.cut_off(edit runs, jump) }
+  runs
+}
+
+fn Search.grow_all(self) -> List<Run> {
   var runs = List<Run>(), at = 0
-  while at < samples.size {
-    seed = search.seed(at) else {
+  while at < @samples.size {
+    seed = @seed(at) else {
       at += 1
       continue
     }
 
-    run = search.grow(seed)
+    run = @grow(seed)
     at = run.end()
-    search.add_run(edit runs, run)
+    @add_run(edit runs, run)
   }
 
-  refined = search.refine(runs)
-  survey = search.survey(refined)
-  search.break_at_jumps(search.mend(refined, survey), survey)
+  @refine(runs)
 }
 
 fn Search.holds(self, line: Line, at: Int) -> Bool { line.holds(@samples[at], @criteria.tolerance) }
 
 fn Search.run(self, take members: List<Int>) -> Run? {
-  if members.size < @criteria.min_packets { return none }
+  if members.size < @criteria.min_packets { none } else { @run_of_any_size(members) }
+}
+
+fn Search.run_of_any_size(self, take members: List<Int>) -> Run? {
   samples = members.map(at => @samples[at])
   sums = Sums.of(samples)
   line = try @criteria.clock_line(sums)

@@ -7,7 +7,7 @@ import ./mapping { Mapping }
 import ./neighbors { Place, is_straight }
 import ./packets { Sample }
 import ./report
-import ./runs { Criteria, Tolerance }
+import ./runs { Criteria, Tolerance, borders_end_jump }
 import ./utc { Calendar }
 
 // Refitting everything for each suspect would take too long, so they share this many samples on
@@ -58,6 +58,7 @@ pub data Trial { criteria: Criteria, calendar: read Calendar, extra: Int = 0 }
 fn Trial.is_stray(self, earlier: [Sample], sample: Sample, later: [Sample]) -> Bool {
   limit = 10 * @criteria.tolerance
   without = @refit_without(Place.of(earlier, sample, later), limit) else return false
+  if borders_end_jump(earlier, sample, later, @criteria) { return false }
   (count, error) = without.flaws()
 
   // A good packet may be all that shows where the drift changed. Then the table is far better with
@@ -104,7 +105,7 @@ pub fn Trial.refit_without(self, place: Place, limit: i128) -> Refit? {
 }
 
 fn Trial.refit(self, take samples: List<Sample>) -> Refit {
-  mapping = layout.fit_as_given(samples, @criteria, @calendar)
+  mapping = layout.fit_as_given(samples, @criteria, @calendar, :excerpt)
   Refit { samples, mapping, tolerance: @criteria.tolerance }
 }
 
