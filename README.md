@@ -68,7 +68,8 @@ Other jumps usually leave a gap too. But any two passes lie on a line, so a jump
 change of drift. It's then covered with no warning, by times that are wrong by up to its size. That can
 happen:
 - just after the first pass or before the last, if the jump is under about eight tolerances, there aren't
-  three passes on a line beside it, or those are short enough to be taken for bad packets (NOTES.md);
+  three passes on a line beside it, or those are short enough to be taken for bad packets (NOTES.md). One
+  bad packet can keep them off a line, if it's their nearest to the gap;
 - within three passes of a change of drift, another jump or bad packets, or if the clock ages too fast
   for three passes to lie on a line;
 - if the passes beside it also look like bad packets, which is likeliest if they're short, the jump is
@@ -160,8 +161,8 @@ crash, and it's only tested that it never does.
 
 test/mission.py checks a three-year mission against its true times. src/bad_packets.tests spoils drawn
 missions and compares their tables with the good packets', src/drift_changes.tests checks the times
-across drawn changes of drift, src/clock_jumps.tests checks that drawn jumps leave gaps, and
-src/resets.tests that drawn resets lose no packet. Each allows the exceptions that NOTES.md lists.
+across drawn changes of drift, src/clock_jumps.tests and src/end_jumps.tests check that drawn jumps leave
+gaps, and src/resets.tests that drawn resets lose no packet. Each allows the exceptions that NOTES.md lists.
 
 A million packets took 5 to 15 s and up to 350 MB, or about a minute when over a quarter were outliers,
 as with a tolerance below their noise.

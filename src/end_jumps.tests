@@ -162,6 +162,20 @@ test "with uneven passes, no tick beside a far end pass gets a time" (
   mission.expect_gap(silences.map(silence => silence.hours))
 }
 
+test "a fit is left alone unless an end pass is far" (mission: Mission, silences: [Silence; 9]) {
+  flight = mission.flight(silences.map(silence => silence.hours))
+  points = flight.samples.map(point)
+  for is_at_start in [true, false] {
+    facing = Mission { ..mission, is_at_start }
+    is_near = excess(facing.passes(points, 0, 1), facing.passes(points, 1, 4)) is some(over)
+      and over < -doubt
+    if facing.may_be_on_line(points, 1) and not is_near { return }
+  }
+
+  expect layout.fit_as_given(flight.samples, usual, Calendar([])).segments
+    == layout.fit_as_given(flight.samples, usual, Calendar([]), :excerpt).segments
+}
+
 // Long runs found these.
 test "an end's jump that's covered, or costs packets, is one of the rule's exceptions" {
   base = Mission {
@@ -212,4 +226,116 @@ test "an end's jump that's covered, or costs packets, is one of the rule's excep
   Mission { ..longer, is_at_start: true, event: :large_jump(12), aging: 0, noise: 1 }.expect_gap(
     [24; 9]
   )
+}
+
+fn daily(sizes: [Int]) -> Flight {
+  var flight = Flight()
+  for size in sizes { flight.send_pass(size) }
+  flight
+}
+
+fn fitted(flight: Flight) -> Mapping { layout.fit(flight.samples, usual, Calendar([])) }
+
+// A dot for each packet that fits, an x for each outlier, and a space where there are no times.
+fn sketch(flight: Flight, min_packets: Int = 3) -> Text {
+  mapping = layout.fit(flight.samples, Criteria { ..usual, min_packets }, Calendar([]))
+  points = flight.samples.map(point)
+  var text = ""
+  for at, packet in points {
+    if at > 0 and not covers_any_between(mapping, points[at - 1], packet) { text.add(" ") }
+    text.add(if is_within(mapping, packet, 1001) { "." } else { "x" })
+  }
+
+  text
+}
+
+// The gap is 86,340 s and the side 172,860 s, so the limit is 7,997.9 microseconds.
+test "every packet of the end pass has to be past the limit" {
+  var flight = daily([2; 5])
+  for at in 0..2 { flight.delay(at, 7998) }
+  expect sketch(flight) == "x x ........"
+  flight.delay(each(0, 1), -1)
+  expect sketch(flight) == ".........."
+}
+
+test "a steady clock has one segment between two ends that are cut off" {
+  var flight = daily([3; 8][each(0..=3)..])
+  flight.jump(3, 20_000)
+  flight.jump(flight.samples.size - 3, 500_000)
+  ends = fitted(flight).segments.flat_map(segment => [segment.first.time, segment.last.time])
+  last = flight.samples.size - 1
+  expect ends == [0, 2, 3, last - 3, last - 2, last].map(at => flight.samples[at].time)
+}
+
+// Packet 19 can, since it's on a line with the last pass however bad it is. README.md names that
+// limit.
+test "a bad packet that's an outlier doesn't hide an end's jump" {
+  var flight = daily([4; 6])
+  flight.jump(20, 20_000)
+  bad = each(8..24)
+  if bad == 19 { return }
+  flight.delay(bad, each(-40_000, 5000, 500_000))
+  (mapping, points) = (fitted(flight), flight.samples.map(point))
+  expect not covers_any_between(mapping, points[19], points[20])
+  expect count_fitting(mapping, points) == 23 and not is_within(mapping, points[bad], 1001)
+}
+
+test "three late passes are outliers if the last pass returns to the line" {
+  var flight = daily([4, 4, 4, 1, 1, 1, 6])
+  for at in 12..15 { flight.delay(at, 20_000) }
+  expect sketch(flight) == "............xxx......"
+}
+
+test "a stray that's on a line with two close passes doesn't cut off the last one" {
+  var flight = daily([3, 3])
+  flight.send(3)
+  flight.wait(3600)
+  for size in [3, 1, 1] { flight.send_pass(size) }
+  flight.delay(12, 20_000)
+  expect sketch(flight) == "............x."
+}
+
+test "a change of drift before the three passes keeps its corner" {
+  var flight = daily([2; 7]), truth = Flight()
+  truth.send(5 * 24, apart: 3600)
+  flight.change_drift(Flight().coarse + day * 5 / 2, 1000)
+  truth.change_drift(Flight().coarse + day * 5 / 2, 1000)
+  flight.jump(12, 20_000)
+  expect sketch(flight) == "............ x x"
+  expect count_fitting(fitted(flight), truth.samples.map(point)) == truth.samples.size
+}
+
+// One line holds the pass before the weekend and the two after it.
+test "the three passes' line doesn't cover a jump among them" {
+  var flight = Flight()
+  for hours in [24, 24, 72, 2, 24, 24] {
+    flight.send(3)
+    flight.wait(hours * 3600)
+  }
+
+  flight.jump(9, each(12_000, 30_000))
+  points = flight.samples.map(point)
+  expect not covers_any_between(fitted(flight), points[8], points[9])
+}
+
+test "the gap is left even if the three passes have under min_packets" {
+  var flight = daily([6, 1, 1, 2, 6])
+  flight.jump(10, 20_000)
+  expect sketch(flight, min_packets: 5) == ".......... ......"
+  expect not sketch(flight, min_packets: 20).contains(".")
+}
+
+test "copies of two packets don't give an end pass a segment" {
+  var flight = daily([3, 3, 3, 2])
+  flight.jump(9, 20_000)
+  flight.samples.extend(copy flight.samples[9..])
+  expect sketch(flight) == "......... x x x x"
+}
+
+test "a reset before the last pass or after the first still starts a partition" {
+  (before, after) = each((1, 3), (3, 1))
+  var flight = daily([3; 3][..before])
+  flight.coarse = 0
+  for _ in 0..after { flight.send_pass(3) }
+  expect fitted(flight).segments.map(segment => Int(segment.partition)) == [1, 2]
 }
