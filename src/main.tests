@@ -463,3 +463,23 @@ test "a jump after a short first pass leaves a gap, and that pass is outliers" w
     expect fitted.exit_code == 0 and fitted.stderr.contains("8 fit, 2 outlier")
   })
 }
+
+// What `fit` prints after its summary. It has to succeed, with just this segment.
+fn warnings_for(input: Str, segment: Str) -> List<Text> {
+  result = run_command("fit - --subticks 256 --tolerance 0.001 --report r", input: input)
+  expect result.exit_code == 0 and result.stdout == "{table_header}{segment}\n"
+  expect result.stderr.starts_with("1 segment; packets: ")
+  result.stderr.lines()[1..].map(line => Text(line))
+}
+
+const steady_days = "1,1,256,1000000,0,2020-03-01T00:00:00.000000000Z,1172920,0,2020-03-03T00:02:00.000000000Z,0.000000"
+
+test "a reset with too few packets beyond it gets a warning" with scenarios {
+  input = daily_passes(3, 3, _ => 0) + each(
+    "1040000,0,2020-03-04T00:00:00Z\n1040060,0,2020-03-04T00:01:00Z\n",
+    "1100060,0,2020-02-29T00:01:00Z\n1100000,0,2020-02-29T00:00:00Z\n",
+  )
+  with_tool(() => {
+    expect warnings_for(input, steady_days) == ["warning: possible reset at line 11"]
+  })
+}
