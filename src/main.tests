@@ -483,3 +483,61 @@ test "a reset with too few packets beyond it gets a warning" with scenarios {
     expect warnings_for(input, steady_days) == ["warning: possible reset at line 11"]
   })
 }
+
+type Nudge = Int where -1 <= it <= 1
+
+// A second that's at or beside either end of `steady_days`, or far beyond one.
+data Spot { is_late: Bool, is_far: Bool, nudge: Nudge }
+
+fn Spot.elapsed(self) -> Int {
+  beyond = if @is_far { 11 * day } else { 0 }
+  @nudge + if @is_late { 2 * day + 120 + beyond } else { -beyond }
+}
+
+data Oddity { sent: Spot, reading: Spot, is_trusted: Bool }
+
+// The rows of a CSV file that has no quotes.
+fn cells(csv: Str) -> List<List<Text>> {
+  csv.lines()[1..].map(line => line.split(',').map(cell => Text(cell)))
+}
+
+fn whole(cell: Str) -> Int { cell.to_int() else panic("the cell has a number") }
+
+// The tick in two cells, of a clock with 256 subticks.
+fn tick_in(row: [Text], at: Int) -> Int { 256 * whole(row[at]) + whole(row[at + 1]) }
+
+// The warnings that an analyst would work out from the two files.
+fn expected_resets(table: [List<Text>], rows: [List<Text>]) -> List<Text> {
+  (first, last) = (table[0], table[table.size - 1])
+  outliers = rows.filter(row => row[4] == "outlier")
+  early = outliers.filter(row => row[3] < first[5] and tick_in(row, 1) > tick_in(first, 3))
+  late = outliers.filter(row => row[3] > last[8] and tick_in(row, 1) < tick_in(last, 6))
+  (early.first_items(1) + late.first_items(1)).map(
+    row => "warning: possible reset at line {row[0]}"
+  )
+}
+
+fn expect_warnings_to_match_files(input: Str, options: Str) {
+  result = run_command("fit - --subticks 256 --tolerance 0.001 --report r {options}", input: input)
+  if result.stdout == "" {
+    expect result.exit_code == 1 and not result.stderr.contains("warning")
+    return
+  }
+
+  (table, rows) = (cells(result.stdout), cells(read_file("r") else panic("fit wrote it")))
+  expect result.exit_code == 0
+  expect result.stderr.lines()[1..].map(line => Text(line)) == expected_resets(table, rows)
+}
+
+test "a possible reset is warned of just when the table and the report show one" (
+  oddities: [Oddity; 4],
+) with scenarios {
+  var input = "coarse,fine,received,margin\n"
+  for row in daily_passes(3, 3, _ => 0).lines()[1..] { input.add("{row},5\n") }
+  for oddity in oddities {
+    row = packets_at([(oddity.sent.elapsed(), 1_000_000 + oddity.reading.elapsed())]).lines()[1]
+    input.add("{row},{if oddity.is_trusted { 5 } else { 0 }}\n")
+  }
+
+  with_tool(() => expect_warnings_to_match_files(input, "--filter 'margin >= 3'"))
+}
