@@ -8,10 +8,6 @@
   the jump isn't found without it. The report then lists them as outliers.
 - **Should a long silence be covered?** It is, however long, although aging then puts its times many
   tolerances off. The other choice is an option for the longest gap that gets times.
-- **Should `fit` warn of a reset that it can't confirm?** Too few packets after one are just outliers, so
-  `convert` can give later readings the old partition's times. The other way round, three replayed or
-  very late packets at either end of the data make a partition. The other choice is to let the analyst
-  list the resets.
 
 ## Rules that must always hold
 
@@ -79,13 +75,15 @@
     their times, and the last pass has a segment of its own if it has `--min-packets` good packets, and
     is otherwise outliers. The same holds, mirrored, for the first pass. Rules 8 to 10 come first, so the
     packets that they remove don't count.
+14. Each warning is printed exactly when README.md's rule for it says, and never changes the table, the
+    report or the exit code.
 
 ## Other rules
 
 - A silence of over 45 minutes ends a pass, so packets that are further apart are each a pass.
 - Each reset starts a new *partition*, as in SPICE, and ticks are ordered by partition first.
   Partitions are numbered from 1 by the resets that the trusted packets show. So they may differ from
-  a mission's own numbers, and a reset with fewer than `--min-packets` after it shows only as outliers.
+  a mission's own numbers. Replayed or very late packets at an end of the data may make a partition.
 - A tick inside a leap second gets no time, and a trusted packet that was sent in one is an outlier.
 - The light time is an optional column, `light_time`, which is subtracted from the receipt time.
 - Packets on both sides of a leap second share one least-squares line, which is then cut in two.

@@ -106,6 +106,16 @@ are suspect, as with a tolerance far below the noise, it tries only the worst.
 Leap seconds are built in through the one on 2016-12-31. For each later one, give both commands
 `--leap-second DATE`, with the day that it ends.
 
+## Warnings
+
+`fit` prints each warning as a line on standard error, after the summary. They don't change the table, the
+report or the exit code, and with no table there are none.
+
+**`warning: possible reset at line N`** means that an outlier was sent after the table's last time, with a
+reading below the table's last, or before the table's first time, with a reading above the table's first.
+Each end gets one warning at most, for the lowest such line of the packet file. It may only be a bad packet.
+A reset goes unmentioned if every packet beyond it was rejected, or if the clock has passed its old count.
+
 ## Converting
 
 `convert` copies a CSV file that has `coarse` and `fine` columns, and adds a `utc` column. After a
@@ -114,8 +124,8 @@ for a tick that's outside a partition's packets, in a leap second, or between th
 side of a jump that `fit` found.
 
 A reset with fewer than `--min-packets` trusted packets after it isn't in the table, and shows only as
-outliers. `convert` then asks for no partition, and a reading from after the reset may get the time at
-which the clock first counted it.
+outliers and `fit`'s warning. `convert` then asks for no partition, and a reading from after the reset may
+get the time at which the clock first counted it.
 
 The exit code is 1 if a tick got no time or no segment could be fitted, 2 for bad options or input,
 and 3 if output couldn't be written. Outliers aren't an error.

@@ -15,6 +15,7 @@ import ./segment { Partition }
 import ./sheet { InvalidLine }
 import ./table_file
 import ./utc { Calendar, LeapDay }
+import ./warnings
 
 // Correlates a spacecraft's clock with UTC.
 data Options {
@@ -166,6 +167,10 @@ fn run_fit(options: FitOptions, calendar: Calendar) {
   rows = report.rows(file.packets, mapping, criteria.tolerance)
   write_text(report_path, report.write(rows, mapping))
   Log.line(system.unquoted_line(summary(file, rows, mapping)))
+  for warning in warnings.find(rows, mapping) {
+    Log.line("warning: {system.unquoted_line(warning)}")
+  }
+
   if mapping.segments.is_empty() {
     fail Failure {
       trouble: :incomplete,
