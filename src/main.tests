@@ -541,3 +541,14 @@ test "a possible reset is warned of just when the table and the report show one"
 
   with_tool(() => expect_warnings_to_match_files(input, "--filter 'margin >= 3'"))
 }
+
+test "a long silence that the table crosses gets a warning" with scenarios {
+  elapsed = [0, 1, 2, 62, 63, 64].flat_map(pass => [0, 60, 120].map(at => pass * day + at))
+  input = packets_at(elapsed.map(at => (at, 1_000_000 + at)))
+  segment = "1,1,256,1000000,0,2020-03-01T00:00:00.000000000Z,6529720,0,2020-05-04T00:02:00.000000000Z,0.000000"
+  with_tool(() => {
+    expect warnings_for(input, segment) == [
+      "warning: long silence from 2020-03-03T00:02:00.000000000Z to 2020-05-02T00:00:00.000000000Z",
+    ]
+  })
+}
