@@ -1,4 +1,5 @@
 // These tests run the real main on a simulated machine.
+import random
 import server/scenarios { CommandResult, check_all_or_nothing, read_file, run_command }
 import ./flights { day, instant, microsecond }
 
@@ -517,8 +518,35 @@ fn expected_resets(table: [List<Text>], rows: [List<Text>]) -> List<Text> {
   )
 }
 
-fn expect_warnings_to_match_files(input: Str, options: Str) {
-  result = run_command("fit - --subticks 256 --tolerance 0.001 --report r {options}", input: input)
+fn expected_silences(table: [List<Text>], rows: [List<Text>]) -> List<Text> {
+  fitting = rows.filter(row => row[4] == "fit").sorted_by(row => instant(row[3]))
+  var expected = List<Text>()
+  for at in 1..fitting.size {
+    (before, after) = (fitting[at - 1], fitting[at])
+    is_crossed = table.any(segment => {
+      first =
+        max((whole(segment[1]), tick_in(segment, 3)), (whole(before[5]), tick_in(before, 1) + 1))
+      last = min((whole(segment[1]), tick_in(segment, 6)), (whole(after[5]), tick_in(after, 1) - 1))
+      first <= last
+    })
+
+    if is_crossed and instant(after[3]) - instant(before[3]) > 864_000 * seconds.second {
+      expected.push("warning: long silence from {before[3]} to {after[3]}")
+    }
+  }
+
+  expected
+}
+
+// The packets are as `packets_at` takes them, and the seed shuffles their lines.
+fn expect_warnings_to_match_files(trusted: [(Int, Int)], rejected: [(Int, Int)], seed: u64) {
+  var lines = packets_at(trusted).lines()[1..].map(line => "{line},5"), rng = random.new(seed)
+  lines.append(packets_at(rejected).lines()[1..].map(line => "{line},0"))
+  rng.shuffle(edit lines)
+  result = run_command(
+    "fit - --subticks 256 --tolerance 0.001 --report r --filter 'margin >= 3'",
+    input: "coarse,fine,received,margin\n" + lines.join("\n"),
+  )
   if result.stdout == "" {
     expect result.exit_code == 1 and not result.stderr.contains("warning")
     return
@@ -526,29 +554,53 @@ fn expect_warnings_to_match_files(input: Str, options: Str) {
 
   (table, rows) = (cells(result.stdout), cells(read_file("r") else panic("fit wrote it")))
   expect result.exit_code == 0
-  expect result.stderr.lines()[1..].map(line => Text(line)) == expected_resets(table, rows)
+  expect result.stderr.lines()[1..].map(line => Text(line))
+    == expected_resets(table, rows) + expected_silences(table, rows)
 }
 
 test "a possible reset is warned of just when the table and the report show one" (
   oddities: [Oddity; 4],
+  seed: u64,
 ) with scenarios {
-  var input = "coarse,fine,received,margin\n"
-  for row in daily_passes(3, 3, _ => 0).lines()[1..] { input.add("{row},5\n") }
+  steady = [0, day, 2 * day].flat_map(start => [start, start + 60, start + 120])
+  var trusted = steady.map(at => (at, 1_000_000 + at)), rejected = List<(Int, Int)>()
   for oddity in oddities {
-    row = packets_at([(oddity.sent.elapsed(), 1_000_000 + oddity.reading.elapsed())]).lines()[1]
-    input.add("{row},{if oddity.is_trusted { 5 } else { 0 }}\n")
+    packet = (oddity.sent.elapsed(), 1_000_000 + oddity.reading.elapsed())
+    if oddity.is_trusted { trusted.push(packet) } else { rejected.push(packet) }
   }
 
-  with_tool(() => expect_warnings_to_match_files(input, "--filter 'margin >= 3'"))
+  with_tool(() => expect_warnings_to_match_files(trusted, rejected, seed))
 }
 
-test "a long silence that the table crosses gets a warning" with scenarios {
-  elapsed = [0, 1, 2, 62, 63, 64].flat_map(pass => [0, 60, 120].map(at => pass * day + at))
-  input = packets_at(elapsed.map(at => (at, 1_000_000 + at)))
-  segment = "1,1,256,1000000,0,2020-03-01T00:00:00.000000000Z,6529720,0,2020-05-04T00:02:00.000000000Z,0.000000"
-  with_tool(() => {
-    expect warnings_for(input, segment) == [
-      "warning: long silence from 2020-03-03T00:02:00.000000000Z to 2020-05-02T00:00:00.000000000Z",
-    ]
-  })
+table Silence | length: Int {
+  overnight   | day
+  at_limit    | 864_000
+  past_limit  | 864_001
+  two_months  | 60 * day
+}
+
+// What happens in the middle of a silence.
+type Incident = nothing | jump | reset | bad_packet | rejected_packet | good_packet
+
+test "a long silence is warned of just when the table and the report show one" (
+  legs: [(Silence, Incident); 6],
+  seed: u64,
+) with scenarios {
+  var trusted = List<(Int, Int)>(), rejected = List<(Int, Int)>(), elapsed = 0, offset = 1_000_000
+  for (silence, incident) in legs {
+    for at in [0, 60, 120] { trusted.push((elapsed + at, elapsed + at + offset)) }
+    halfway = elapsed + silence.length / 2
+    match incident {
+      :nothing => {}
+      :jump => offset += 1000
+      :reset => offset = -halfway
+      :bad_packet => trusted.push((halfway, 7))
+      :rejected_packet => rejected.push((halfway, halfway + offset))
+      :good_packet => trusted.push((halfway, halfway + offset))
+    }
+
+    elapsed += 120 + silence.length
+  }
+
+  with_tool(() => expect_warnings_to_match_files(trusted, rejected, seed))
 }
