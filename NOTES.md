@@ -6,8 +6,6 @@
   jump at an end is still covered if good packets beside it are taken for bad. That happens to a few short
   passes between a long end pass and another long one, and to a lone packet among the three passes if
   the jump isn't found without it. The report then lists them as outliers.
-- **Should a long silence be covered?** It is, however long, although aging then puts its times many
-  tolerances off. The other choice is an option for the longest gap that gets times.
 
 ## Rules that must always hold
 
@@ -84,6 +82,8 @@
 - Each reset starts a new *partition*, as in SPICE, and ticks are ordered by partition first.
   Partitions are numbered from 1 by the resets that the trusted packets show. So they may differ from
   a mission's own numbers. Replayed or very late packets at an end of the data may make a partition.
+- A silence's length counts leap seconds. If several packets that fit were sent at the moment that it starts
+  or ends, its ticks are those between the nearest readings.
 - A tick inside a leap second gets no time, and a trusted packet that was sent in one is an outlier.
 - The light time is an optional column, `light_time`, which is subtracted from the receipt time.
 - Packets on both sides of a leap second share one least-squares line, which is then cut in two.

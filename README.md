@@ -52,9 +52,6 @@ three passes to lie on a line. The table may then cut the corner, so that times 
 tolerances wrong with no warning, or leave a gap, or call a short pass outliers. The same goes for a
 change so near a pass that an aging clock's lines cross outside the gap.
 
-**A long silence** is crossed by straight lines too, with no warning. If the clock's rate ages by 1e-9 a
-day, times in the middle of a two-week silence are about 3 ms wrong, and of a two-month one 40 ms.
-
 **A jump** between passes is found if the three passes before it lie on one line, the three after it
 lie on another, and the lines are over eight tolerances apart all through the gap. It takes more if the
 gap is longer than those around it (NOTES.md, rule 11). No tick in the gap then gets a time.
@@ -116,6 +113,13 @@ reading below the table's last, or before the table's first time, with a reading
 Each end gets one warning at most, for the lowest such line of the packet file. It may only be a bad packet.
 A reset goes unmentioned if every packet beyond it was rejected, or if the clock has passed its old count.
 
+**`warning: long silence from A to B`** means that two packets that fit were sent over 864,000 seconds (ten
+days) apart, with none that fits between them, and the table gives a time to a tick between theirs. A silence
+is crossed by straight lines. If the clock's rate ages by 1e-9 a day, times in the middle of a two-month one
+are about 40 ms wrong. In one of ten days, which gets no warning, they're 1 to 2 ms wrong.
+
+Resets come first and then silences, each in order of time.
+
 ## Converting
 
 `convert` copies a CSV file that has `coarse` and `fine` columns, and adds a `utc` column. After a
@@ -139,6 +143,7 @@ and 3 if output couldn't be written. Outliers aren't an error.
 - In one partition, a later tick gets a strictly later time, even after that rounding and across
   segments.
 - A tick gets a time exactly when a segment of its partition covers it.
+- Asked whether any tick between two others has a time, the table always answers rightly.
 - The tool knows a leap second at the end of each day that's built in or given, and no others.
 - A UTC time is read exactly when it's well formed, exists and is in range, and as the time that has
   elapsed with those leap seconds. Every time is written exactly, and reads back the same. So `:60` is
@@ -164,6 +169,7 @@ crash, and it's only tested that it never does.
 - passing `--subticks`, `--leap-second` and each row's partition to the proved code, and subtracting the
   light time;
 - which packets the filter passes;
+- which warnings are printed, apart from asking the table whether a tick in a silence has a time;
 - that no output is written over an input;
 - the residual of a packet that no segment covers;
 - the fitting itself, which is the choice of lines, boundaries, resets, jumps and bad packets. The proofs

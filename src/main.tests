@@ -604,3 +604,22 @@ test "a long silence is warned of just when the table and the report show one" (
 
   with_tool(() => expect_warnings_to_match_files(trusted, rejected, seed))
 }
+
+test "warnings follow the summary, with resets first and each kind in order of time"
+    with scenarios {
+  steady = [50, 49, 30, 1, 0].map(pass => (pass * day, 1_000_000 + pass * day))
+  input = packets_at([(52 * day, 5), (51 * day, 6), (-day, 2_000_000)] + steady)
+  with_tool(() => {
+    expect run_command("fit - --subticks 256 --tolerance 0.001 --report r -o t", input: input)
+      == CommandResult {
+        stderr: """
+          1 segment; packets: 5 fit, 3 outlier, 0 rejected; no light_time column, so none was subtracted
+          warning: possible reset at line 4
+          warning: possible reset at line 2
+          warning: long silence from 2020-03-02T00:00:00.000000000Z to 2020-03-31T00:00:00.000000000Z
+          warning: long silence from 2020-03-31T00:00:00.000000000Z to 2020-04-19T00:00:00.000000000Z
+
+          """,
+      }
+  })
+}

@@ -1,5 +1,6 @@
 // The segment table: the whole mapping from ticks to time. Every table is built here, whether it's
 // fitted or read from a file, so every table keeps the rules below its type.
+import u128 { U128 }
 import ./clock { SpacecraftClock, Tick }
 import ./seconds
 import ./segment { Partition, Segment, time_increases_strictly }
@@ -89,6 +90,39 @@ pub fn Mapping.convert(self, partition: Partition, tick: Tick) -> Conversion? {
   segment = try @segments.get(index)
   if segment.partition != partition { return none }
   Conversion { index, time: try segment.time_at(tick) }
+}
+
+// A tick, and which of the times that the clock counted it is meant.
+pub data Position { partition: Partition, tick: Tick }
+
+fn Position.is_before(self, other: Position) -> Bool {
+  @partition < other.partition or (@partition == other.partition and @tick < other.tick)
+}
+
+spec fn has_between(segment: Segment, tick: Tick, from: Position, to: Position) -> Bool {
+  position = Position { partition: segment.partition, tick }
+  segment.covers(tick) and from.is_before(position) and position.is_before(to)
+}
+
+// Whether any tick that's after `from` and before `to` has a time.
+pub fn Mapping.covers_between(self, from: Position, to: Position) -> Bool {
+  claim result == any segment in @segments {
+    any tick: Tick { has_between(segment, tick, from, to) }
+  }
+
+  index = @segments.partition_point(segment => not from.is_before(Position {
+    partition: segment.partition,
+    tick: segment.last.tick,
+  }))
+
+  segment = @segments.get(index) else return false
+  var next = Position { partition: segment.partition, tick: segment.first.tick }
+  if not from.is_before(next) {
+    next.tick = from.tick.checked_add(U128 { low: 1 }) else panic("the segment has a later tick")
+  }
+
+  prove has_between(segment, next.tick, from, to) == next.is_before(to)
+  next.is_before(to)
 }
 
 // Two events on the spacecraft never swap places or share a time, whichever segments they're in.

@@ -183,8 +183,11 @@ pub fn write(report: [Row], mapping: Mapping) -> Text {
 fn sample_cells(sample: Sample?, mapping: Mapping) -> [Text; 3] {
   known = sample else return ["", "", ""]
   reading = mapping.clock.reading(known.tick) else panic("a packet's tick came from a reading")
-  sent = mapping.calendar.format(known.time, mapping.clock.places())
-  ["{reading.coarse}", "{reading.fine}", sent]
+  ["{reading.coarse}", "{reading.fine}", sent_utc(known.time, mapping)]
+}
+
+pub fn sent_utc(time: Instant, mapping: Mapping) -> Text {
+  mapping.calendar.format(time, mapping.clock.places())
 }
 
 fn residual_cells(residual: Residual?, mapping: Mapping) -> [Text; 3] {
