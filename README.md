@@ -144,7 +144,8 @@ and 3 if output couldn't be written. Outliers aren't an error.
   segments.
 - A tick gets a time exactly when a segment of its partition covers it.
 - Asked whether any tick between two others has a time, the table always answers rightly.
-- The tool knows a leap second at the end of each day that's built in or given, and no others.
+- The tool knows a leap second at the end of each day that's built in or given, and no others. Both
+  commands read, fit and convert with every given day.
 - A UTC time is read exactly when it's well formed, exists and is in range, and as the time that has
   elapsed with those leap seconds. Every time is written exactly, and reads back the same. So `:60` is
   read and written only in a leap second.
@@ -166,8 +167,8 @@ crash, and it's only tested that it never does.
 - that the built-in leap days are those of the IERS;
 - reading and writing CSV, which includes putting the proved values in the right cells, and reading
   light times and the tolerance;
-- passing `--subticks`, `--leap-second` and each row's partition to the proved code, and subtracting the
-  light time;
+- reading the command line, passing `--subticks` and each row's partition to the proved code, and
+  subtracting the light time;
 - which packets the filter passes;
 - which warnings are printed, apart from asking the table whether a tick in a silence has a time;
 - that no output is written over an input;

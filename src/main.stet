@@ -217,7 +217,17 @@ fn run_convert(options: ConvertOptions, calendar: Calendar) {
   }
 }
 
+spec fn knows_every_day(calendar: Calendar, options: Options) -> Bool {
+  every day in options.leap_days { calendar.is_leap_day(day) }
+}
+
 fn run(options: Options) {
+  // Every `--leap-second` counts, wherever a time is read, fitted or converted.
+  claim before packets.read(_, _, _, used) { knows_every_day(used, options) }
+  claim before layout.fit(_, _, used) { knows_every_day(used, options) }
+  claim before table_file.read(_, used) { knows_every_day(used, options) }
+  claim before convert.add_utc(_, mapping, _) { knows_every_day(mapping.calendar, options) }
+
   calendar = Calendar(options.leap_days)
   match options.command {
     :fit(fit_options) => run_fit(fit_options, calendar)
