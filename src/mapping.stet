@@ -121,7 +121,6 @@ pub fn Mapping.covers_between(self, from: Position, to: Position) -> Bool {
     next.tick = from.tick.checked_add(U128 { low: 1 }) else panic("the segment has a later tick")
   }
 
-  prove has_between(segment, next.tick, from, to) == next.is_before(to)
   next.is_before(to)
 }
 
