@@ -102,7 +102,7 @@
   not a whole pass. Passes that would have been outliers get times from it too, unless the three have
   under `--min-packets` in all, or one of their two gaps is over four times the rest and more passes show
   a jump or a corner in it. With only four passes, both ends may be cut off.
- the clock went back over ticks that it had counted, or lost so much that it could
+- A jump is a reset if the clock went back over ticks that it had counted, or lost so much that it could
   have started again from zero.
 - Packets that leave a line by less than twice the tolerance and return may be outliers too, or may
   get segments of their own.
