@@ -318,6 +318,32 @@ test "the three passes' line doesn't cover a jump among them" {
   expect not covers_any_between(fitted(flight), points[8], points[9])
 }
 
+// Rules 10 and 11 find neither of these. Only the long run of close passes shows them.
+test "the three passes' line doesn't cover a slight jump or corner that a longer run shows" {
+  var flight = Flight()
+  for hours in List.filled(12, 2) + [72, 24, 24] {
+    flight.send(3)
+    flight.wait(hours * 3600)
+  }
+
+  middle = Flight().coarse + 3 * day
+  if each(true, false) {
+    flight.jump(39, 30_000)
+    expect not covers_any_between(
+      fitted(flight),
+      point(flight.samples[38]),
+      point(flight.samples[39]),
+    )
+  } else {
+    flight.change_drift(middle, 300)
+    expect is_within(
+      fitted(flight),
+      Point { ..point(flight.samples[0]), tick: F64(middle) * 1e6 },
+      1000,
+    )
+  }
+}
+
 test "the gap is left even if the three passes have under min_packets" {
   var flight = daily([6, 1, 1, 2, 6])
   flight.jump(10, 20_000)
