@@ -2,12 +2,12 @@
 
 ## Open questions about the spec
 
-- **Should rule 13 outrank rules 8 and 9 where the packets can be read either way?** It doesn't, so a
-  jump at an end is still covered if good packets beside it are taken for bad. That happens to a few short
-  passes between a long end pass and another long one, and to a lone packet among the three passes if
-  the jump isn't found without it. The report then lists them as outliers.
+None.
 
 ## Rules that must always hold
+
+Rules 1 to 7 hold for every table, including an extended one. Rules 8 to 13 describe the *fresh table*,
+which is what `fit` writes without `--extend`.
 
 1. A clock reading has one time: segments cover increasing tick ranges that never overlap.
 2. No segment's UTC span contains a leap second.
@@ -72,9 +72,13 @@
     even if the clock only changed its drift. The side is the time that the three passes span. They keep
     their times, and the last pass has a segment of its own if it has `--min-packets` good packets, and
     is otherwise outliers. The same holds, mirrored, for the first pass. Rules 8 to 10 come first, so the
-    packets that they remove don't count.
+    packets that they remove don't count, even if they're good and an end's jump is then covered.
 14. Each warning is printed exactly when README.md's rule for it says, and never changes the table, the
     report or the exit code.
+15. A reading that has a time in the old table has exactly that time, in the same partition, in the
+    extended table. Every old segment stays, and nothing is added before the first.
+16. An extended table adds just the new segments and the filled gaps that README.md describes.
+17. Extending it again, with the same packets and options, changes nothing.
 
 ## Other rules
 
@@ -122,3 +126,10 @@
 - `drift_ppm` is positive if the clock runs fast. It and `segment` are ignored when a table is read.
 - `fit` writes the report and then the table, each as a whole. With no segment, it leaves an old table
   alone. No output may be one of the inputs, or the other output, even by way of `<`, `>` or `>>`.
+- If several packets that fit both tables were sent last, the one with the highest reading (partition first)
+  decides the partitions' numbers. A new partition whose number would be over 2^63 - 1 stops the run.
+- An old table doesn't say why it has no times between two segments. That's taken for a leap second, and not
+  a gap, if both run to within a tick of one, or if only rounding could put a corrected time outside it.
+- The fresh line runs through a leap second for the warning too, so an end whose fresh time is in one can be
+  doubtful. A jump in the fresh table stays a gap, even if it's at a leap second.
+- An extended table is written anew, so its rows are renumbered, and columns that were added by hand are lost.
