@@ -95,7 +95,7 @@ pub fn Mapping.convert(self, partition: Partition, tick: Tick) -> Conversion? {
 // A tick, and which of the times that the clock counted it is meant.
 pub data Position { partition: Partition, tick: Tick }
 
-fn Position.is_before(self, other: Position) -> Bool {
+pub fn Position.is_before(self, other: Position) -> Bool {
   @partition < other.partition or (@partition == other.partition and @tick < other.tick)
 }
 

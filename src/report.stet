@@ -93,7 +93,7 @@ fn judge(packet: Packet, mapping: Mapping, tolerance: Tolerance) -> Row {
 
 // The residual from the first segment that the sample fits, if it fits one. Its own error can put a
 // sample that was sent just before a reset nearer to the partition after it.
-fn find_fit(sample: Sample, mapping: Mapping, tolerance: Tolerance) -> Residual? {
+pub fn find_fit(sample: Sample, mapping: Mapping, tolerance: Tolerance) -> Residual? {
   claim (result is not none) == any segment in mapping.segments { fits(sample, segment, tolerance) }
   claim if result is some(found) {
     found.is_covered and is_exact(found, sample, mapping) and -tolerance <= found.error <= tolerance

@@ -1,0 +1,96 @@
+// Extends a published table with what a fresh fit knows, and moves none of its times.
+import ./mapping { Mapping, Position }
+import ./packets { Sample }
+import ./report
+import ./runs { Tolerance }
+import ./segment { Anchor, Partition, Segment }
+
+pub table Refusal     | message: Str {
+  no_overlap          | "the packets don't overlap it: none fits both its last partition and a fresh fit"
+  too_many_partitions | "a new partition's number would be over 2^63 - 1"
+}
+
+// `samples` are the packets that `fresh` was fitted to.
+pub fn extend(
+  published: Mapping,
+  fresh: Mapping,
+  samples: [Sample],
+  tolerance: Tolerance,
+) -> Mapping {
+  require published.clock == fresh.clock and published.calendar == fresh.calendar
+
+  last = published.segments.last() else fail Refusal.no_overlap
+  shared = shared_partition(published, fresh, samples, tolerance) else fail Refusal.no_overlap
+  shift = last.partition - shared
+
+  var added = List<Segment>()
+  if first_new(shared, last.last, fresh, samples, tolerance) is some(start) {
+    added = segments_from(start, fresh, shift)
+  }
+
+  var extended = copy published
+  for segment in added {
+    extended.append(segment) catch _ { panic("new segments follow the old ones") }
+  }
+
+  extended
+}
+
+// What the fresh table calls the published table's last partition. The last packet that fits both
+// decides.
+fn shared_partition(
+  published: Mapping,
+  fresh: Mapping,
+  samples: [Sample],
+  tolerance: Tolerance,
+) -> Partition? {
+  last_partition = try published.segments.last()?.partition
+  fitting_both = samples.filter_map(sample => {
+    found = try published.convert(last_partition, sample.tick)
+    if (sample.time - found.time).abs() > tolerance { return none }
+    fit = try report.find_fit(sample, fresh, tolerance)
+    (sample.time, fresh.segments[fit.index].partition)
+  })
+
+  (_, partition) = try fitting_both.max()
+  partition
+}
+
+// The lowest reading of a packet that fits the fresh table and is past `end`, both in ticks and in
+// fresh time. Partitions have the fresh table's numbers here.
+fn first_new(
+  partition: Partition,
+  end: Anchor,
+  fresh: Mapping,
+  samples: [Sample],
+  tolerance: Tolerance,
+) -> Position? {
+  last_published = Position { partition, tick: end.tick }
+  var lowest: Position? = none
+  for sample in samples {
+    fit = report.find_fit(sample, fresh, tolerance) else continue
+    position = Position { partition: fresh.segments[fit.index].partition, tick: sample.tick }
+    fresh_time = sample.time - fit.error
+    if not last_published.is_before(position) or fresh_time <= end.time { continue }
+    if lowest is some(other) and other.is_before(position) { continue }
+    lowest = position
+  }
+
+  lowest
+}
+
+// The fresh segments from a reading on, with `shift` added to their partitions.
+fn segments_from(start: Position, fresh: Mapping, shift: Int) -> List<Segment> {
+  found = fresh.convert(start.partition, start.tick) else panic("a new packet fits the fresh table")
+  var segments = List<Segment>()
+  for at, segment in fresh.segments[found.index..] {
+    partition = segment.partition.checked_add(shift) else fail Refusal.too_many_partitions
+    first = if at == 0 { Anchor { tick: start.tick, time: found.time } } else { segment.first }
+    segments.push(
+      Segment.of(partition, first, segment.last, segment.resolution)
+        else panic("a segment's time rises with every tick")
+    )
+  }
+
+  segments
+}

@@ -1,0 +1,58 @@
+import ./plain_tables { millisecond, row, sent, table_of }
+
+// How much later the clock counts a reading again, after each reset.
+const lap = 100_000_000
+
+fn extended(published: [Segment], fresh: [Segment], samples: [Sample]) -> List<Segment> {
+  extend(table_of(published), table_of(fresh), samples, millisecond).segments
+}
+
+test "old segments stay, and nothing is added before them" {
+  published = [row(1, (10, 900), (20, -900))]
+  expect extended(published, [row(1, (0, 0), (30, 0))], [sent(0), sent(15), sent(20)]) == published
+}
+
+test "fresh segments are added from the lowest new reading on" {
+  published = [row(1, (0, 0), (10, 3000))]
+  fresh = [row(1, (0, 0), (40, 400)), row(1, (50, 9000), (60, 9000))]
+  outlier = sent(15, 1151)
+  expect extended(published, fresh, [sent(30), sent(20), sent(40), outlier, sent(10), sent(0)])
+    == [published[0], row(1, (20, 200), (40, 400)), fresh[1]]
+}
+
+test "a packet isn't new until its fresh time is past the old table's last" {
+  published = [row(1, (0, 0), (10, 2_000_000))]
+  expect extended(published, [row(1, (0, 0), (20, 0))], [sent(0), sent(11), sent(12, 1), sent(13)])
+    == [published[0], row(1, (13, 0), (20, 0))]
+}
+
+test "the last packet that fits both tables gives the partitions their numbers" {
+  // The published table took the first reset for a jump.
+  number = each(1, 2, 7)
+  published = [row(number, (0, 0), (10, 0)), row(number, (20, lap), (30, lap))]
+  fresh = [
+    row(1, (0, 0), (10, 0)),
+    row(2, (20, lap), (30, lap)),
+    row(3, (0, 2 * lap), (9, 2 * lap)),
+  ]
+  expect extended(published, fresh, [sent(0), sent(20, lap), sent(0, 2 * lap), sent(10)])
+    == [published[0], published[1], row(number + 1, (0, 2 * lap), (9, 2 * lap))]
+}
+
+test "a packet has to fit both the fresh table and the old one's last partition" {
+  fresh = [row(1, (0, 0), (20, 0))]
+  sign = each(-1, 1)
+  expect extended([row(1, (0, 1000 * sign), (10, 0))], fresh, [sent(0)]) succeeds
+  expect extended([row(1, (0, 1001 * sign), (10, 0))], fresh, [sent(0)]) fails :no_overlap
+  expect extended([row(1, (0, 1001), (10, 0))], fresh, [sent(0, 1001)]) fails :no_overlap
+  expect extended([row(1, (0, 0), (10, 0))], fresh, [sent(11)]) fails :no_overlap
+  expect extended([fresh[0], row(2, (0, lap), (10, lap))], fresh, [sent(0)]) fails :no_overlap
+  expect extended(fresh, [], [sent(0)]) fails :no_overlap
+}
+
+test "no partition can follow the highest number" {
+  published = [row(Int.max_value(), (0, 0), (10, 0))]
+  fresh = [row(1, (0, 0), (10, 0)), row(2, (0, lap), (10, lap))]
+  expect extended(published, fresh, [sent(0)]) == published
+  expect extended(published, fresh, [sent(0), sent(0, lap)]) fails :too_many_partitions
+}
