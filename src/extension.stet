@@ -6,7 +6,7 @@ import ./runs { Tolerance }
 import ./segment { Anchor, Partition, Segment }
 
 pub table Refusal     | message: Str {
-  no_overlap          | "the packets don't overlap it: none fits both its last partition and a fresh fit"
+  no_overlap          | "no packets overlap its last partition, fitting both it and the fresh table"
   too_many_partitions | "a new partition's number would be over 2^63 - 1"
 }
 

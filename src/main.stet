@@ -4,6 +4,7 @@ import io
 import system
 import ./clock { SpacecraftClock, SubtickRate }
 import ./convert
+import ./extension
 import ./layout
 import ./mapping { Mapping }
 import ./packets { PacketFile }
@@ -34,6 +35,7 @@ data FitOptions {
   filter: Text?,  // the packets to trust, as in 'margin >= 3 and station != "DSS-43"'
   filter_file: cli.File?,  // a file that holds the filter
   min_packets: MinPackets = 3,  // how many packets have to agree to start a segment
+  extend: cli.File?,  // a published table to add to, without moving its times
   report: cli.File,  // where to write each packet's residual
   out: cli.File?,  // where to write the table, in place of standard output
 } where filter is none or filter_file is none, "--filter and --filter-file can't both be used"
@@ -60,7 +62,10 @@ data ConvertOptions {
 Options is cli.Cli { leap_days as "--leap-second DATE", command as "COMMAND" }
 
 FitOptions is cli.Cli {
-  packets as "PACKETS", tolerance as "--tolerance SECONDS", out as "-o --out"
+  packets as "PACKETS",
+  tolerance as "--tolerance SECONDS",
+  extend as "--extend OLD_TABLE",
+  out as "-o --out"
 }
 
 ConvertOptions is cli.Cli { ticks as "TICKS", out as "-o --out" }
@@ -119,6 +124,32 @@ fn read_filter(options: FitOptions) -> QualityFilter {
   quality.parse(text) catch e { fail bad_input("the filter is invalid: {e.message}") }
 }
 
+fn read_table(file: cli.File, calendar: Calendar) -> Mapping {
+  table_file.read(read_text(file.path(), file.text()), calendar) catch InvalidLine(e) {
+    fail invalid_file(file.text(), e)
+  }
+}
+
+fn read_published(options: FitOptions, calendar: Calendar) -> Mapping? {
+  file = try options.extend
+  published = read_table(file, calendar)
+  subticks = published.clock.subticks_per_second
+  if subticks != options.subticks {
+    fail bad_input("{file.text()} has {subticks} subticks, but --subticks is {options.subticks}")
+  }
+
+  published
+}
+
+// Whether this is the extended table if one was asked for, and otherwise the fresh one.
+spec fn is_final(mapping: Mapping, options: FitOptions) -> Bool {
+  if options.extend is none {
+    last layout.fit returned fitted and identical(mapping, fitted)
+  } else {
+    last extension.extend returned extended and identical(mapping, extended)
+  }
+}
+
 fn run_fit(options: FitOptions, calendar: Calendar) {
   // The table is fitted to the trusted packets alone.
   claim before layout.fit(samples, _, _) {
@@ -132,18 +163,16 @@ fn run_fit(options: FitOptions, calendar: Calendar) {
   claim before report.rows(judged, used, tolerance) {
     tolerance == options.tolerance.length
       and (any packets.read(_, _, _, _) returned input { judged == input.packets })
-      and (last layout.fit returned fitted and identical(used, fitted))
+      and is_final(used, options)
   }
 
-  claim before table_file.write(written) {
-    last layout.fit returned fitted and identical(written, fitted)
-  }
-
+  claim before table_file.write(written) { is_final(written, options) }
   claim layout.fit.calls.size <= 1
 
   (input, report_path, out) = (options.packets.path(), options.report.path(), options.out?.path())
   output = destination(out)
-  for other in [input else redirected("/dev/stdin"), options.filter_file?.path()] {
+  packet_file = input else redirected("/dev/stdin")
+  for other in [packet_file, options.filter_file?.path(), options.extend?.path()] {
     refuse_same_file(report_path, other, "--report is one of the inputs")
     refuse_same_file(output.file, other, "{output.name} is one of the inputs")
   }
@@ -158,12 +187,20 @@ fn run_fit(options: FitOptions, calendar: Calendar) {
   }
 
   filter = read_filter(options)
+  old_table = read_published(options, calendar)
   text = read_text(input, options.packets.text())
   file = packets.read(text, filter, clock, calendar) catch e {
     fail invalid_file(options.packets.text(), e)
   }
 
-  mapping = layout.fit(packets.trusted_samples(file.packets), criteria, calendar)
+  samples = packets.trusted_samples(file.packets)
+  var mapping = layout.fit(samples, criteria, calendar)
+  if old_table is some(published) {
+    mapping = extension.extend(published, mapping, samples, criteria.tolerance) catch refusal {
+      fail bad_input("the table can't be extended: {refusal.message}")
+    }
+  }
+
   rows = report.rows(file.packets, mapping, criteria.tolerance)
   write_text(report_path, report.write(rows, mapping))
   Log.line(system.unquoted_line(summary(file, rows, mapping)))
@@ -198,10 +235,7 @@ fn run_convert(options: ConvertOptions, calendar: Calendar) {
   refuse_same_file(output.file, ticks_file, "{output.name} is the file of ticks")
   refuse_same_file(output.file, table, "{output.name} is the table")
 
-  mapping = table_file.read(read_text(table, options.table.text()), calendar) catch InvalidLine(e) {
-    fail invalid_file(options.table.text(), e)
-  }
-
+  mapping = read_table(options.table, calendar)
   readings = read_text(ticks, options.ticks.text())
   converted = convert.add_utc(readings, mapping, options.partition) catch e {
     fail invalid_file(options.ticks.text(), e)

@@ -662,3 +662,60 @@ test "both commands know every added leap second, wherever it is in the list" wi
       == refused("t: line 2: the segment is invalid: it contains a leap second")
   })
 }
+
+const extend_command = "fit - --subticks 10 --tolerance 0.001 --report r --extend old"
+
+// `published` is the old table's rows.
+fn extend_with(input: Str, published: Str, options: Str = "") -> CommandResult {
+  write_file("old", table_header + published)
+  run_command("{extend_command} {options}", input: input)
+}
+
+const no_light_time = "no light_time column, so none was subtracted"
+
+const published_days = "1,1,10,1000000,0,2020-03-01T00:00:00.000000000Z,1172920,0,2020-03-03T00:02:00.000000000Z,0.000000\n"
+
+test "an extended table keeps its partitions' numbers, and so does the report" with scenarios {
+  published = """
+    1,3,10,4222400,0,2020-02-21T00:00:00.000000000Z,4308800,0,2020-02-22T00:00:00.000000000Z,0.000000
+    2,4,10,568000,0,2020-02-25T00:00:00.000300000Z,1172920,0,2020-03-03T00:02:00.000300000Z,0.000000
+
+    """
+  times = List.filled_by(15, at => at / 3 * day + at % 3 * 60)
+  input =
+    packets_at(times.map(at => (at, at + if at < 3 * day { 1_000_000 } else { 500 - 3 * day })))
+  with_tool(() => {
+    expect extend_with(input, published) == CommandResult {
+      stdout: table_header
+        + published
+        + "3,5,10,500,0,2020-03-04T00:00:00.000000000Z,87020,0,2020-03-05T00:02:00.000000000Z,0.000000\n",
+      stderr: "3 segments; packets: 15 fit, 0 outlier, 0 rejected; {no_light_time}\n",
+    }
+
+    rows = (read_file("r") else panic("fit wrote it")).lines().map(row => Text(row))
+    expect rows[1] == "2,1000000,0,2020-03-01T00:00:00.000000000Z,fit,4,2,-0.000300000,"
+    expect rows[15] == "16,87020,0,2020-03-05T00:02:00.000000000Z,fit,5,3,0.000000000,"
+  })
+}
+
+test "a table that can't be extended is refused, and nothing is written" with scenarios {
+  no_overlap = "the table can't be extended: "
+    + "no packets overlap its last partition, fitting both it and the fresh table"
+  (published, options, message) = each(
+    (published_days, "-o t --filter 'coarse >= 1259200'", no_overlap[..]),
+    (published_days, "-o t --filter 'coarse < 1000120'", no_overlap[..]),
+    (steady_days, "-o t", "old has 256 subticks, but --subticks is 10"),
+    ("", "-o t", "old: line 1: the table has no segments"),
+    (
+      "1,1,10,0,0,2030-06-30T23:59:00Z,120,0,2030-07-01T00:01:00Z,\n",
+      "-o t --leap-second 2030-06-30",
+      "old: line 2: the segment is invalid: it contains a leap second",
+    ),
+    (published_days, "-o ./old", "--out is one of the inputs"),
+  )
+  with_tool(() => {
+    expect extend_with(daily_passes(5, 3, _ => 0), published, options) == refused(message)
+    expect read_file("r") is none and read_file("t") is none
+    expect read_file("old") == table_header + published
+  })
+}

@@ -50,7 +50,9 @@ done
 for input in file soft '/dev/stdin < file'; do
   check_outputs filter "$fit given/packets --filter-file $input --report report"
   check_outputs table "$convert given/ticks --table $input"
+  check_outputs table "$fit given/packets --extend $input --report report"
   check filter 2 "$fit given/packets --filter-file $input --report file"
+  check table 2 "$fit given/packets --extend $input --report file"
 done
 
 # Nor may the table and the report be one file.
