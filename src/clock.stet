@@ -49,3 +49,7 @@ pub fn ticks_between(from: Tick, to: Tick) -> i128? {
   if difference.high >= 1 << 63 { return none }
   difference.wrap_to_i128()
 }
+
+pub fn tick_before(tick: Tick) -> Tick {
+  tick.checked_sub(U128 { low: 1 }) else panic("the caller has an earlier tick")
+}

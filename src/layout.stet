@@ -146,24 +146,26 @@ fn add_stretch(edit mapping: Mapping, take stretch: Stretch) {
   }
 
   resolution = mapping.clock.resolution()
-  var pieces = List<Segment?>()
+  stretch.first = larger(stretch.first, stretch.line.first_tick_from(from, resolution))
+  var pieces = List<Segment?>(), cuts = List<Segment>()
   for leap in mapping.calendar.leap_seconds {
-    pieces.push(stretch.piece(from, leap.start, resolution))
-    from = max(from, leap.end())
+    pieces.push(stretch.cut_before(leap.start, resolution))
+    if stretch.cut_before(leap.end(), resolution) is some(cut) { cuts.push(cut) }
   }
 
-  pieces.push(stretch.piece(from, utc.latest + 1, resolution))
+  pieces.push(stretch.cut_before(utc.latest + 1, resolution))
+  for cut in cuts { mapping.add_leap_cut(cut) }
   for piece in pieces {
     segment = piece else continue
     mapping.append(segment) catch _ { panic("pieces are in order, and clear of leap seconds") }
   }
 }
 
-// The part of a stretch whose times are in `from..until`, if there is one.
-fn Stretch.piece(self, from: i128, until: i128, resolution: Resolution) -> Segment? {
-  first = larger(@first, @line.first_tick_from(from, resolution))
+// Removes and returns the part of a stretch whose times are before `until`, if there is one.
+fn Stretch.cut_before(edit self, until: i128, resolution: Resolution) -> Segment? {
   last = smaller(@last, @line.first_tick_from(until, resolution).sub_int(1))
-  if first.compare(last) > 0 { return none }
+  if @first.compare(last) > 0 { return none }
+  first = replace(edit @first, last.add_int(1))
   Segment.of(@partition, @anchor(first, resolution), @anchor(last, resolution), resolution)
     else panic("a stretch's line has several steps in each tick")
 }

@@ -37,6 +37,24 @@ test "a leap second splits a segment, even with one packet beyond it" {
   ]
 }
 
+test "the fitted line runs on through a leap second, even if its drift changes there" {
+  var flight = Flight("2016-12-31T23:57:30Z")
+  flight.send(6)
+  flight.change_drift(1_000_150, 1_000_000)
+  (mapping, inside) = (fitted(flight), tick_at(1_000_150, 500_000))
+  expect mapping.convert(1, inside) is none and mapping.line_time(2, inside) is none
+  expect mapping.line_time(1, tick_at(1_000_150)) == instant("2016-12-31T23:59:60Z")
+  expect mapping.line_time(1, inside) == instant("2016-12-31T23:59:60.5005Z")
+  expect mapping.straight_until(1, inside) == tick_at(1_000_150, 999_000)
+}
+
+test "no line runs through a leap second where the clock may have jumped" {
+  var flight = Flight("2016-12-31T23:57:30Z")
+  flight.send(6)
+  flight.jump(3, 100_000)
+  expect fitted(flight).line_time(1, tick_at(1_000_150, 500_000)) is none
+}
+
 test "a run across several leap seconds is split at each" {
   var flight = Flight("2008-01-01T00:00:00Z")
   flight.send(3, apart: 5 * 365 * 86_400)

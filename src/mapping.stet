@@ -1,7 +1,7 @@
 // The segment table: the whole mapping from ticks to time. Every table is built here, whether it's
 // fitted or read from a file, so every table keeps the rules below its type.
 import u128 { U128 }
-import ./clock { SpacecraftClock, Tick }
+import ./clock { SpacecraftClock, Tick, tick_before }
 import ./seconds
 import ./segment { Partition, Segment, time_increases_strictly }
 import ./utc { Calendar, Instant, LeapSecond }
@@ -11,6 +11,7 @@ pub type Mapping {
   pub readonly clock: SpacecraftClock,
   pub readonly calendar: Calendar,
   pub readonly segments: List<Segment> = [],
+  leap_cuts: List<Segment> = [],  // What a fit cut out of its lines. A table's file has none.
 }
   claim every later in 0..@segments.size {
     every earlier in 0..later { precedes(@segments[earlier], @segments[later]) }
@@ -122,6 +123,37 @@ pub fn Mapping.covers_between(self, from: Position, to: Position) -> Bool {
   }
 
   next.is_before(to)
+}
+
+// Remembers the part of a fitted line that's in a leap second. `convert` never uses it.
+pub fn Mapping.add_leap_cut(edit self, cut: Segment) {
+  claim @segments == old @segments and @clock == old @clock and @calendar == old @calendar
+
+  @leap_cuts.push(cut)
+}
+
+// The time that the fitted line gives a tick. Unlike the table, it runs on through leap seconds.
+pub fn Mapping.line_time(self, partition: Partition, tick: Tick) -> Instant? {
+  if @convert(partition, tick) is some(found) { return found.time }
+  (try @leap_cut_at(partition, tick)).time_at(tick)
+}
+
+// The last tick of the straight piece of the fitted line that this one is in.
+pub fn Mapping.straight_until(self, partition: Partition, tick: Tick) -> Tick? {
+  if @convert(partition, tick) is some(found) { return @segments[found.index].last.tick }
+  cut = try @leap_cut_at(partition, tick)
+
+  // Where two runs overlap, the later one's segment may start inside the earlier one's cut.
+  index = @segments.partition_point(segment => ends_before(segment, partition, tick))
+  if @segments.get(index) is some(next) and next.partition == partition {
+    return min(cut.last.tick, tick_before(next.first.tick))
+  }
+
+  cut.last.tick
+}
+
+fn Mapping.leap_cut_at(self, partition: Partition, tick: Tick) -> Segment? {
+  @leap_cuts.first_where(cut => cut.partition == partition and cut.time_at(tick) is not none)
 }
 
 // Two events on the spacecraft never swap places or share a time, whichever segments they're in.

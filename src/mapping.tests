@@ -61,3 +61,11 @@ test "a segment may touch a leap second, but not enter it" {
   mapping.append(span(1, (0, "2016-12-31T23:59:00"), (9, "2016-12-31T23:59:59.999999999999")))
   mapping.append(span(1, (10, "2017-01-01T00:00:00"), (19, "2017-01-01T00:00:09")))
 }
+
+test "the fitted line follows a segment that starts inside a leap second's cut" {
+  var mapping = empty()
+  mapping.add_leap_cut(span(1, (0, "2016-12-31T23:59:60"), (9, "2016-12-31T23:59:60.9")))
+  mapping.append(span(1, (8, "2017-01-01T00:00:00"), (18, "2017-01-01T00:00:01")))
+  expect mapping.straight_until(1, U128 { low: 0 }) == U128 { low: 7 }
+  expect mapping.line_time(1, U128 { low: 8 }) == at("2017-01-01T00:00:00")
+}
