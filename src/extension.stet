@@ -1,4 +1,5 @@
 // Extends a published table with what a fresh fit knows, and moves none of its times.
+import ./gaps
 import ./mapping { Mapping, Position }
 import ./packets { Sample }
 import ./report
@@ -28,12 +29,27 @@ pub fn extend(
     added = segments_from(start, fresh, shift)
   }
 
-  var extended = copy published
-  for segment in added {
+  segments = published.segments + added
+  var extended = Mapping(published.clock, published.calendar)
+  for at, segment in segments {
+    if follows_gap(segments, at, published)
+        and Partition.of(segment.partition - shift) is some(partition) {
+      for filling in gaps.fill(segments[at - 1], segment, fresh, partition, tolerance) else [] {
+        extended.append(filling) catch _ { panic("a gap's times rise, and avoid leap seconds") }
+      }
+    }
+
     extended.append(segment) catch _ { panic("new segments follow the old ones") }
   }
 
   extended
+}
+
+// A reset isn't a gap, and nor is a leap second of the published table.
+fn follows_gap(segments: [Segment], at: Size, published: Mapping) -> Bool {
+  if at == 0 or segments[at - 1].partition != segments[at].partition { return false }
+  at >= published.segments.size
+    or not gaps.meet_at_leap_second(segments[at - 1], segments[at], published.calendar)
 }
 
 // What the fresh table calls the published table's last partition. The last packet that fits both

@@ -1,4 +1,4 @@
-import ./plain_tables { millisecond, row, sent, table_of }
+import ./plain_tables { across_leap, millisecond, row, sent, table_of }
 
 // How much later the clock counts a reading again, after each reset.
 const lap = 100_000_000
@@ -37,6 +37,33 @@ test "the last packet that fits both tables gives the partitions their numbers" 
   ]
   expect extended(published, fresh, [sent(0), sent(20, lap), sent(0, 2 * lap), sent(10)])
     == [published[0], published[1], row(number + 1, (0, 2 * lap), (9, 2 * lap))]
+}
+
+test "gaps are filled in every partition that the packets reach, and never across a reset" {
+  published = [
+    row(1, (0, -lap), (10, -lap)),
+    row(1, (20, -lap), (30, -lap)),
+    row(2, (0, 0), (10, 0)),
+    row(2, (20, 0), (30, 0)),
+    row(3, (40, lap), (50, lap)),
+  ]
+  fresh = [row(1, (0, 0), (45, 0)), row(2, (0, lap), (70, lap))]
+  expect extended(published, fresh, [sent(50, lap), sent(60, lap)])
+    == published[..3]
+      + [row(2, (11, 0), (19, 0))]
+      + published[3..]
+      + [row(3, (51, lap), (59, lap)), row(3, (60, lap), (70, lap))]
+}
+
+test "a published leap second isn't a gap, although the same ends are one if the later is new" {
+  before = row(1, (0, 0), (3599, 0))
+  published = table_of([before, row(1, (3602, -300), (4000, -300))])
+  expect extend(published, across_leap(), [sent(0)], millisecond).segments == published.segments
+
+  var fresh = table_of([row(1, (0, -300), (3600, -300)), published.segments[1]])
+  fresh.add_leap_cut(row(1, (3601, -300), (3601, -300)))
+  expect extend(table_of([before]), fresh, [sent(0), sent(3602)], millisecond).segments
+    == [before, row(1, (3600, -100), (3600, -100)), published.segments[1]]
 }
 
 test "a packet has to fit both the fresh table and the old one's last partition" {

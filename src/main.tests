@@ -409,10 +409,10 @@ test "short passes beside an aging clock's jump don't cover it" with scenarios {
 
 // Packets from a clock that keeps perfect time. Each has the seconds since the first, and a
 // reading.
-fn packets_at(readings: [(Int, Int)]) -> Text {
+fn packets_at(readings: [(Int, Int)], start: Str = "2020-03-01T00:00:00Z") -> Text {
   var csv = "coarse,fine,received\n"
   for (elapsed, coarse) in readings {
-    time = instant("2020-03-01T00:00:00Z") + elapsed * 1_000_000 * microsecond
+    time = instant(start) + elapsed * 1_000_000 * microsecond
     csv.add("{coarse},0,{Calendar([]).format(time, 1)}\n")
   }
 
@@ -717,5 +717,57 @@ test "a table that can't be extended is refused, and nothing is written" with sc
     expect extend_with(daily_passes(5, 3, _ => 0), published, options) == refused(message)
     expect read_file("r") is none and read_file("t") is none
     expect read_file("old") == table_header + published
+  })
+}
+
+test "a day that was left blank at a change of drift gets its times later" with scenarios {
+  published = """
+    1,1,10,1000000,0,2020-02-29T23:59:59.999137200Z,1259320,0,2020-03-04T00:01:59.999137200Z,0.000000
+    2,1,10,1345600,0,2020-03-05T00:00:00.044062800Z,1432120,0,2020-03-06T00:02:00.130582800Z,-0.999999
+    """
+  expected = """
+    coarse,fine,utc
+    1086400,0,2020-03-01T23:59:59.999137200Z
+    1259320,0,2020-03-04T00:01:59.999137200Z
+    1259320,1,2020-03-04T00:02:00.099137202Z
+    1280800,0,2020-03-04T05:59:59.999566800Z
+    1324000,0,2020-03-04T18:00:00.022030800Z
+    1432120,0,2020-03-06T00:02:00.130582800Z
+    1475200,0,2020-03-06T12:00:00.173232000Z
+    1518400,0,2020-03-07T00:00:00.216000000Z
+
+    """
+  with_tool(() => {
+    result = extend_with(daily_passes(7, 3, at => max(0, at - day * 7 / 2)), published, "-o t")
+    expect result.exit_code == 0 and result.stdout == "" and result.stderr.contains("21 fit")
+    expect convert_again(expected) == CommandResult { stdout: expected }
+  })
+}
+
+// Converts the readings of a file that already has times.
+fn convert_again(converted: Str) -> CommandResult {
+  ticks = converted.lines().map(line => line.cut_last(',').0).join("\n")
+  run_command("convert - --table t", input: ticks)
+}
+
+test "a gap is filled on both sides of a leap second" with scenarios {
+  published = "1,1,10,1000000,0,2016-12-29T11:59:59.999137200Z,1172920,0,2016-12-31T12:01:59.999137200Z,0.000000"
+  times = List.filled_by(12, at => at / 3 * day + at % 3 * 60)
+  input = packets_at(times.map(at => (at, 1_000_000 + at)), start: "2016-12-29T12:00:00Z")
+  expected = """
+    coarse,fine,utc
+    1172920,0,2016-12-31T12:01:59.999137200Z
+    1216000,0,2016-12-31T23:59:59.999568000Z
+    1216000,1,
+    1216001,0,
+    1216001,1,2017-01-01T00:00:00.099568011Z
+    1259200,0,2017-01-01T11:59:59.000000000Z
+
+    """
+  with_tool(() => {
+    result = extend_with(input, published, "-o t")
+    expect result.exit_code == 0 and result.stdout == "" and result.stderr.contains("12 fit")
+    converted = convert_again(expected)
+    expect converted.exit_code == 1 and converted.stdout == expected
   })
 }

@@ -41,3 +41,10 @@ pub fn table_of(segments: [Segment]) -> Mapping {
 
   mapping
 }
+
+// What a fit makes of a perfect clock.
+pub fn across_leap() -> Mapping {
+  var fresh = table_of([row(1, (0, 0), (3599, 0)), row(1, (3601, 0), (4000, 0))])
+  fresh.add_leap_cut(row(1, (3600, 0), (3600, 0)))
+  fresh
+}
