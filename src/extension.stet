@@ -11,13 +11,16 @@ pub table Refusal     | message: Str {
   too_many_partitions | "a new partition's number would be over 2^63 - 1"
 }
 
+// `doubtful` has the position in the published table of each segment that the fresh one disputes.
+pub data Extension { mapping: Mapping, doubtful: List<Size> }
+
 // `samples` are the packets that `fresh` was fitted to.
 pub fn extend(
   published: Mapping,
   fresh: Mapping,
   samples: [Sample],
   tolerance: Tolerance,
-) -> Mapping {
+) -> Extension {
   require published.clock == fresh.clock and published.calendar == fresh.calendar
 
   last = published.segments.last() else fail Refusal.no_overlap
@@ -42,7 +45,7 @@ pub fn extend(
     extended.append(segment) catch _ { panic("new segments follow the old ones") }
   }
 
-  extended
+  Extension { mapping: extended, doubtful: doubtful(published, fresh, shared, tolerance) }
 }
 
 // A reset isn't a gap, and nor is a leap second of the published table.
@@ -109,4 +112,24 @@ fn segments_from(start: Position, fresh: Mapping, shift: Int) -> List<Segment> {
   }
 
   segments
+}
+
+// Only the last partition is looked at. `shared` is what the fresh table calls it.
+fn doubtful(
+  published: Mapping,
+  fresh: Mapping,
+  shared: Partition,
+  tolerance: Tolerance,
+) -> List<Size> {
+  var found = List<Size>()
+  for at, segment in published.segments {
+    if segment.partition != published.segments.last()?.partition { continue }
+    is_disputed = [segment.first, segment.last].any(end => {
+      fresh.line_time(shared, end.tick) is some(time) and (end.time - time).abs() > 5 * tolerance
+    })
+
+    if is_disputed { found.push(at) }
+  }
+
+  found
 }

@@ -4,7 +4,7 @@ import ./plain_tables { across_leap, millisecond, row, sent, table_of }
 const lap = 100_000_000
 
 fn extended(published: [Segment], fresh: [Segment], samples: [Sample]) -> List<Segment> {
-  extend(table_of(published), table_of(fresh), samples, millisecond).segments
+  extend(table_of(published), table_of(fresh), samples, millisecond).mapping.segments
 }
 
 test "old segments stay, and nothing is added before them" {
@@ -58,11 +58,12 @@ test "gaps are filled in every partition that the packets reach, and never acros
 test "a published leap second isn't a gap, although the same ends are one if the later is new" {
   before = row(1, (0, 0), (3599, 0))
   published = table_of([before, row(1, (3602, -300), (4000, -300))])
-  expect extend(published, across_leap(), [sent(0)], millisecond).segments == published.segments
+  expect extend(published, across_leap(), [sent(0)], millisecond).mapping.segments
+    == published.segments
 
   var fresh = table_of([row(1, (0, -300), (3600, -300)), published.segments[1]])
   fresh.add_leap_cut(row(1, (3601, -300), (3601, -300)))
-  expect extend(table_of([before]), fresh, [sent(0), sent(3602)], millisecond).segments
+  expect extend(table_of([before]), fresh, [sent(0), sent(3602)], millisecond).mapping.segments
     == [before, row(1, (3600, -100), (3600, -100)), published.segments[1]]
 }
 
@@ -82,4 +83,24 @@ test "no partition can follow the highest number" {
   fresh = [row(1, (0, 0), (10, 0)), row(2, (0, lap), (10, lap))]
   expect extended(published, fresh, [sent(0)]) == published
   expect extended(published, fresh, [sent(0), sent(0, lap)]) fails :too_many_partitions
+}
+
+test "a segment of the last partition is doubtful if an end is over five tolerances off" {
+  sign = each(-1, 1)
+  published = table_of([
+    row(4, (0, 9000 - lap), (10, 9000 - lap)),
+    row(5, (0, 9000), (10, 0)),
+    row(5, (20, 5000 * sign), (30, 5000 * sign)),
+    row(5, (40, 5001 * sign), (50, 0)),
+    row(5, (60, 0), (70, 5001 * sign)),
+    row(5, (80, 9000), (90, 9000)),
+    row(5, (100, 9000), (110, 9000)),
+  ])
+  fresh = table_of([row(1, (0, -lap), (10, -lap)), row(2, (1, 0), (99, 0))])
+  expect extend(published, fresh, [sent(10)], millisecond).doubtful == [3, 4, 5]
+}
+
+test "an end whose fresh time is in a leap second can be doubtful" {
+  published = table_of([row(1, (0, 0), (3600, -5001))])
+  expect extend(published, across_leap(), [sent(0)], millisecond).doubtful == [0]
 }

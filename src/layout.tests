@@ -179,7 +179,8 @@ test "any flight's table is read back as it was fitted" (events: List<Event>, se
   flight.add_noise(100, seed)
   mapping = fitted(flight)
   if mapping.segments.is_empty() { return }
-  expect table_file.read(table_file.write(mapping), Calendar([])).segments == mapping.segments
+  expect table_file.read(table_file.write(mapping), Calendar([])).mapping.segments
+    == mapping.segments
 }
 
 test "any samples at all give a table" (samples: List<Sample>, criteria: Criteria) {

@@ -14,7 +14,7 @@ import ./runs { Criteria, MinPackets, Tolerance }
 import ./seconds
 import ./segment { Partition }
 import ./sheet { InvalidLine }
-import ./table_file
+import ./table_file { TableFile }
 import ./utc { Calendar, LeapDay }
 import ./warnings
 
@@ -124,16 +124,16 @@ fn read_filter(options: FitOptions) -> QualityFilter {
   quality.parse(text) catch e { fail bad_input("the filter is invalid: {e.message}") }
 }
 
-fn read_table(file: cli.File, calendar: Calendar) -> Mapping {
+fn read_table(file: cli.File, calendar: Calendar) -> TableFile {
   table_file.read(read_text(file.path(), file.text()), calendar) catch InvalidLine(e) {
     fail invalid_file(file.text(), e)
   }
 }
 
-fn read_published(options: FitOptions, calendar: Calendar) -> Mapping? {
+fn read_published(options: FitOptions, calendar: Calendar) -> TableFile? {
   file = try options.extend
   published = read_table(file, calendar)
-  subticks = published.clock.subticks_per_second
+  subticks = published.mapping.clock.subticks_per_second
   if subticks != options.subticks {
     fail bad_input("{file.text()} has {subticks} subticks, but --subticks is {options.subticks}")
   }
@@ -146,7 +146,7 @@ spec fn is_final(mapping: Mapping, options: FitOptions) -> Bool {
   if options.extend is none {
     last layout.fit returned fitted and identical(mapping, fitted)
   } else {
-    last extension.extend returned extended and identical(mapping, extended)
+    last extension.extend returned extended and identical(mapping, extended.mapping)
   }
 }
 
@@ -194,17 +194,22 @@ fn run_fit(options: FitOptions, calendar: Calendar) {
   }
 
   samples = packets.trusted_samples(file.packets)
-  var mapping = layout.fit(samples, criteria, calendar)
+  var mapping = layout.fit(samples, criteria, calendar), doubtful_lines = List<Int>()
   if old_table is some(published) {
-    mapping = extension.extend(published, mapping, samples, criteria.tolerance) catch refusal {
+    extended = extension.extend(
+      published.mapping, mapping, samples, criteria.tolerance,
+    ) catch refusal {
       fail bad_input("the table can't be extended: {refusal.message}")
     }
+
+    doubtful_lines = extended.doubtful.map(at => published.lines[at])
+    mapping = extended.mapping
   }
 
   rows = report.rows(file.packets, mapping, criteria.tolerance)
   write_text(report_path, report.write(rows, mapping))
   Log.line(system.unquoted_line(summary(file, rows, mapping)))
-  for warning in warnings.find(rows, mapping) {
+  for warning in warnings.find(rows, mapping, doubtful_lines) {
     Log.line("warning: {system.unquoted_line(warning)}")
   }
 
@@ -235,7 +240,7 @@ fn run_convert(options: ConvertOptions, calendar: Calendar) {
   refuse_same_file(output.file, ticks_file, "{output.name} is the file of ticks")
   refuse_same_file(output.file, table, "{output.name} is the table")
 
-  mapping = read_table(options.table, calendar)
+  mapping = read_table(options.table, calendar).mapping
   readings = read_text(ticks, options.ticks.text())
   converted = convert.add_utc(readings, mapping, options.partition) catch e {
     fail invalid_file(options.ticks.text(), e)

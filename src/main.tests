@@ -771,3 +771,45 @@ test "a gap is filled on both sides of a leap second" with scenarios {
     expect converted.exit_code == 1 and converted.stdout == expected
   })
 }
+
+test "a late pass that was published stays, with a warning, until its row is deleted"
+    with scenarios {
+  good = "1,1,10,1000000,0,2020-03-01T00:00:00.000000000Z,1259320,0,2020-03-04T00:02:00.000000000Z,0.000000\n"
+  late = "2,1,10,1345600,0,2020-03-05T00:00:00.100000000Z,1345720,0,2020-03-05T00:02:00.100000000Z,0.000000\n"
+  filled = "2,1,10,1259320,1,2020-03-04T00:02:00.100000000Z,1431999,9,2020-03-05T23:59:59.900000000Z,0.000000\n"
+  added = "3,1,10,1432000,0,2020-03-06T00:00:00.000000000Z,1518520,0,2020-03-07T00:02:00.000000000Z,0.000000\n"
+  input = daily_passes(7, 3, at => if at / day == 4 { 100_000 } else { 0 })
+  with_tool(() => {
+    expect extend_with(input, good + late) == CommandResult {
+      stdout: table_header + good + late + added,
+      stderr: "3 segments; packets: 21 fit, 0 outlier, 0 rejected; {no_light_time}\n"
+        + "warning: doubtful published segment at line 3\n",
+    }
+
+    expect extend_with(input, good + added) == CommandResult {
+      stdout: table_header + good + filled + added,
+      stderr: "3 segments; packets: 18 fit, 3 outlier, 0 rejected; {no_light_time}\n",
+    }
+  })
+}
+
+test "doubtful segments follow the other warnings, which go by the extended table" with scenarios {
+  published = """
+    1,1,10,1086400,0,2020-03-02T00:00:00.1Z,1086520,0,2020-03-02T00:02:00.1Z,
+
+    2,1,10,1172800,0,2020-03-03T00:00:00.1Z,1172920,0,2020-03-03T00:02:00Z,
+    """
+  steady = [0, day, 2 * day, 2 * day + 120, 20 * day].map(at => (at, 1_000_000 + at))
+  with_tool(() => {
+    expect extend_with(packets_at(steady + [(21 * day, 5)]), published, "-o t") == CommandResult {
+      stderr: """
+        4 segments; packets: 2 fit, 4 outlier, 0 rejected; {no_light_time}
+        warning: possible reset at line 7
+        warning: long silence from 2020-03-03T00:02:00.000000000Z to 2020-03-21T00:00:00.000000000Z
+        warning: doubtful published segment at line 2
+        warning: doubtful published segment at line 4
+
+        """,
+    }
+  })
+}

@@ -46,19 +46,23 @@ fn drift_ppm(segment: Segment, clock: SpacecraftClock) -> Text? {
   decimal.text(ratio - one, 6)
 }
 
-pub fn read(text: Str, calendar: Calendar) -> Mapping {
-  claim if succeeds { result.calendar == calendar }
+// `lines` has each segment's line in the file.
+pub data TableFile { mapping: Mapping, lines: List<Int> }
+
+pub fn read(text: Str, calendar: Calendar) -> TableFile {
+  claim if succeeds { result.mapping.calendar == calendar }
 
   var sheet = Sheet(text, defining_columns)
   if not sheet.next() { fail sheet.invalid("the table has no segments") }
 
-  var mapping = Mapping(read_clock(sheet), calendar)
+  var mapping = Mapping(read_clock(sheet), calendar), lines = List<Int>()
   loop {
     mapping.append(read_segment(sheet, mapping.clock, calendar)) catch Conflict(conflict) {
       fail sheet.invalid("the segment is invalid: {conflict.message}")
     }
 
-    if not sheet.next() { return mapping }
+    lines.push(sheet.line())
+    if not sheet.next() { return TableFile { mapping, lines } }
   }
 }
 

@@ -11,7 +11,7 @@ test "a table is written as it was read" {
   text = header
     + first_row
     + "2,2,256,7,9,2020-02-01T00:00:00.000000001Z,7,9,2020-02-01T00:00:00.000000001Z,\n"
-  expect write(read(text, Calendar([]))) == text
+  expect write(read(text, Calendar([])).mapping) == text
 }
 
 // Why a table is refused, if this is its second row.
@@ -37,7 +37,7 @@ test "a table that breaks a rule is refused" {
 
 test "a table that was fitted before a leap second was announced is refused" {
   text = header + "1,1,1,0,0,2030-06-30T23:59:00Z,120,0,2030-07-01T00:01:00Z,\n"
-  expect read(text, Calendar([])).segments.size == 1
+  expect read(text, Calendar([])).mapping.segments.size == 1
   expect read(text, Calendar([time.Date { year: 2030, month: 6, day: 30 }])) fails InvalidLine {
     line: 2,
     message: "the segment is invalid: it contains a leap second",
@@ -54,6 +54,6 @@ test "a table needs its columns and a segment" {
 
 test "a table that's cut off inside a row never gives other times" {
   whole = read(header + first_row, Calendar([]))
-  mapping = read(header + first_row[..each(0..first_row.size)], Calendar([])) catch _ { return }
-  expect mapping.segments == whole.segments
+  cut = read(header + first_row[..each(0..first_row.size)], Calendar([])) catch _ { return }
+  expect cut.mapping.segments == whole.mapping.segments
 }

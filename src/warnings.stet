@@ -6,12 +6,14 @@ import ./report { Row }
 import ./seconds
 import ./utc { Instant }
 
-// In the order that they're printed.
-pub fn find(rows: [Row], mapping: Mapping) -> List<Text> {
+// In the order that they're printed. `doubtful_lines` are in the file of a table that was extended.
+pub fn find(rows: [Row], mapping: Mapping, doubtful_lines: [Int]) -> List<Text> {
   resets = possible_resets(rows, mapping).map(line => "possible reset at line {line}")
-  resets + long_silences(rows, mapping).map(((from, to)) => {
+  silences = long_silences(rows, mapping).map(((from, to)) => {
     "long silence from {report.sent_utc(from, mapping)} to {report.sent_utc(to, mapping)}"
   })
+
+  resets + silences + doubtful_lines.map(line => "doubtful published segment at line {line}")
 }
 
 // A reset with too few packets beyond it shows only as outliers, which are past an end of the table
