@@ -1,4 +1,8 @@
+import ./flights { Event, eventful, usual }
+import ./layout
 import ./plain_tables { across_leap, millisecond, row, sent, table_of }
+import ./runs { Criteria }
+import ./utc { Calendar }
 
 // How much later the clock counts a reading again, after each reset.
 const lap = 100_000_000
@@ -103,4 +107,29 @@ test "a segment of the last partition is doubtful if an end is over five toleran
 test "an end whose fresh time is in a leap second can be doubtful" {
   published = table_of([row(1, (0, 0), (3600, -5001))])
   expect extend(published, across_leap(), [sent(0)], millisecond).doubtful == [0]
+}
+
+// `extend` panics if its segments overlap or hold a leap second, so this also tests that they never
+// do.
+test "any flight's table keeps its segments as it grows, and extending it again changes nothing" (
+  events: List<Event>,
+  seed: u64,
+) {
+  var flight = eventful(events)
+  flight.add_noise(600, seed)
+  criteria = Criteria { ..usual, tolerance: each(1, 5000) * millisecond, min_packets: each(2, 3) }
+
+  var published = Mapping(criteria.clock, Calendar([]))
+  for quarter in 1..=4 {
+    samples = flight.samples[..flight.samples.size * quarter / 4]
+    fresh = layout.fit(samples, criteria, Calendar([]))
+    if published.segments.is_empty() { published = fresh }
+
+    table =
+      (extend(published, fresh, samples, criteria.tolerance) catch :no_overlap { continue }).mapping
+    expect table.segments[0] == published.segments[0]
+    expect published.segments.all(segment => table.segments.has(segment))
+    expect extend(table, fresh, samples, criteria.tolerance).mapping.segments == table.segments
+    published = table
+  }
 }

@@ -81,3 +81,35 @@ pub fn Flight.change_drift(edit self, coarse: Int, ppb: Int) {
 pub fn Flight.jump(edit self, first: Int, microseconds: Int) {
   for packet in first..@samples.size { @delay(packet, microseconds) }
 }
+
+pub type Event =
+  | packets(count: u8, apart: u8)
+  | silence(u16)
+  | drift(i8)
+  | jump(i16)
+  | reset(u8)
+  | bad_packet(i16)
+  | replay(u8)
+
+// A flight that starts an hour before a leap second.
+pub fn eventful(events: [Event]) -> Flight {
+  var flight = Flight("2016-12-31T23:00:00Z")
+  for event in events {
+    match event {
+      :packets(count, apart) => flight.send(Int(count) % 16, Int(apart))
+      :silence(length) => flight.wait(Int(length))
+      :drift(ppm) => flight.slow_ppm = ppm
+      :jump(size) => flight.time += size * 100 * microsecond
+      :reset(coarse) => flight.coarse = coarse
+      :bad_packet(error) => {
+        flight.send(1)
+        flight.delay(flight.samples.size - 1, Int(error) * 100)
+      }
+      :replay(packet) => if flight.samples.get(packet) is some(sent) {
+        flight.samples.push(Sample { tick: sent.tick, time: flight.time })
+      }
+    }
+  }
+
+  flight
+}

@@ -1,6 +1,6 @@
 import random
 import ./clock
-import ./flights { Flight, instant, microsecond, tick_at, usual }
+import ./flights { Event, Flight, eventful, instant, microsecond, tick_at, usual }
 import ./table_file
 
 fn fitted(flight: Flight) -> Mapping { fit(flight.samples, usual, Calendar([])) }
@@ -126,38 +126,6 @@ test "a change of drift at a packet gives two segments that meet, with or withou
   expect segments.size == 2
   expect clock.ticks_between(segments[0].last.tick, segments[1].first.tick) == 1
   expect tick_at(1_002_880) < segments[0].last.tick and segments[0].last.tick < tick_at(1_003_120)
-}
-
-type Event =
-  | packets(count: u8, apart: u8)
-  | silence(u16)
-  | drift(i8)
-  | jump(i16)
-  | reset(u8)
-  | bad_packet(i16)
-  | replay(u8)
-
-// A flight that starts an hour before a leap second.
-fn eventful(events: [Event]) -> Flight {
-  var flight = Flight("2016-12-31T23:00:00Z")
-  for event in events {
-    match event {
-      :packets(count, apart) => flight.send(Int(count) % 16, Int(apart))
-      :silence(length) => flight.wait(Int(length))
-      :drift(ppm) => flight.slow_ppm = ppm
-      :jump(size) => flight.time += size * 100 * microsecond
-      :reset(coarse) => flight.coarse = coarse
-      :bad_packet(error) => {
-        flight.send(1)
-        flight.delay(flight.samples.size - 1, Int(error) * 100)
-      }
-      :replay(packet) => if flight.samples.get(packet) is some(sent) {
-        flight.samples.push(Sample { tick: sent.tick, time: flight.time })
-      }
-    }
-  }
-
-  flight
 }
 
 // `fit` panics if its segments overlap or hold a leap second, so these also test that they never
