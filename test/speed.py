@@ -1,6 +1,6 @@
 #!/usr/bin/env python3
-"""Bad packets mustn't make the built program much slower than good ones do. This compares CPU times
-on one machine, so it doesn't matter how fast that is.
+"""Bad packets mustn't make the built program much slower than good ones do, and nor must extending a
+long table. This compares CPU times on one machine, so it doesn't matter how fast that is.
 """
 import os
 import resource
@@ -27,18 +27,32 @@ FAULTS = {
 }
 
 
-def cpu_seconds(packet):
+def utc(second):
+    return f"{(START + timedelta(seconds=second)).isoformat()}Z"
+
+
+def cpu_seconds(packet, *more_options):
     with open("packets.csv", "w") as file:
         file.write("coarse,fine,received\n")
         for coarse, received in map(packet, range(PACKETS)):
-            file.write(f"{coarse},0,{(START + timedelta(seconds=received)).isoformat()}Z\n")
+            file.write(f"{coarse},0,{utc(received)}\n")
 
     options = "--subticks 256 --tolerance 0.001 --report report.csv --out table.csv".split()
     before = resource.getrusage(resource.RUSAGE_CHILDREN).ru_utime
-    subprocess.run([os.environ["PROGRAM"], "fit", "packets.csv", *options], check=True)
+    subprocess.run([os.environ["PROGRAM"], "fit", "packets.csv", *options, *more_options], check=True)
     return resource.getrusage(resource.RUSAGE_CHILDREN).ru_utime - before
 
 
 usual = cpu_seconds(lambda at: (at, at))
 slowdowns = {name: round(cpu_seconds(packet) / usual, 1) for name, packet in FAULTS.items()}
 assert max(slowdowns.values()) <= MAX_SLOWDOWN, slowdowns
+
+# The old table has a segment for each packet, and every gap between them is filled.
+with open("old.csv", "w") as file:
+    file.write("partition,subticks_per_second,first_coarse,first_fine,first_utc,last_coarse,last_fine,last_utc\n")
+    file.writelines(f"1,256,{at},0,{utc(at)},{at},0,{utc(at)}\n" for at in range(PACKETS))
+
+slowdown = cpu_seconds(lambda at: (at, at), "--extend", "old.csv") / usual
+assert slowdown <= MAX_SLOWDOWN, slowdown
+with open("table.csv") as file:
+    assert len(file.readlines()) == 2 * PACKETS
