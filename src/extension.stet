@@ -1,4 +1,5 @@
 // Extends a published table with what a fresh fit knows, and moves none of its times.
+import ./clock { Tick }
 import ./gaps
 import ./mapping { Mapping, Position }
 import ./packets { Sample }
@@ -23,6 +24,15 @@ pub fn extend(
 ) -> Extension {
   require published.clock == fresh.clock and published.calendar == fresh.calendar
 
+  claim if succeeds { keeps_segments(result.mapping, published) }
+  claim if succeeds {
+    result.mapping.segments.first() == published.segments.first()
+  }
+
+  claim if succeeds {
+    result.mapping.clock == published.clock and result.mapping.calendar == published.calendar
+  }
+
   last = published.segments.last() else fail Refusal.no_overlap
   shared = shared_partition(published, fresh, samples, tolerance) else fail Refusal.no_overlap
   shift = last.partition - shared
@@ -35,6 +45,9 @@ pub fn extend(
   segments = published.segments + added
   var extended = Mapping(published.clock, published.calendar)
   for at, segment in segments {
+    invariant every done in segments[..at] { extended.segments.has(done) }
+    invariant extended.segments.first() == segments[..at].first()
+
     if follows_gap(segments, at, published)
         and Partition.of(segment.partition - shift) is some(partition) {
       for filling in gaps.fill(segments[at - 1], segment, fresh, partition, tolerance) else [] {
@@ -46,6 +59,24 @@ pub fn extend(
   }
 
   Extension { mapping: extended, doubtful: doubtful(published, fresh, shared, tolerance) }
+}
+
+spec fn keeps_segments(extended: Mapping, published: Mapping) -> Bool {
+  every segment in published.segments { extended.segments.has(segment) }
+}
+
+// So a product that was made with the published table never has to be made again.
+pub proof fn published_times_never_move(
+  published: Mapping,
+  extended: Mapping,
+  partition: Partition,
+  tick: Tick,
+) {
+  require keeps_segments(extended, published)
+
+  claim if published.convert(partition, tick) is some(before) {
+    extended.convert(partition, tick) is some(after) and after.time == before.time
+  }
 }
 
 // A reset isn't a gap, and nor is a leap second of the published table.

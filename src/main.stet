@@ -158,6 +158,16 @@ fn run_fit(options: FitOptions, calendar: Calendar) {
     }
   }
 
+  // It's the old table that's extended, with that fit and those packets.
+  claim before extension.extend(published, fresh, samples, tolerance) {
+    tolerance == options.tolerance.length
+      and (last table_file.read returned table and identical(published, table.mapping))
+      and (last layout.fit returned fitted and identical(fresh, fitted))
+      and any packets.read(_, _, _, _) returned input {
+        samples == packets.trusted_samples(input.packets)
+      }
+  }
+
   // The report judges every packet by the table that's written, and the tolerance that was asked
   // for.
   claim before report.rows(judged, used, tolerance) {
