@@ -103,6 +103,39 @@ are suspect, as with a tolerance far below the noise, it tries only the worst.
 Leap seconds are built in through the one on 2016-12-31. For each later one, give both commands
 `--leap-second DATE`, with the day that it ends.
 
+## Extending a published table
+
+Each fit moves the earlier times a little, and may renumber the partitions. `fit --extend OLD_TABLE` does
+neither. So fit once as above, and then after each pass run:
+
+    out/correlate fit recent.csv --subticks 65536 --tolerance 0.001 --filter-file filter.txt \
+      --extend published.csv --out next.csv --report report.csv && mv next.csv published.csv
+
+The packets may be just the recent passes, but have to reach back into the old table. Give a week or more
+of daily passes, since it takes six to find a change of drift. The *fresh table* is what the same command
+would write without `--extend`, and "Fitting" describes that.
+
+- **Old segments stay,** whatever the packets or the filter now say. Nothing is added before the first.
+- **Partitions keep their numbers.** The fresh numbers are shifted to agree on the last packet sent that
+  fits both the fresh table and the old table's last partition.
+- **New segments follow.** A packet is *new* if it fits the fresh table, and both its reading (partition
+  first) and that reading's fresh time are past the old table's last. The fresh segments are added from the
+  lowest new reading on. Having no new packet isn't an error.
+- **A gap in a partition is filled** once the fresh table covers it and both its ends, and is within twice
+  the tolerance of those ends. So a day left blank at a change of drift gets its times later. Each tick gets
+  its fresh time, plus a correction that runs evenly from one end's difference to the other's, to within two
+  in the last decimal. If those times wouldn't rise with every tick, the gap stays blank.
+- **A leap second isn't a gap** in either table. The fresh line runs on through it, and just the ticks whose
+  corrected time is in it get none.
+
+The report, the summary and the warnings of resets and silences go by the table that's written. `fit` exits
+with 2 and writes nothing if no packet overlaps the old table as above, if that table has other subticks or
+`convert` would refuse it, or if it's one of the outputs.
+
+**A wrong time stays too,** as from a late last pass, until you delete its rows from the table and extend
+again. Until then, its late packets are still reported as `fit`. The warning of doubtful segments, below,
+says which rows to look at. The hole is then filled like any other gap, if the packets reach across it.
+
 ## Warnings
 
 `fit` prints each warning as a line on standard error, after the summary. They don't change the table, the
@@ -118,7 +151,12 @@ days) apart, with none that fits between them, and the table gives a time to a t
 is crossed by straight lines. If the clock's rate ages by 1e-9 a day, times in the middle of a two-month one
 are about 40 ms wrong. In one of ten days, which gets no warning, they're 1 to 2 ms wrong.
 
-Resets come first and then silences, each in order of time.
+**`warning: doubtful published segment at line N`** means that the fresh table gives an end of that segment
+a time over five tolerances from the published one. N is its line in the old table's file. Only the old
+table's last partition is looked at, and only the ends that the fresh table covers. So the warning stops
+once the packets no longer reach back to the segment, although it's still wrong.
+
+Resets come first, then silences and then doubtful segments, each in order of time.
 
 ## Converting
 
@@ -149,8 +187,10 @@ and 3 if output couldn't be written. Outliers aren't an error.
 - A UTC time is read exactly when it's well formed, exists and is in range, and as the time that has
   elapsed with those leap seconds. Every time is written exactly, and reads back the same. So `:60` is
   read and written only in a leap second.
-- The table is fitted to the packets that passed the filter, and no others. The report judges every
-  packet by the table that's written, with the tolerance that was given.
+- The table is fitted and extended with the packets that passed the filter, and no others. The report
+  judges every packet by the table that's written, with the tolerance that was given.
+- An extended table has every segment of the old one, and starts with the same one. A reading that had a
+  time has exactly that time, in the same partition.
 - The report has a row for every packet, with that packet's line, tick and time. One that passed the
   filter is marked `fit` exactly when some segment gives its tick a time within the tolerance, and its
   row then names that segment. Otherwise it's an `outlier`.
@@ -173,6 +213,8 @@ crash, and it's only tested that it never does.
 - which warnings are printed, apart from asking the table whether a tick in a silence has a time;
 - that no output is written over an input;
 - the residual of a packet that no segment covers;
+- the rest of `--extend`: when it refuses, the new segments and their partitions, which gaps are filled and
+  with what times, and that extending again with the same packets and options changes nothing;
 - the fitting itself, which is the choice of lines, boundaries, resets, jumps and bad packets. The proofs
   would allow a table with no segments, or one that's wrong between its packets.
 
@@ -180,6 +222,7 @@ test/mission.py checks a three-year mission against its true times. src/bad_pack
 missions and compares their tables with the good packets', src/drift_changes.tests checks the times
 across drawn changes of drift, src/clock_jumps.tests and src/end_jumps.tests check that drawn jumps leave
 gaps, and src/resets.tests that drawn resets lose no packet. Each allows the exceptions that NOTES.md lists.
+test/daily.py extends drawn missions' tables after every pass, and compares each with a plain model.
 
 A million packets took 5 to 15 s and up to 350 MB, or about a minute when over a quarter were outliers,
-as with a tolerance below their noise.
+as with a tolerance below their noise. Extending a table of 100,000 segments added under half a second.
