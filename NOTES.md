@@ -2,12 +2,16 @@
 
 ## Open questions about the spec
 
-None.
+- Should `--max-silence` take back times that are already published? The ticket blanks every long silence, but
+  doesn't name rule 15. So with `--extend` an old segment stays whole, even in a silence, which then still gets
+  its warning. Only what would be added is cut.
+- What if a reading ends one long silence and lies inside another? That takes packets that were sent out of
+  their readings' order. The ticket both keeps its time and gives it none. It gets none, as the safer of the two.
 
 ## Rules that must always hold
 
 Rules 1 to 7 hold for every table, including an extended one. Rules 8 to 13 describe the *fresh table*,
-which is what `fit` writes without `--extend`.
+which is what `fit` writes without `--extend` or `--max-silence`. So rule 18 may blank a gap that rule 10 covers.
 
 1. A clock reading has one time: segments cover increasing tick ranges that never overlap.
 2. No segment's UTC span contains a leap second.
@@ -77,8 +81,14 @@ which is what `fit` writes without `--extend`.
     report or the exit code.
 15. A reading that has a time in the old table has exactly that time, in the same partition, in the
     extended table. Every old segment stays, and nothing is added before the first.
-16. An extended table adds just the new segments and the filled gaps that README.md describes.
+16. An extended table adds just the new segments and the filled gaps that README.md describes, less what
+    rule 18 blanks.
 17. Extending it again, with the same packets and options, changes nothing.
+18. If a silence is longer than `--max-silence`, no tick between its two packets' readings has a time, unless
+    rule 15 keeps it. Silences go by the packets that fit when the same command is run without that option.
+19. Every other tick has a time just if it has one without `--max-silence`, in the same partition, and to within
+    one in the last decimal. The two packets' readings keep exactly their times.
+20. If no silence is longer than `--max-silence`, the option changes nothing.
 
 ## Other rules
 
@@ -88,6 +98,8 @@ which is what `fit` writes without `--extend`.
   a mission's own numbers. Replayed or very late packets at an end of the data may make a partition.
 - A silence's length counts leap seconds. If several packets that fit were sent at the moment that it starts
   or ends, its ticks are those between the nearest readings.
+- `--max-silence` cuts a segment even if no tick lies between the two readings, which keeps their times exact.
+- A table doesn't say which gaps are blank silences, so a later `--extend` treats them like any other gap.
 - A tick inside a leap second gets no time, and a trusted packet that was sent in one is an outlier.
 - The light time is an optional column, `light_time`, which is subtracted from the receipt time.
 - Packets on both sides of a leap second share one least-squares line, which is then cut in two.
@@ -115,7 +127,7 @@ which is what `fit` writes without `--extend`.
 - No line is fitted that's under half or over twice the clock's nominal rate.
 - Packets have equal weight. Quality fields matter only to the filter.
 - A trusted packet that no segment covers is an outlier. Its residual is measured from the line of the
-  segment that's nearest in time, and is empty if that line gives it no time.
+  segment that's nearest in time, and is empty if that line gives it no time. A segment of one tick has no line.
 - A trusted packet with an unreadable reading or time stops the run. A rejected one is only noted.
 - A filter that names a missing column, or compares text with a number, stops the run. A column that it
   compares with quoted text is read as text.
