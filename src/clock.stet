@@ -53,3 +53,7 @@ pub fn ticks_between(from: Tick, to: Tick) -> i128? {
 pub fn tick_before(tick: Tick) -> Tick {
   tick.checked_sub(U128 { low: 1 }) else panic("the caller has an earlier tick")
 }
+
+pub fn tick_after(tick: Tick) -> Tick {
+  tick.checked_add(U128 { low: 1 }) else panic("the caller has a later tick")
+}

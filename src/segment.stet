@@ -83,6 +83,17 @@ pub fn Segment.time_at(self, tick: Tick) -> Instant? {
   @first.time + steps * @resolution
 }
 
+// The ticks from `from` to `to`, which both keep their times. Those between may move by a step.
+pub fn Segment.part(self, from: Tick, to: Tick) -> Segment {
+  (some(start), some(end)) = (@time_at(from), @time_at(to)) else panic("the segment has both ticks")
+  Segment.of(
+    @partition,
+    Anchor { tick: from, time: start },
+    Anchor { tick: to, time: end },
+    @resolution,
+  ) else panic("a segment's time rises with every tick")
+}
+
 pub proof fn time_increases_strictly(segment: Segment, earlier: Tick, later: Tick) {
   require earlier.value() < later.value()
 

@@ -1,0 +1,113 @@
+import ./plain_tables { millisecond, row, sent, table_of }
+import ./seconds { second }
+
+// How much later the clock counts a reading again, after a reset.
+const lap = 100_000_000
+
+// The limit is ten seconds.
+fn blanked(
+  segments: [Segment],
+  samples: [Sample],
+  tolerance: Tolerance = millisecond,
+) -> List<Segment> {
+  cut_long_silences(table_of(segments), none, samples, tolerance, 10 * second).segments
+}
+
+test "a silence is cut out if it's over the limit, and not if it's exactly that long" {
+  steady = [row(1, (0, 0), (30, 0))]
+  expect blanked(steady, [sent(20), sent(10)]) == steady
+  expect blanked(steady, [sent(20, 1), sent(10)])
+    == [row(1, (0, 0), (10, 0)), row(1, (20, 0), (30, 0))]
+}
+
+test "a corner in a silence goes, and so does a segment that has only an outlier" {
+  bent = [row(1, (0, 0), (10, 0)), row(1, (11, 0), (20, 900)), row(1, (21, 900), (30, 900))]
+  expect blanked(bent, [sent(8), sent(15, 5000), sent(22, 900)])
+    == [row(1, (0, 0), (8, 0)), row(1, (22, 900), (30, 900))]
+}
+
+test "a silence across a reset has the ticks after one reading and before the other" {
+  table = [row(1, (0, 0), (30, 0)), row(2, (0, lap), (30, lap))]
+  expect blanked(table, [sent(20), sent(5, lap)])
+    == [row(1, (0, 0), (20, 0)), row(2, (5, lap), (30, lap))]
+}
+
+test "of packets that were sent at one moment, the nearest readings bound a silence" {
+  samples = [sent(6, -1_000_000), sent(5), sent(21, -1_000_000), sent(20)]
+  expect blanked([row(1, (0, 0), (30, 0))], samples, second)
+    == [row(1, (0, 0), (6, 0)), row(1, (20, 0), (30, 0))]
+}
+
+test "a reading that ends one silence and is inside another gets no time" {
+  samples = [sent(0), sent(15, 600_000), sent(16, -600_000), sent(30)]
+  expect blanked([row(1, (0, 0), (30, 0))], samples, second)
+    == [row(1, (0, 0), (0, 0)), row(1, (30, 0), (30, 0))]
+}
+
+test "a published segment stays whole in a silence" {
+  table = [row(1, (0, 0), (10, 0)), row(1, (11, 0), (19, 0)), row(1, (20, 0), (30, 0))]
+  samples = [sent(5), sent(25)]
+  expect cut_long_silences(
+    table_of(table),
+    table_of(table[..1]),
+    samples,
+    millisecond,
+    second,
+  ).segments == [table[0], row(1, (25, 0), (30, 0))]
+}
+
+type Coarse = Int where 0 <= it <= 40
+type Tenths = Int where -40 <= it <= 40
+
+data Drawn { is_after_reset: Bool, coarse: Coarse, late: Tenths }
+
+fn Drawn.position(self) -> (Int, Int) {
+  (if @is_after_reset { 2 } else { 1 }, @coarse)
+}
+
+fn Drawn.sample(self) -> Sample {
+  sent(@coarse, @late * 100_000 + if @is_after_reset { lap } else { 0 })
+}
+
+// The tolerance is so wide that packets are often sent out of their readings' order.
+test "just the ticks in long silences lose their times, and no other moves by over a step" (
+  packets: List<Drawn>,
+  limit_tenths: u8,
+) {
+  table = table_of([
+    row(1, (1, 0), (14, 7)),
+    row(1, (15, 7), (38, 900)),
+    row(2, (0, lap), (17, lap + 1)),
+    row(2, (21, lap), (40, lap - 11)),
+  ])
+  (tolerance, limit) = (3 * second, (Int(limit_tenths) + 1) * second / 10)
+  written = cut_long_silences(table, none, packets.map(packet => packet.sample()), tolerance, limit)
+
+  fitting = packets
+    .filter(
+      packet => table.convert(packet.position().0, packet.sample().tick) is some(found)
+        and (found.time - packet.sample().time).abs() <= tolerance
+    )
+    .map(packet => (packet.sample().time, packet.position()))
+    .sorted()
+  var long = List<((Int, Int), (Int, Int))>()
+  for at in 1..fitting.size {
+    ((start, one), (end, other)) = (fitting[at - 1], fitting[at])
+    if end - start > limit { long.push((min(one, other), max(one, other))) }
+  }
+
+  if long.is_empty() { expect written.segments == table.segments }
+  for partition in 1..=2 {
+    for coarse in 0..=40 {
+      position = (partition, coarse)
+      tick = sent(coarse).tick
+      (before, after) = (table.convert(partition, tick), written.convert(partition, tick))
+      is_blank = long.any(((from, to)) => from < position and position < to)
+      expect (after is none) == (before is none or is_blank)
+
+      (some(uncut), some(kept)) = (before, after) else continue
+      is_end = long.any(((from, to)) => position == from or position == to)
+      expect (kept.time - uncut.time).abs() <= if is_end { 0 } else { table.clock.resolution() }
+    }
+  }
+}
