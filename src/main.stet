@@ -2,6 +2,7 @@
 import cli
 import io
 import system
+import ./blanks
 import ./clock { SpacecraftClock, SubtickRate }
 import ./convert
 import ./extension
@@ -31,24 +32,25 @@ type Command =
 data FitOptions {
   packets: cli.FileOrDash,  // CSV with coarse, fine, received and maybe light_time, or - for stdin
   subticks: SubtickRate,  // fine counts in one coarse second
-  tolerance: ToleranceOption,  // the largest residual of a packet that fits
+  tolerance: SecondsOption,  // the largest residual of a packet that fits
   filter: Text?,  // the packets to trust, as in 'margin >= 3 and station != "DSS-43"'
   filter_file: cli.File?,  // a file that holds the filter
   min_packets: MinPackets = 3,  // how many packets have to agree to start a segment
+  max_silence: SecondsOption?,  // give no times in a silence that's longer than this
   extend: cli.File?,  // a published table to add to, without moving its times
   report: cli.File,  // where to write each packet's residual
   out: cli.File?,  // where to write the table, in place of standard output
 } where filter is none or filter_file is none, "--filter and --filter-file can't both be used"
 
-type ToleranceOption { length: Tolerance }
+type SecondsOption { length: Tolerance }
 
-ToleranceOption is Shown, FromText {
+SecondsOption is Shown, FromText {
   misfit = "must be a number of seconds above 0 and under 8,000 years, such as 0.001"
 
   fn text(self) -> Text { seconds.format(@length, 1) }
 
-  fn read(text: Str) -> ToleranceOption? {
-    ToleranceOption { length: try Tolerance.of(try seconds.parse(text)) }
+  fn read(text: Str) -> SecondsOption? {
+    SecondsOption { length: try Tolerance.of(try seconds.parse(text)) }
   }
 }
 
@@ -64,6 +66,7 @@ Options is cli.Cli { leap_days as "--leap-second DATE", command as "COMMAND" }
 FitOptions is cli.Cli {
   packets as "PACKETS",
   tolerance as "--tolerance SECONDS",
+  max_silence as "--max-silence SECONDS",
   extend as "--extend OLD_TABLE",
   out as "-o --out"
 }
@@ -214,6 +217,17 @@ fn run_fit(options: FitOptions, calendar: Calendar) {
 
     doubtful_lines = extended.doubtful.map(at => published.lines[at])
     mapping = extended.mapping
+  }
+
+  // This comes after extending, which would leave a whole gap unfilled for a blank in part of it.
+  if options.max_silence is some(limit) {
+    mapping = blanks.cut_long_silences(
+      mapping,
+      old_table?.mapping,
+      samples,
+      criteria.tolerance,
+      limit.length,
+    )
   }
 
   rows = report.rows(file.packets, mapping, criteria.tolerance)

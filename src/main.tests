@@ -813,3 +813,153 @@ test "doubtful segments follow the other warnings, which go by the extended tabl
     }
   })
 }
+
+// Passes of three packets from a perfect clock, which start at these seconds.
+fn passes_at(starts: [Int], start: Str = "2020-03-01T00:00:00Z") -> Text {
+  packets_at(starts.flat_map(at => [at, at + 60, at + 120]).map(at => (at, 1_000_000 + at)), start)
+}
+
+fn passes_on(days: [Int]) -> Text { passes_at(days.map(number => number * day)) }
+
+fn fit_with(input: Str, options: Str) -> CommandResult {
+  run_command("fit - --subticks 10 --tolerance 0.001 --report r {options}", input: input)
+}
+
+// A fit that prints these rows, and no warning.
+fn printed(rows: Str, counts: Str) -> CommandResult {
+  CommandResult { stdout: table_header + rows, stderr: "{counts}; {no_light_time}\n" }
+}
+
+test "a silence over --max-silence gets no times, and no warning" with scenarios {
+  input = passes_of(List.filled_by(25, pass => if 3 <= pass < 22 { 0 } else { 3 }), at => 1000 * at)
+  expected = """
+    coarse,fine,utc
+    1043200,0,2020-03-01T12:00:00.043200000Z
+    1172920,0,2020-03-03T00:02:00.172920000Z
+    1172920,1,
+    2036800,0,
+    2900799,9,
+    2900800,0,2020-03-23T00:00:01.900800000Z
+    2944000,0,2020-03-23T12:00:01.944000000Z
+
+    """
+  with_tool(() => {
+    expect fit_with(input, "--max-silence 172800 -o t") == CommandResult {
+      stderr: "2 segments; packets: 18 fit, 0 outlier, 0 rejected; {no_light_time}\n",
+    }
+
+    converted = convert_again(expected)
+    expect converted.exit_code == 1 and converted.stdout == expected
+  })
+}
+
+test "an outlier or a rejected packet doesn't shorten a silence" with scenarios {
+  input = passes_on([0, 1, 2, 6, 7, 8])
+    + "1302400,0,2020-03-04T12:00:00.5Z\n1388800,0,2020-03-05T12:00:00Z\n"
+  later = "2,1,10,1518400,0,2020-03-07T00:00:00.000000000Z,1691320,0,2020-03-09T00:02:00.000000000Z,0.000000\n"
+  with_tool(() => {
+    expect fit_with(input, "--filter 'coarse != 1388800' --max-silence 259200")
+      == printed(published_days + later, "2 segments; packets: 18 fit, 1 outlier, 1 rejected")
+    expect (read_file("r") else panic("fit wrote it")).ends_with("""
+      20,1302400,0,2020-03-04T12:00:00.500000000Z,outlier,1,1,0.500000000,not covered
+      21,1388800,0,2020-03-05T12:00:00.000000000Z,rejected,1,2,0.000000000,not covered
+
+      """)
+  })
+}
+
+test "a lone packet between two long silences has a segment of one tick" with scenarios {
+  input = passes_on([0, 1, 2, 10, 11, 12]) + "1518400,0,2020-03-07T00:00:00Z\n"
+  later = """
+    2,1,10,1518400,0,2020-03-07T00:00:00.000000000Z,1518400,0,2020-03-07T00:00:00.000000000Z,
+    3,1,10,1864000,0,2020-03-11T00:00:00.000000000Z,2036920,0,2020-03-13T00:02:00.000000000Z,0.000000
+
+    """
+  with_tool(() => {
+    expect fit_with(input, "--max-silence 259200")
+      == printed(published_days + later, "3 segments; packets: 19 fit, 0 outlier, 0 rejected")
+  })
+}
+
+test "a leap second counts toward --max-silence" with scenarios {
+  input = passes_at([0, day, 2 * day + 121, 3 * day], start: "2016-12-30T12:00:00Z")
+  kept = """
+    1,1,10,1000000,0,2016-12-30T12:00:00.000000000Z,1129599,9,2016-12-31T23:59:59.900000000Z,0.000000
+    2,1,10,1129601,0,2017-01-01T00:00:00.000000000Z,1259320,0,2017-01-02T12:01:59.000000000Z,0.000000
+
+    """
+  cut = """
+    1,1,10,1000000,0,2016-12-30T12:00:00.000000000Z,1086520,0,2016-12-31T12:02:00.000000000Z,0.000000
+    2,1,10,1172921,0,2017-01-01T12:02:00.000000000Z,1259320,0,2017-01-02T12:01:59.000000000Z,0.000000
+
+    """
+  counts = "2 segments; packets: 12 fit, 0 outlier, 0 rejected"
+  with_tool(() => {
+    expect fit_with(input, "--max-silence 86401") == printed(kept, counts)
+    expect fit_with(input, "--max-silence 86400.5") == printed(cut, counts)
+  })
+}
+
+test "a silence within --max-silence keeps its times and its warning" with scenarios {
+  input = passes_on([0, 1, 2, 22, 23, 24])
+  with_tool(() => {
+    (without, rows) = (fit_with(input, ""), read_file("r"))
+    expect without.stderr.contains("warning: long silence")
+    expect fit_with(input, "--max-silence {each(1_727_880, 250_000_000_000)}") == without
+    expect read_file("r") == rows
+  })
+}
+
+test "--max-silence is refused unless it would do as a tolerance" with scenarios {
+  value = each("0", "-1", "+1", "1e3", "2d", "1.", "''", "", "100000000000000")
+  with_tool(() => {
+    result = fit_with(passes_on([0]), "-o t --max-silence {value}")
+    expect result.exit_code == 2 and result.stdout == "" and result.stderr.contains("max-silence")
+    expect read_file("r") is none and read_file("t") is none
+  })
+}
+
+test "a long silence after a published table isn't filled" with scenarios {
+  published = published_days.replace(".000000000Z", ".000300000Z")
+  added = "2,1,10,1691200,0,2020-03-09T00:00:00.000000000Z,1864120,0,2020-03-11T00:02:00.000000000Z,0.000000\n"
+  with_tool(() => {
+    for old_rows in [published, published + added] {
+      expect extend_with(passes_on([0, 1, 2, 8, 9, 10]), old_rows, "--max-silence 172800")
+        == printed(published + added, "2 segments; packets: 18 fit, 0 outlier, 0 rejected")
+    }
+  })
+}
+
+test "a gap is filled up to a long silence that's inside it" with scenarios {
+  filled = "2,1,10,1172920,1,2020-03-03T00:02:00.100000000Z,1259320,0,2020-03-04T00:02:00.000000000Z,0.000000\n"
+  last = "3,1,10,1691200,0,2020-03-09T00:00:00.000000000Z,1691320,0,2020-03-09T00:02:00.000000000Z,0.000000\n"
+  with_tool(() => {
+    expect extend_with(passes_on([0, 1, 2, 3, 8]), published_days + last, "--max-silence 172800")
+      == printed(
+        published_days + filled + last,
+        "3 segments; packets: 15 fit, 0 outlier, 0 rejected",
+      )
+  })
+}
+
+test "published times stay in a long silence, which is still warned of" with scenarios {
+  input = passes_on([0, 1, 2, 22, 23, 24])
+  with_tool(() => {
+    first = fit_with(input, "-o old")
+    expect first.stderr.contains("warning: long silence")
+    expect fit_with(input, "--extend old --max-silence 172800 -o t") == first
+    expect read_file("t") == read_file("old")
+  })
+}
+
+test "a late pass that fits only the published table still ends a silence" with scenarios {
+  published = published_days
+    + "2,1,10,1259200,0,2020-03-04T00:00:00.0015Z,1259320,0,2020-03-04T00:02:00.0015Z,\n"
+  input = daily_passes(7, 3, at => if at / day == 3 { 2400 } else { 0 })
+  with_tool(() => {
+    expect fit_with(input, "--max-silence 90000").stderr.starts_with("2 segments; packets: 18 fit")
+    without = extend_with(input, published)
+    expect without.stderr.starts_with("5 segments; packets: 21 fit")
+    expect extend_with(input, published, "--max-silence 90000") == without
+  })
+}
