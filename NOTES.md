@@ -7,6 +7,8 @@
   its warning. Only what would be added is cut.
 - What if a reading ends one long silence and lies inside another? That takes packets that were sent out of
   their readings' order. The ticket both keeps its time and gives it none. It gets none, as the safer of the two.
+- Should a blank stay if a second `--extend` would fill some of it? That takes such packets, or an outlier in the
+  silence that misses the tolerance only by rounding. The ticket doesn't name rule 17, so the first run fills it.
 
 ## Rules that must always hold
 
@@ -85,7 +87,7 @@ which is what `fit` writes without `--extend` or `--max-silence`. So rule 18 may
     rule 18 blanks.
 17. Extending it again, with the same packets and options, changes nothing.
 18. If a silence is longer than `--max-silence`, no tick between its two packets' readings has a time, unless
-    rule 15 keeps it. Silences go by the packets that fit when the same command is run without that option.
+    rule 15 or 17 needs it. Silences go by the packets that fit when the same command is run without that option.
 19. Every other tick has a time just if it has one without `--max-silence`, in the same partition, and to within
     one in the last decimal. The two packets' readings keep exactly their times.
 20. If no silence is longer than `--max-silence`, the option changes nothing.

@@ -1,5 +1,6 @@
 // Takes the times out of silences that are too long, once a table is otherwise finished.
 import ./clock { tick_after }
+import ./extension
 import ./mapping { Mapping, Position }
 import ./packets { Sample }
 import ./report
@@ -11,7 +12,7 @@ import ./silences { Fit, Silence, longer_than }
 // whole.
 pub fn cut_long_silences(
   mapping: Mapping,
-  published: Mapping?,
+  published: read Mapping?,
   samples: [Sample],
   tolerance: Tolerance,
   limit: i128,
@@ -24,9 +25,33 @@ pub fn cut_long_silences(
   cut(mapping, published, long)
 }
 
+// `extended` is `published` extended with `fresh`. That's done before any cutting, since a blank in
+// the fresh table would leave the whole of a gap unfilled, and hide doubtful segments.
+pub fn cut_extension(
+  extended: Mapping,
+  published: Mapping,
+  fresh: Mapping,
+  samples: [Sample],
+  tolerance: Tolerance,
+  limit: i128,
+) -> Mapping {
+  var table = cut_long_silences(extended, published, samples, tolerance, limit)
+  if table.segments == extended.segments { return table }
+
+  // Extending again mustn't change the table. But that fills each blank from its rounded ends, so
+  // other packets may fit, and shorten a silence. What it would add is added now.
+  loop {
+    // A refusal changes nothing either.
+    refilled = extension.extend(table, fresh, samples, tolerance) catch _ { return table }
+    next = cut_long_silences(refilled.mapping, table, samples, tolerance, limit)
+    if next.segments == table.segments { return table }
+    table = next
+  }
+}
+
 // The silences are in the order of their lower readings, and may overlap.
-fn cut(mapping: Mapping, published: Mapping?, long: [Silence]) -> Mapping {
-  var table = Mapping(mapping.clock, mapping.calendar), passed = 0
+fn cut(mapping: Mapping, published: read Mapping?, long: [Silence]) -> Mapping {
+  var table = Mapping(mapping.clock, copy mapping.calendar), passed = 0
   for segment in mapping.segments {
     start = Position { partition: segment.partition, tick: segment.first.tick }
     while passed < long.size and not start.is_before(long[passed].to) { passed += 1 }

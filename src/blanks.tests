@@ -1,5 +1,9 @@
+import ./flights { Event, eventful, usual }
+import ./layout
 import ./plain_tables { millisecond, row, sent, table_of }
+import ./runs { Criteria }
 import ./seconds { second }
+import ./utc { Calendar }
 
 // How much later the clock counts a reading again, after a reset.
 const lap = 100_000_000
@@ -109,5 +113,36 @@ test "just the ticks in long silences lose their times, and no other moves by ov
       is_end = long.any(((from, to)) => position == from or position == to)
       expect (kept.time - uncut.time).abs() <= if is_end { 0 } else { table.clock.resolution() }
     }
+  }
+}
+
+// The tolerance may be so wide that silences overlap.
+test "any flight's cut table keeps its segments as it grows, and extending it again changes nothing" (
+  events: List<Event>,
+  seed: u64,
+  limit_seconds: u8,
+) {
+  var flight = eventful(events)
+  (tolerance, noise) = each((millisecond, 600), (5000 * millisecond, 2_000_000))
+  flight.add_noise(noise, seed)
+  limit = limit_seconds * second + 1
+
+  var published = Mapping(usual.clock, Calendar([]))
+  for quarter in 1..=4 {
+    samples = flight.samples[..flight.samples.size * quarter / 4]
+    fresh = layout.fit(samples, Criteria { ..usual, tolerance }, Calendar([]))
+    if published.segments.is_empty() {
+      published = cut_long_silences(fresh, none, samples, tolerance, limit)
+    }
+
+    once = extension.extend(published, fresh, samples, tolerance) catch :no_overlap { continue }
+    table = cut_extension(once.mapping, published, fresh, samples, tolerance, limit)
+    expect table.segments[0] == published.segments[0]
+    expect published.segments.all(segment => table.segments.has(segment))
+
+    twice = extension.extend(table, fresh, samples, tolerance)
+    expect cut_extension(twice.mapping, table, fresh, samples, tolerance, limit).segments
+      == table.segments
+    published = table
   }
 }

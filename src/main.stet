@@ -216,18 +216,15 @@ fn run_fit(options: FitOptions, calendar: Calendar) {
     }
 
     doubtful_lines = extended.doubtful.map(at => published.lines[at])
-    mapping = extended.mapping
-  }
-
-  // This comes after extending, which would leave a whole gap unfilled for a blank in part of it.
-  if options.max_silence is some(limit) {
-    mapping = blanks.cut_long_silences(
-      mapping,
-      old_table?.mapping,
-      samples,
-      criteria.tolerance,
-      limit.length,
-    )
+    mapping = if options.max_silence is some(limit) {
+      blanks.cut_extension(
+        extended.mapping, published.mapping, mapping, samples, criteria.tolerance, limit.length,
+      )
+    } else {
+      extended.mapping
+    }
+  } else if options.max_silence is some(limit) {
+    mapping = blanks.cut_long_silences(mapping, none, samples, criteria.tolerance, limit.length)
   }
 
   rows = report.rows(file.packets, mapping, criteria.tolerance)

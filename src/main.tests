@@ -963,3 +963,51 @@ test "a late pass that fits only the published table still ends a silence" with 
     expect extend_with(input, published, "--max-silence 90000") == without
   })
 }
+
+// The packet at 1000008 misses by 4 ns, but by 3 once the gap is filled from the reading before it.
+const borderline_packets = """
+  coarse,fine,received
+  999966,0,2016-12-31T23:59:25.999999910Z
+  999996,0,2016-12-31T23:59:55.999999990Z
+  1000006,0,2017-01-01T00:00:05.000000017Z
+  1000006,0,2017-01-01T00:00:05.000000016Z
+  1000007,0,2017-01-01T00:00:06.000000017Z
+  1000008,0,2017-01-01T00:00:07.000000018Z
+  1000018,0,2017-01-01T00:00:17.000000050Z
+  1000048,0,2017-01-01T00:00:47.000000130Z
+  1000051,0,2017-01-01T00:00:50.000000136Z
+  1000081,0,2017-01-01T00:01:20.000000218Z
+  """
+
+// Several of these were sent out of their readings' order.
+const shuffled_packets = """
+  coarse,fine,received
+  1000027,0,2017-01-01T00:00:21.838854206Z
+  1000057,0,2017-01-01T00:00:57.213955849Z
+  1000060,0,2017-01-01T00:01:02.943655527Z
+  1000063,0,2017-01-01T00:01:01.588763415Z
+  1000065,0,2017-01-01T00:01:06.913794616Z
+  1000066,0,2017-01-01T00:01:02.610692362Z
+  1000069,0,2017-01-01T00:01:10.118260881Z
+  1000072,0,2017-01-01T00:01:08.473967875Z
+  1000073,0,2017-01-01T00:01:10.046076980Z
+  """
+
+test "extending again changes nothing, even if a blank changes which packets fit" with scenarios {
+  (input, options, last_published) = each(
+    (borderline_packets, "--subticks 10 --tolerance 0.000000003 --max-silence 5", 1_000_006),
+    (shuffled_packets, "--subticks 1 --tolerance 3 --max-silence 0.0001", 1_000_060),
+  )
+  command = "fit - --report r {options}"
+  with_tool(() => {
+    for step in [
+      "--filter 'coarse <= {last_published}' -o old",
+      "--extend old -o once",
+      "--extend once -o twice",
+    ] {
+      expect run_command("{command} {step}", input: input).exit_code == 0
+    }
+
+    expect read_file("twice") == read_file("once")
+  })
+}
