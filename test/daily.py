@@ -1,6 +1,6 @@
 #!/usr/bin/env python3
 """Extends the tables of made-up missions after every pass, and checks each one against the rules for
---extend. They're worked out from the old and the fresh table's files, in exact fractions.
+--extend and --max-silence. They're worked out from the tables' files, in exact fractions.
 """
 import csv
 import os
@@ -38,7 +38,7 @@ def fit(rate, out, *options):
     """The table that's written, if any, and what's printed."""
     arguments = f"fit packets.csv --subticks {rate} --tolerance 0.001 --report /dev/null".split()
     result = subprocess.run([os.environ["PROGRAM"], *arguments, *options], capture_output=True, text=True)
-    assert result.returncode == (0 if result.stdout else 2 if options else 1), result.stderr
+    assert result.returncode == (0 if result.stdout else 2 if "--extend" in options else 1), result.stderr
     with open(out, "w") as file:
         file.write(result.stdout)
 
@@ -132,6 +132,49 @@ def check(old, fresh, table, messages, packets, step, rng):
     assert [message for message in messages.splitlines() if "doubtful" in message] == warnings
 
 
+def check_cut(old, uncut, table, packets, limit, step):
+    """`uncut` is what the same command writes without --max-silence."""
+    fitting = sorted(
+        (packet.time, (n, packet.tick))
+        for n in {segment.partition for segment in uncut}
+        for packet in packets
+        if (time := time_in(uncut, n, packet.tick, step)) is not None and abs(time - packet.time) <= TOLERANCE
+    )
+    silences = [(a, b) for (start, a), (end, b) in zip(fitting, fitting[1:]) if end - start > limit]
+    if not silences:
+        seen["no long silence"] += 1
+        assert table == uncut
+        return
+
+    assert set(old) <= set(table)
+    ends = {reading for silence in silences for reading in silence}
+    edges = ends | {(s.partition, end.tick) for s in uncut + table for end in (s.first, s.last)}
+    middles = {(s.partition, (s.first.tick + s.last.tick) // 2) for s in table}
+    for reading in middles | {(n, tick + by) for n, tick in edges for by in (-1, 0, 1)}:
+        published, before, after = (time_in(segments, *reading, step) for segments in (old, uncut, table))
+        if before is None:
+            assert after is None, reading
+        elif any(a < reading < b for a, b in silences):
+            seen["blank" if published is None else "published in a silence"] += 1
+            assert after == published, reading
+        else:
+            assert abs(after - before) <= (0 if reading in ends else step), reading
+
+
+def publish_cut(rate, old, packets, step, rng):
+    """A second team's table, which has a limit that's about one night, or over one or two."""
+    limit = rng.choice([DAY - 120, DAY, 2 * DAY])
+    extend, cut = ["--extend", "cut.csv"], ["--max-silence", str(limit)]
+    uncut, _ = fit(rate, "new.csv", *(extend if old else []))
+    table, _ = fit(rate, "new.csv", *(extend if old else []), *cut)
+    check_cut(old, uncut, table, packets, limit, step)
+    if table:
+        os.replace("new.csv", "cut.csv")
+        assert not old or fit(rate, "new.csv", *extend, *cut)[0] == table, "extending again changed a cut table"
+
+    return table or old
+
+
 def passes(rate, rng):
     """A pass a day, from a clock that now and then changes its drift, jumps or is reset."""
     time, reading, drift = -rng.randint(DAY, 9 * DAY), Fraction(10**6), 0
@@ -159,7 +202,7 @@ for seed in range(MISSIONS):
     rate = rng.choice([10_000, 65_536, 99_999_999, 2**64 - 1])
     step = Fraction(1, 10 ** max(9, len(str(rate)) + 1))
     recent = rng.choice([3, 7, 12])
-    history, old = [], []
+    history, old, old_cut, limits = [], [], [], random.Random(seed)
     for today in passes(rate, rng):
         history.append(today)
         packets = sum(history[-recent:], [])
@@ -168,6 +211,7 @@ for seed in range(MISSIONS):
             rows = [[*divmod(packet.tick, rate), utc(packet.time)] for packet in packets]
             csv.writer(file).writerows([["coarse", "fine", "received"]] + rows)
 
+        old_cut = publish_cut(rate, old_cut, packets, step, limits)
         if not old:
             old, _ = fit(rate, "old.csv")
             continue
@@ -179,4 +223,4 @@ for seed in range(MISSIONS):
             old, _ = fit(rate, "old.csv", "--extend", "new.csv")
             assert old == table, f"extending mission {seed} again changed it"
 
-assert len(seen) == 9, f"the missions only reached {seen}"
+assert len(seen) == 12, f"the missions only reached {seen}"
