@@ -1,6 +1,7 @@
 #!/usr/bin/env python3
 """Bad packets mustn't make the built program much slower than good ones do, and nor must extending a
-long table. This compares CPU times on one machine, so it doesn't matter how fast that is.
+long table or cutting many silences. This compares CPU times on one machine, so it doesn't matter how fast
+that is.
 """
 import os
 import resource
@@ -56,3 +57,10 @@ slowdown = cpu_seconds(lambda at: (at, at), "--extend", "old.csv") / usual
 assert slowdown <= MAX_SLOWDOWN, slowdown
 with open("table.csv") as file:
     assert len(file.readlines()) == 2 * PACKETS
+
+# There's a silence that's too long after every packet.
+for extend in [[], ["--extend", "old.csv"]]:
+    slowdown = cpu_seconds(lambda at: (at, at), "--max-silence", "0.5", *extend) / usual
+    assert slowdown <= MAX_SLOWDOWN, slowdown
+    with open("table.csv") as file:
+        assert len(file.readlines()) == 1 + PACKETS
