@@ -1,12 +1,31 @@
 // Takes the times out of silences that are too long, once a table is otherwise finished.
 import ./clock { tick_after }
-import ./extension
+import ./extension { keeps_segments }
 import ./mapping { Mapping, Position }
 import ./packets { Sample }
 import ./report
 import ./runs { Tolerance }
 import ./segment { Segment }
 import ./silences { Fit, Silence, longer_than }
+
+// Whether the table has every published segment, and nothing before the first.
+pub spec fn extends(table: Mapping, published: Mapping) -> Bool {
+  keeps_segments(table, published) and table.segments.first() == published.segments.first()
+}
+
+spec fn has_time(segments: [Segment], position: Position) -> Bool {
+  any segment in segments { holds(segment, position) }
+}
+
+spec fn holds(segment: Segment, position: Position) -> Bool {
+  segment.partition == position.partition and segment.covers(position.tick)
+}
+
+spec fn is_silent(long: [Silence], position: Position) -> Bool {
+  any silence in long {
+    silence.from.is_before(position) and position.is_before(silence.to)
+  }
+}
 
 // Cuts the silences of over `limit` out of the table. Its segments that came from `published` stay
 // whole.
@@ -17,6 +36,13 @@ pub fn cut_long_silences(
   tolerance: Tolerance,
   limit: i128,
 ) -> Mapping {
+  proved require if published is some(kept) { extends(mapping, kept) }
+
+  claim if published is some(kept) { extends(result, kept) }
+  claim last longer_than returned found
+    and is_cut(result.segments, mapping.segments, published, found)
+    and if found.is_empty() { result.segments == mapping.segments }
+
   fits = samples.filter_map(
     sample => Fit(sample, try report.find_fit(sample, mapping, tolerance), mapping)
   )
@@ -35,12 +61,18 @@ pub fn cut_extension(
   tolerance: Tolerance,
   limit: i128,
 ) -> Mapping {
+  proved require extends(extended, published)
+
+  claim extends(result, published)
+
   var table = cut_long_silences(extended, published, samples, tolerance, limit)
   if table.segments == extended.segments { return table }
 
   // Extending again mustn't change the table. But that fills each blank from its rounded ends, so
   // other packets may fit, and shorten a silence. What it would add is added now.
   loop {
+    invariant extends(table, published)
+
     // A refusal changes nothing either.
     refilled = extension.extend(table, fresh, samples, tolerance) catch _ { return table }
     next = cut_long_silences(refilled.mapping, table, samples, tolerance, limit)
@@ -49,12 +81,64 @@ pub fn cut_extension(
   }
 }
 
-// The silences are in the order of their lower readings, and may overlap.
+// They may still overlap.
+spec fn are_in_order(long: [Silence]) -> Bool {
+  every later in 0..long.size {
+    every earlier in 0..later { not long[later].from.is_before(long[earlier].from) }
+  }
+}
+
+spec fn end_before(long: [Silence], segment: Segment) -> Bool {
+  start = Position { partition: segment.partition, tick: segment.first.tick }
+  every silence in long { not start.is_before(silence.to) }
+}
+
+spec fn was_published(published: read Mapping?, position: Position) -> Bool {
+  published is some(kept) and has_time(kept.segments, position)
+}
+
+// A tick loses its time just if it's in a silence and wasn't published. None gains one.
+spec fn is_cut(
+  after: [Segment],
+  before: [Segment],
+  published: read Mapping?,
+  long: [Silence],
+) -> Bool {
+  every position: Position {
+    has_time(after, position)
+      == (has_time(before, position)
+        and (was_published(published, position) or not is_silent(long, position)))
+  }
+}
+
 fn cut(mapping: Mapping, published: read Mapping?, long: [Silence]) -> Mapping {
+  proved require are_in_order(long)
+  proved require if published is some(kept) { extends(mapping, kept) }
+
+  claim is_cut(result.segments, mapping.segments, published, long)
+  claim if published is some(kept) { extends(result, kept) }
+  claim if long.is_empty() { result.segments == mapping.segments }
+
   var table = Mapping(mapping.clock, copy mapping.calendar), passed = 0
-  for segment in mapping.segments {
+  for at, segment in mapping.segments {
+    invariant is_cut(table.segments, mapping.segments[..at], published, long)
+    invariant if long.is_empty() { table.segments == mapping.segments[..at] }
+    invariant if published is some(kept) {
+      table.segments.first() == mapping.segments[..at].first()
+        and every done in mapping.segments[..at] {
+          if kept.segments.has(done) { table.segments.has(done) }
+        }
+    }
+
+    invariant passed <= long.size
+      and every later in mapping.segments[at..] { end_before(long[..passed], later) }
+
     start = Position { partition: segment.partition, tick: segment.first.tick }
-    while passed < long.size and not start.is_before(long[passed].to) { passed += 1 }
+    while passed < long.size and not start.is_before(long[passed].to) {
+      invariant passed <= long.size and end_before(long[..passed], segment)
+
+      passed += 1
+    }
 
     is_published = published?.convert(start.partition, start.tick) is not none
     parts: List<Segment> = if is_published {
@@ -63,7 +147,10 @@ fn cut(mapping: Mapping, published: read Mapping?, long: [Silence]) -> Mapping {
       parts_outside(segment, long[passed..])
     }
 
-    for part in parts {
+    spec earlier = table.segments
+    for added, part in parts {
+      invariant table.segments == earlier + parts[..added]
+
       table.append(part) catch _ { panic("a part lies within its segment") }
     }
   }
@@ -73,10 +160,24 @@ fn cut(mapping: Mapping, published: read Mapping?, long: [Silence]) -> Mapping {
 
 // Each part is cut from the whole segment, so that rounding errors don't add up.
 fn parts_outside(segment: Segment, long: [Silence]) -> List<Segment> {
+  proved require are_in_order(long)
+
+  claim if long.is_empty() { result == [segment] }
+  claim every position: Position {
+    has_time(result, position) == (holds(segment, position) and not is_silent(long, position))
+  }
+
   end = Position { partition: segment.partition, tick: segment.last.tick }
   var parts = List<Segment>()
   var next = Position { partition: segment.partition, tick: segment.first.tick }
-  for silence in long {
+  for at, silence in long {
+    invariant holds(segment, next)
+    invariant every done in long[..at] { not next.is_before(done.to) }
+    invariant every position: Position {
+      has_time(parts, position)
+        == (holds(segment, position) and position.is_before(next) and not is_silent(long, position))
+    }
+
     if not silence.from.is_before(end) { break }
     if not silence.from.is_before(next) {
       parts.push(segment.part(next.tick, silence.from.tick))

@@ -61,7 +61,7 @@ pub fn extend(
   Extension { mapping: extended, doubtful: doubtful(published, fresh, shared, tolerance) }
 }
 
-spec fn keeps_segments(extended: Mapping, published: Mapping) -> Bool {
+pub spec fn keeps_segments(extended: Mapping, published: Mapping) -> Bool {
   every segment in published.segments { extended.segments.has(segment) }
 }
 

@@ -145,11 +145,22 @@ fn read_published(options: FitOptions, calendar: Calendar) -> TableFile? {
 }
 
 // Whether this is the extended table if one was asked for, and otherwise the fresh one.
-spec fn is_final(mapping: Mapping, options: FitOptions) -> Bool {
+spec fn is_uncut(mapping: Mapping, options: FitOptions) -> Bool {
   if options.extend is none {
     last layout.fit returned fitted and identical(mapping, fitted)
   } else {
     last extension.extend returned extended and identical(mapping, extended.mapping)
+  }
+}
+
+// Whether it's that table, with its long silences cut out if that was asked for.
+spec fn is_final(mapping: Mapping, options: FitOptions) -> Bool {
+  if options.max_silence is none {
+    is_uncut(mapping, options)
+  } else if options.extend is none {
+    last blanks.cut_long_silences returned cut and identical(mapping, cut)
+  } else {
+    last blanks.cut_extension returned cut and identical(mapping, cut)
   }
 }
 
@@ -161,11 +172,26 @@ fn run_fit(options: FitOptions, calendar: Calendar) {
     }
   }
 
-  // It's the old table that's extended, with that fit and those packets.
+  // It's the old table that's extended, or else a cut extension of it, with that fit and those
+  // packets.
   claim before extension.extend(published, fresh, samples, tolerance) {
     tolerance == options.tolerance.length
-      and (last table_file.read returned table and identical(published, table.mapping))
+      and ((last table_file.read returned table and identical(published, table.mapping))
+        or (options.max_silence is not none
+          and last blanks.cut_long_silences returned cut
+          and identical(published, cut)))
       and (last layout.fit returned fitted and identical(fresh, fitted))
+      and any packets.read(_, _, _, _) returned input {
+        samples == packets.trusted_samples(input.packets)
+      }
+  }
+
+  // Silences go by those packets too, and are cut from the fitted or extended table at the given
+  // limit.
+  claim before blanks.cut_long_silences(uncut, _, samples, tolerance, limit) {
+    tolerance == options.tolerance.length
+      and limit == options.max_silence?.length
+      and is_uncut(uncut, options)
       and any packets.read(_, _, _, _) returned input {
         samples == packets.trusted_samples(input.packets)
       }
@@ -181,6 +207,12 @@ fn run_fit(options: FitOptions, calendar: Calendar) {
 
   claim before table_file.write(written) { is_final(written, options) }
   claim layout.fit.calls.size <= 1
+
+  // No option takes back a published segment.
+  claim before table_file.write(written) {
+    options.extend is none
+      or (last table_file.read returned table and blanks.extends(written, table.mapping))
+  }
 
   (input, report_path, out) = (options.packets.path(), options.report.path(), options.out?.path())
   output = destination(out)

@@ -85,6 +85,10 @@ pub fn Segment.time_at(self, tick: Tick) -> Instant? {
 
 // The ticks from `from` to `to`, which both keep their times. Those between may move by a step.
 pub fn Segment.part(self, from: Tick, to: Tick) -> Segment {
+  claim result.partition == @partition and result.first.tick == from and result.last.tick == to
+  claim @time_at(from) == result.first.time and @time_at(to) == result.last.time
+  claim if from == @first.tick and to == @last.tick { result == self }
+
   (some(start), some(end)) = (@time_at(from), @time_at(to)) else panic("the segment has both ticks")
   Segment.of(
     @partition,
