@@ -71,8 +71,6 @@ pub fn cut_extension(
   // Extending again mustn't change the table. But that fills each blank from its rounded ends, so
   // other packets may fit, and shorten a silence. What it would add is added now.
   loop {
-    invariant extends(table, published)
-
     // A refusal changes nothing either.
     refilled = extension.extend(table, fresh, samples, tolerance) catch _ { return table }
     next = cut_long_silences(refilled.mapping, table, samples, tolerance, limit)
@@ -122,7 +120,6 @@ fn cut(mapping: Mapping, published: read Mapping?, long: [Silence]) -> Mapping {
   var table = Mapping(mapping.clock, copy mapping.calendar), passed = 0
   for at, segment in mapping.segments {
     invariant is_cut(table.segments, mapping.segments[..at], published, long)
-    invariant if long.is_empty() { table.segments == mapping.segments[..at] }
     invariant if published is some(kept) {
       table.segments.first() == mapping.segments[..at].first()
         and every done in mapping.segments[..at] {
@@ -130,6 +127,7 @@ fn cut(mapping: Mapping, published: read Mapping?, long: [Silence]) -> Mapping {
         }
     }
 
+    // The silences that were passed can't reach any segment that's left.
     invariant passed <= long.size
       and every later in mapping.segments[at..] { end_before(long[..passed], later) }
 
