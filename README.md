@@ -113,7 +113,7 @@ neither. So fit once as above, and then after each pass run:
 
 The packets may be just the recent passes, but have to reach back into the old table. Give a week or more
 of daily passes, since it takes six to find a change of drift. The *fresh table* is what the same command
-would write without `--extend`, and "Fitting" describes that.
+would write without `--extend` or `--max-silence`, and "Fitting" describes that.
 
 - **Old segments stay,** whatever the packets or the filter now say. Nothing is added before the first.
 - **Partitions keep their numbers.** The fresh numbers are shifted to agree on the last packet sent that
@@ -135,6 +135,29 @@ with 2 and writes nothing if no packet overlaps the old table as above, if that 
 **A wrong time stays too,** as from a late last pass, until you delete its rows from the table and extend
 again. Until then, its late packets are still reported as `fit`. The warning of doubtful segments, below,
 says which rows to look at. The hole is then filled like any other gap, if the packets reach across it.
+
+## Leaving long silences blank
+
+Times in the middle of a long silence can be far off (see "Warnings"). `fit --max-silence SECONDS` leaves them
+out of the table, as in `--max-silence 864000` for ten days. SECONDS is written as `--tolerance` is.
+
+A *silence* runs between two packets that fit, with none that fits sent between them. That goes by the same
+command without this option, so an outlier or a rejected packet doesn't shorten one. Its length counts leap
+seconds. If it's over SECONDS, no tick between the two packets' readings gets a time.
+
+The lines are fitted as before, and then cut at those readings, which keep exactly their times. So a lone
+packet between two such silences has a segment of one tick. Other times may move by one in the last decimal,
+and partitions stay as they are. The report, the summary and the warnings go by the table that's written, so
+a blank silence gets no warning, and isn't an error.
+
+With `--extend`, only the new segments and the filled gaps are cut:
+- **Published times stay,** even in a long silence, which is then still warned of. To blank one, delete the
+  rows that cross it and extend again, or fit a new table.
+- **Give the option every time.** A blank silence is an ordinary gap in the table's file, so a run without the
+  option may fill it for good. So may one with more packets, if they shorten the silence enough.
+
+NOTES.md has two rare exceptions, for packets that were sent out of their readings' order, and for an outlier
+that misses the tolerance only by rounding.
 
 ## Warnings
 
@@ -162,8 +185,8 @@ Resets come first, then silences and then doubtful segments, each in order of ti
 
 `convert` copies a CSV file that has `coarse` and `fine` columns, and adds a `utc` column. After a
 reset it also needs a `partition` column, or `--partition N`. It never extrapolates: `utc` is empty
-for a tick that's outside a partition's packets, in a leap second, or between the packets on either
-side of a jump that `fit` found.
+for a tick that's outside a partition's packets, in a leap second, in a silence that `--max-silence` left
+blank, or between the packets on either side of a jump that `fit` found.
 
 A reset with fewer than `--min-packets` trusted packets after it isn't in the table, and shows only as
 outliers and `fit`'s warning. `convert` then asks for no partition, and a reading from after the reset may
@@ -190,7 +213,10 @@ and 3 if output couldn't be written. Outliers aren't an error.
 - The table is fitted and extended with the packets that passed the filter, and no others. The report
   judges every packet by the table that's written, with the tolerance that was given.
 - An extended table has every segment of the old one, and starts with the same one. A reading that had a
-  time has exactly that time, in the same partition.
+  time has exactly that time, in the same partition. That's so with `--max-silence` too.
+- Cutting a table takes the time from just the ticks that are inside the long silences that were found, and
+  weren't published. Every other tick that had a time has one, in the same partition, and if none was found
+  the segments don't change. Finding the silences is only tested.
 - The report has a row for every packet, with that packet's line, tick and time. One that passed the
   filter is marked `fit` exactly when some segment gives its tick a time within the tolerance, and its
   row then names that segment. Otherwise it's an `outlier`.
@@ -206,7 +232,7 @@ crash, and it's only tested that it never does.
 **Only tested:**
 - that the built-in leap days are those of the IERS;
 - reading and writing CSV, which includes putting the proved values in the right cells, and reading
-  light times and the tolerance;
+  light times, the tolerance and `--max-silence`;
 - reading the command line, passing `--subticks` and each row's partition to the proved code, and
   subtracting the light time;
 - which packets the filter passes;
@@ -215,6 +241,8 @@ crash, and it's only tested that it never does.
 - the residual of a packet that no segment covers;
 - the rest of `--extend`: when it refuses, the new segments and their partitions, which gaps are filled and
   with what times, and that extending again with the same packets and options changes nothing;
+- the rest of `--max-silence`: that a silence's readings keep their times, how far other times move, and that
+  with `--extend` a blank is filled again only in NOTES.md's rare cases;
 - the fitting itself, which is the choice of lines, boundaries, resets, jumps and bad packets. The proofs
   would allow a table with no segments, or one that's wrong between its packets.
 
@@ -222,7 +250,10 @@ test/mission.py checks a three-year mission against its true times. src/bad_pack
 missions and compares their tables with the good packets', src/drift_changes.tests checks the times
 across drawn changes of drift, src/clock_jumps.tests and src/end_jumps.tests check that drawn jumps leave
 gaps, and src/resets.tests that drawn resets lose no packet. Each allows the exceptions that NOTES.md lists.
-test/daily.py extends drawn missions' tables after every pass, and compares each with a plain model.
+test/daily.py extends drawn missions' tables after every pass, with and without `--max-silence`, and compares
+each with a plain model.
 
 A million packets took 5 to 15 s and up to 350 MB, or about a minute when over a quarter were outliers,
 as with a tolerance below their noise. Extending a table of 100,000 segments added under half a second.
+Cutting a silence after each of a million packets added 0.5 s and took 410 MB, or 1.4 s and 650 MB with
+`--extend`. The report on such a table takes minutes if the tolerance is days.
