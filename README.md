@@ -152,7 +152,8 @@ a blank silence gets no warning, and isn't an error.
 
 With `--extend`, only the new segments and the filled gaps are cut:
 - **Published times stay,** even in a long silence, which is then still warned of. To blank one, delete the
-  rows that cross it and extend again, or fit a new table.
+  rows that cross it and extend again, with packets that reach across the hole. Nothing is added before the first
+  row, so if that one crosses it, fit a new table.
 - **Give the option every time.** A blank silence is an ordinary gap in the table's file, so a run without the
   option may fill it for good. So may one with more packets, if they shorten the silence enough.
 
