@@ -200,14 +200,14 @@ and 3 if output couldn't be written. Outliers aren't an error.
 
 **Proved,** for every run that doesn't crash:
 - A reading's tick is exactly `coarse × subticks + fine`.
-- A segment keeps the ends that it was made from, and gives each of its ticks the time on the exact line
-  between them, to within half a step. That a step is the last decimal is only tested.
+- A tick's time is on the exact line between its segment's two ends, rounded once, to the nearest *step*.
+  That a step is one in the last decimal is only tested.
 - In one partition, a later tick gets a strictly later time, even after that rounding and across
   segments.
 - A tick gets a time exactly when a segment of its partition covers it.
-- Asked whether any tick between two others has a time, the table always answers rightly.
 - The tool knows a leap second at the end of each day that's built in or given, and no others. Both
-  commands read, fit and convert with every given day.
+  commands read, fit and convert with every given day. That `fit --max-silence` also writes its table and
+  report with those days is neither proved nor tested.
 - A UTC time is read exactly when it's well formed, exists and is in range, and as the time that has
   elapsed with those leap seconds. Every time is written exactly, and reads back the same. So `:60` is
   read and written only in a leap second.
@@ -215,14 +215,13 @@ and 3 if output couldn't be written. Outliers aren't an error.
   judges every packet by the table that's written, with the tolerance that was given.
 - An extended table has every segment of the old one, and starts with the same one. A reading that had a
   time has exactly that time, in the same partition. That's so with `--max-silence` too.
-- Cutting a table takes the time from just the ticks that are inside the long silences that were found, and
-  weren't published. Every other tick that had a time has one, in the same partition, and if none was found
-  the segments don't change. Finding the silences is only tested.
+- Without `--extend`, `--max-silence` blanks just the ticks inside the long silences that it finds. Every
+  other tick that had a time has one, in the same partition, and if it finds none, the segments don't change.
 - The report has a row for every packet, with that packet's line, tick and time. One that passed the
   filter is marked `fit` exactly when some segment gives its tick a time within the tolerance, and its
   row then names that segment. Otherwise it's an `outlier`.
-- A packet has an exact residual if it's `fit`, or if its tick is covered in the partition that's nearest
-  in time.
+- A packet's residual is exact if it's `fit`, or if its tick has a time in the partition that's nearest to
+  when it was sent.
 
 **Checked on every run:** a table's segments cover increasing ranges of ticks and times that never
 overlap, and their times rise by a step or more with each tick. None contains a leap second that the
@@ -237,13 +236,15 @@ crash, and it's only tested that it never does.
 - reading the command line, passing `--subticks` and each row's partition to the proved code, and
   subtracting the light time;
 - which packets the filter passes;
-- which warnings are printed, apart from asking the table whether a tick in a silence has a time;
+- which warnings are printed;
 - that no output is written over an input;
 - the residual of a packet that no segment covers;
 - the rest of `--extend`: when it refuses, the new segments and their partitions, which gaps are filled and
   with what times, and that extending again with the same packets and options changes nothing;
-- the rest of `--max-silence`: that a silence's readings keep their times, how far other times move, and that
-  with `--extend` a blank is filled again only in NOTES.md's rare cases;
+- the rest of `--max-silence`: finding the silences, that their two readings keep their times, and how far
+  other times move;
+- with both options, that long silences are left blank, and that the other new ticks get their times.
+  REVIEWS.md has a case in which a blank is wrongly filled;
 - the fitting itself, which is the choice of lines, boundaries, resets, jumps and bad packets. The proofs
   would allow a table with no segments, or one that's wrong between its packets.
 
