@@ -81,3 +81,103 @@ README.md or NOTES.md allows each of these, but each could hurt a user. All were
   full disk, and piping the tool into itself.
 - Speed, on 38 kinds of input of 200,000 packets or more. Each took under 3 s, but for 21 s with `--min-packets 1000`.
   Converting three million rows took 1 s.
+
+## 2027-01-07, second review, at 590ea2c
+
+This one looked at several stations, at events inside a pass, and at the daily routine with just the recent packets.
+It found three more bugs. The two above are still open. `passes DAYS COUNT STEP CLOCK LATE` prints a pass on each
+day, of COUNT packets that are STEP seconds apart. The clock's rate is steady in each of these inputs.
+
+    passes() { python3 -c "
+    import datetime as D
+    for d in $1:
+      for t in range(86400*d, 86400*d + $2*$3, $3):
+        print($4, 0, D.datetime(2020,1,1) + D.timedelta(seconds=t + ${5:-0}), sep=',')"; }
+    fit() { (echo coarse,fine,received; cat) |
+      out/correlate fit - --subticks 65536 --tolerance 0.001 --report report.csv "$@"; }
+    utc() { printf 'coarse,fine\n%s,0\n' "$1" | out/correlate convert - --table table.csv; }
+
+### Bug 3: the table leaves a good station for a late one
+
+One station is exact for 30 days. From day 10, a second one receives the same packets, and stamps them 1 s late.
+
+    (passes 'range(30)' 60 60 '10**8 + t'; passes 'range(10, 30)' 60 60 '10**8 + t' 1) | fit -o table.csv
+    utc 102000000
+
+**Right:** one segment, the late copies as outliers, and `2020-01-24T03:33:20.000000000Z`. NOTES.md says "If stations
+disagree about a pass, the table follows the one that continues its line."
+
+**Seen:** the table jumps to the late station on day 13, so every time in the last 17 days is 1 s wrong, as in
+`2020-01-24T03:33:21.000000000Z`. 1,020 exact packets are outliers, and their late copies are `fit`. There's no warning.
+
+If the station is late by more than a pass lasts, each pass that it shares starts a partition:
+
+    (passes 'range(15)' 10 1 '10**8 + t'; passes 'range(10, 15)' 10 1 '10**8 + t' 18) | fit -o table.csv
+
+That gives six partitions, no outlier and no warning. NOTES.md allows a false partition only at an end of the data.
+With a clock that ages by 1e-9 a day, it also happened on days 10 to 16 of 30, which gave eight partitions.
+
+### Bug 4: the daily routine leaves a jump blank for a week, and then publishes wrong times there
+
+The clock loses 0.5 s just before the last two packets of day 10's pass. The noise is 0.1 ms. Each run is given the
+last eight days' packets, as README.md advises.
+
+    days() { passes "range($1, $2)" 10 1 '10**8 + t' '0.5*(t > 864007) + 1e-4*(t % 7 == 2)'; }
+    days 0 8 | fit -o table.csv
+    for n in $(seq 9 20); do days $((n - 8)) $n | fit --extend table.csv -o next.csv && mv next.csv table.csv; done
+    utc 100865000
+
+**Right:** no time, as after each run up to n = 17, or else about `2020-01-11T00:16:40.5Z`. The jump is 500
+tolerances, with a week of straight passes on each side, so it isn't among those that README.md says may be covered.
+
+**Seen:** the run with n = 18, in which that pass is the oldest, fills the day after it. `convert` exits with 0 and
+gives a time that's 494 ms early. No run warns, and later runs keep those times. A single fit of those eight days,
+`days 10 18 | fit -o table.csv`, covers the jump too. It depends on the noise: 7 of 24 patterns did this.
+
+### Bug 5: a reset inside a pass is missed, and readings from before it get times from after it
+
+The clock is set back by 600 s after the second packet of the second pass. One packet of the first is 0.1 ms late.
+
+    passes 'range(12)' 10 60 '10**8 + t - 600*(t > 86490)' '1e-4*(t == 540)' | fit -o table.csv
+    utc 100086400
+
+**Right,** by rule 12: two partitions and no outliers, as there are without the 0.1 ms, so `convert` asks for a
+partition. There are 12 good packets before the reset, two of them in its pass, and the packets don't come in pairs.
+
+**Seen:** one partition, with those two packets as outliers, and no warning. `convert` exits with 0 and gives
+`2020-01-02T00:10:00.000000000Z`, though a good packet with that reading was sent ten minutes earlier. Of 4,600 drawn
+resets near the edge of a pass, with noise of 0.2 ms, 461 were missed or lost packets, nearly all in the second pass.
+
+A reset is also missed, in any pass and with no noise, if the clock goes back by just the time between two packets:
+
+    passes 'range(12)' 100 1 '10**8 + t - (t > 432050)' | fit -o table.csv
+
+Two packets then have the same reading, 1 s apart. There's one partition, and the earlier of them is an outlier.
+
+### More gaps, for the owner to decide
+
+An owner could have wanted each of these, but each could hurt a user. All were seen.
+- A second `--filter` silently replaces the first. With `--filter 'margin>=3' --filter 'station="DSS-43"'`, the
+  example's weak packet is trusted.
+- A clock that's set wrong and later put right is taken for bad packets (rule 9). When it was 60 s ahead for 7 days of
+  40, all 70 packets of that week were outliers, and its readings got times 60 s wrong, with no warning. A reset to
+  zero that's put right three days later gets no partition, although rule 12 makes no exception for rule 9.
+- In the daily routine, every pass is the last one on its day, so one that's replayed an hour later publishes a false
+  partition. All later rows get its number. Deleting just the doubtful row stops the warning, but keeps that partition
+  and a blank day.
+- If `--leap-second` is forgotten, nothing warns of the step of 1 s. At a tolerance of 1 s, one segment runs through
+  it. If a published row touches it, `--extend` refuses that table once the day is given.
+
+### What else was tried, with no bug found
+
+- 12,000 missions with at most one jump, reset to zero, change of drift or stray in mid-mission, inside a pass or
+  between two, against their true times. They had 1 to 100 packets in a pass, up to 8 a second, up to three stations
+  that agree, and `--min-packets` of 2, 3 or 5. No time was over 6 ms wrong. Two lost a few packets, both with one
+  packet in a pass and `--min-packets 5`.
+- 6,000 of those again: shuffled, with every packet twice, and with a leap second at or near the event.
+- About 7,000 missions with Gaussian noise, flipped bits, readings of zero, scattered late packets, a late pass, a late
+  handover or a replayed pass. One had a needless gap, with noise of half the tolerance, and none had a time
+  between passes that was over 4 ms wrong.
+- A counter that sticks, rolls over at 2^32 or is reset daily. Filter files that are blank, or have a byte-order
+  mark or two lines with no `and`, which are all refused.
+- Speed with two stations, a stuck counter and bursts of late packets: under 2 s for 80,000 packets.
