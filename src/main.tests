@@ -185,6 +185,26 @@ test "fit refuses bad options, and writes nothing" with scenarios {
   })
 }
 
+test "a second filter is refused, and nothing is written" with scenarios {
+  with_tool(() => {
+    (options, name) = each(
+      (`--filter 'margin >= 3' --filter 'station = "DSS-43"'`, "--filter"),
+      ("--min-packets 2 --min-packets 3 --filter=true --filter true", "--filter"),
+      ("--filter-file filter.txt --filter-file=filter.txt", "--filter-file"),
+    )
+    result = run_command("{fit_command} -o table.csv {options}")
+    expect result.exit_code == 2 and result.stdout == ""
+    expect result.stderr.lines()[0].contains("{name} was given twice")
+    expect read_file("report.csv") is none and read_file("table.csv") is none
+  })
+}
+
+test "any other option that's given twice has its last value" with scenarios {
+  with_tool(() => {
+    expect run_command("{fit_command} --min-packets 20 --min-packets 3") == run_command(fit_command)
+  })
+}
+
 test "fit never writes over its inputs, or one output over the other" with scenarios {
   with_tool(() => {
     expect run_command("{fit_command} -o packets.csv") == refused("--out is one of the inputs")
