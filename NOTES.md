@@ -133,6 +133,7 @@ which is what `fit` writes without `--extend` or `--max-silence`. So rule 18 may
 - A trusted packet with an unreadable reading or time stops the run. A rejected one is only noted.
 - A filter that names a missing column, or compares text with a number, stops the run. A column that it
   compares with quoted text is read as text.
+- Apart from the filter and `--leap-second`, an option that's given twice has its last value.
 - A filter compares times to the microsecond, and a leap second counts as the last microsecond of its
   day. A filter that has `23:59:60` outside quotes is refused.
 - Times run from 1972 to 9999. They're written to the nanosecond, or with one more decimal than

@@ -33,7 +33,8 @@ are CSV, in any order:
 **The filter** comes from `--filter` or `--filter-file`, and without one every packet is trusted. It
 can name any column, and has `= != < <= > >=`, `in (…)`, `contains`, `starts_with`, `like`, `and`,
 `or` and `not`, as in `station in ("DSS-14", "DSS-63") and received >= 2017-01-01`. An empty cell is
-`null`, which fails `margin >= 3`, but passes `margin != 3` and `not (margin < 3)`.
+`null`, which fails `margin >= 3`, but passes `margin != 3` and `not (margin < 3)`. A second filter is
+refused, so join the two with `and`.
 
 **The table** gives each segment's first and last reading, with their times, and the mapping is the
 straight line between them. A segment starts at a leap second, or where three packets in a row

@@ -327,8 +327,23 @@ fn run(options: Options) {
   }
 }
 
+// An option that's repeated has its last value, but a filter that's dropped would trust bad
+// packets. The words are counted, since `--help` would say of a List that it can be repeated.
+fn read_options() -> Options {
+  options = cli.read<Options>("correlate")
+  words: List<Text> = Env.args().map(word => "{word}")
+  before_operands = words[..words.find("--") else words.size]
+  for name in ["--filter", "--filter-file"] {
+    if before_operands.count(word => word.cut('=').0 == name) > 1 {
+      fail cli.invalid("correlate", "{system.unquoted_line(name)} was given twice")
+    }
+  }
+
+  options
+}
+
 fn main() -> u8 {
-  options = cli.read<Options>("correlate") catch e { return cli.report(e) }
+  options = read_options() catch e { return cli.report(e) }
   run(options) catch failure {
     message = system.unquoted_line(failure.message)
     return io.report(failure.trouble.exit_code, "correlate: {message}")
