@@ -972,6 +972,16 @@ test "published times stay in a long silence, which is still warned of" with sce
   })
 }
 
+test "a blank hibernation stays blank when the packets before it are corrected" with scenarios {
+  published = "1,1,10,1000000,0,2020-03-01T00:00:00.000000000Z,1259320,0,2020-03-04T00:02:00.000000000Z,0.000000\n"
+    + "2,1,10,6529600,0,2020-05-04T00:00:00.000000000Z,6702520,0,2020-05-06T00:02:00.000000000Z,0.000000\n"
+  input = daily_passes(4, 3, _ => 1500) + passes_on([64, 65, 66]).lines()[1..].join("\n")
+  with_tool(() => {
+    expect extend_with(input, published, "--max-silence 864000")
+      == printed(published, "2 segments; packets: 9 fit, 12 outlier, 0 rejected")
+  })
+}
+
 test "a late pass that fits only the published table still ends a silence" with scenarios {
   published = published_days
     + "2,1,10,1259200,0,2020-03-04T00:00:00.0015Z,1259320,0,2020-03-04T00:02:00.0015Z,\n"
