@@ -132,15 +132,32 @@ def check(old, fresh, table, messages, packets, step, rng):
     assert [message for message in messages.splitlines() if "doubtful" in message] == warnings
 
 
-def check_cut(old, uncut, table, packets, limit, step):
-    """`uncut` is what the same command writes without --max-silence."""
-    fitting = sorted(
+def fitting_packets(table, packets, step):
+    """The time and the reading of each packet that fits, in the order they were sent."""
+    return sorted(
         (packet.time, (n, packet.tick))
-        for n in {segment.partition for segment in uncut}
+        for n in {segment.partition for segment in table}
         for packet in packets
-        if (time := time_in(uncut, n, packet.tick, step)) is not None and abs(time - packet.time) <= TOLERANCE
+        if (time := time_in(table, n, packet.tick, step)) is not None and abs(time - packet.time) <= TOLERANCE
     )
-    silences = [(a, b) for (start, a), (end, b) in zip(fitting, fitting[1:]) if end - start > limit]
+
+
+def long_silences(fitting, limit):
+    return {(a, b) for (start, a), (end, b) in zip(fitting, fitting[1:]) if end - start > limit}
+
+
+def check_cut(old, fresh, uncut, table, packets, limit, step):
+    """`uncut` is what the same command writes without --max-silence."""
+    silences = long_silences(fitting_packets(uncut, packets, step), limit)
+    if old and uncut:
+        in_old, in_fresh = fitting_packets(old, packets, step), fitting_packets(fresh, packets, step)
+        last = old[-1].partition
+        shift = last - [n for time, (n, tick) in in_fresh if (time, (last, tick)) in in_old][-1]
+        fresh_silences = long_silences([(time, (n + shift, tick)) for time, (n, tick) in in_fresh], limit)
+        if fresh_silences - silences:
+            seen["shifted fresh silence" if shift else "fresh silence"] += 1
+        silences |= fresh_silences
+
     if not silences:
         seen["no long silence"] += 1
         assert table == uncut
@@ -167,7 +184,8 @@ def publish_cut(rate, old, packets, step, rng):
     extend, cut = ["--extend", "cut.csv"], ["--max-silence", str(limit)]
     uncut, _ = fit(rate, "new.csv", *(extend if old else []))
     table, _ = fit(rate, "new.csv", *(extend if old else []), *cut)
-    check_cut(old, uncut, table, packets, limit, step)
+    fresh, _ = fit(rate, "fresh.csv")
+    check_cut(old, fresh, uncut, table, packets, limit, step)
     if table:
         os.replace("new.csv", "cut.csv")
         assert not old or fit(rate, "new.csv", *extend, *cut)[0] == table, "extending again changed a cut table"
@@ -203,7 +221,13 @@ for seed in range(MISSIONS):
     step = Fraction(1, 10 ** max(9, len(str(rate)) + 1))
     recent = rng.choice([3, 7, 12])
     history, old, old_cut, limits = [], [], [], random.Random(seed)
+    corrections = random.Random(-1 - seed)
     for today in passes(rate, rng):
+        # Now and then, the light times of the earlier passes are corrected.
+        if corrections.random() < 0.1:
+            count = corrections.randint(0, len(history))
+            history[:count] = [[End(p.tick, p.time + TOLERANCE * 3 / 2) for p in sent] for sent in history[:count]]
+
         history.append(today)
         packets = sum(history[-recent:], [])
         rng.shuffle(packets)
@@ -223,4 +247,4 @@ for seed in range(MISSIONS):
             old, _ = fit(rate, "old.csv", "--extend", "new.csv")
             assert old == table, f"extending mission {seed} again changed it"
 
-assert len(seen) == 12, f"the missions only reached {seen}"
+assert len(seen) == 14, f"the missions only reached {seen}"
