@@ -2,13 +2,7 @@
 
 ## Open questions about the spec
 
-- Should `--max-silence` take back times that are already published? The ticket blanks every long silence, but
-  doesn't name rule 15. So with `--extend` an old segment stays whole, even in a silence, which then still gets
-  its warning. Only what would be added is cut.
-- What if a reading ends one long silence and lies inside another? That takes packets that were sent out of
-  their readings' order. The ticket both keeps its time and gives it none. It gets none, as the safer of the two.
-- Should a blank stay if a second `--extend` would fill some of it? That takes such packets, or an outlier in the
-  silence that misses the tolerance only by rounding. The ticket doesn't name rule 17, so the first run fills it.
+None.
 
 ## Rules that must always hold
 
@@ -88,8 +82,10 @@ which is what `fit` writes without `--extend` or `--max-silence`. So rule 18 may
 17. Extending it again, with the same packets and options, changes nothing.
 18. If a silence is longer than `--max-silence`, no tick between its two packets' readings has a time, unless
     rule 15 or 17 needs it. Silences go by the packets that fit when the same command is run without that option.
+    With `--extend`, those between packets that fit the fresh table count too, here and in rules 19 and 20.
 19. Every other tick has a time just if it has one without `--max-silence`, in the same partition, and to within
-    one in the last decimal. The two packets' readings keep exactly their times.
+    one in the last decimal. The two packets' readings keep exactly their times, unless they're inside another
+    such silence.
 20. If no silence is longer than `--max-silence`, the option changes nothing.
 
 ## Other rules
@@ -101,6 +97,8 @@ which is what `fit` writes without `--extend` or `--max-silence`. So rule 18 may
 - A silence's length counts leap seconds. If several packets that fit were sent at the moment that it starts
   or ends, its ticks are those between the nearest readings.
 - `--max-silence` cuts a segment even if no tick lies between the two readings, which keeps their times exact.
+- If a second `--extend` would fill some of a blank silence, the first run fills it (rule 17). That takes packets
+  that were sent out of their readings' order, or an outlier that misses the tolerance only by rounding.
 - A table doesn't say which gaps are blank silences, so a later `--extend` treats them like any other gap.
 - A tick inside a leap second gets no time, and a trusted packet that was sent in one is an outlier.
 - The light time is an optional column, `light_time`, which is subtracted from the receipt time.

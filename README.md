@@ -152,6 +152,8 @@ and partitions stay as they are. The report, the summary and the warnings go by 
 a blank silence gets no warning, and isn't an error.
 
 With `--extend`, only the new segments and the filled gaps are cut:
+- **The fresh table's silences count too,** so a blank stays if the packets beside it are corrected, and no
+  longer fit the published rows.
 - **Published times stay,** even in a long silence, which is then still warned of. To blank one, delete the
   rows that cross it and extend again, with packets that reach across the hole. Nothing is added before the first
   row, so if that one crosses it, fit a new table.
@@ -244,8 +246,7 @@ crash, and it's only tested that it never does.
   with what times, and that extending again with the same packets and options changes nothing;
 - the rest of `--max-silence`: finding the silences, that their two readings keep their times, and how far
   other times move;
-- with both options, that long silences are left blank, and that the other new ticks get their times.
-  REVIEWS.md has a case in which a blank is wrongly filled;
+- with both options, that long silences are left blank, and that the other new ticks get their times;
 - the fitting itself, which is the choice of lines, boundaries, resets, jumps and bad packets. The proofs
   would allow a table with no segments, or one that's wrong between its packets.
 

@@ -1,6 +1,6 @@
 // Takes the times out of silences that are too long, once a table is otherwise finished.
 import ./clock { tick_after }
-import ./extension { keeps_segments }
+import ./extension { Extension, keeps_segments }
 import ./mapping { Mapping, Position }
 import ./packets { Sample }
 import ./report
@@ -27,53 +27,61 @@ spec fn is_silent(long: [Silence], position: Position) -> Bool {
   }
 }
 
-// Cuts the silences of over `limit` out of the table. Its segments that came from `published` stay
-// whole.
+// Cuts the silences of over `limit` out of the table, and any `others`. Its segments that came from
+// `published` stay whole.
 pub fn cut_long_silences(
   mapping: Mapping,
   published: read Mapping?,
   samples: [Sample],
   tolerance: Tolerance,
   limit: i128,
+  others: [Silence] = [],
 ) -> Mapping {
   proved require if published is some(kept) { extends(mapping, kept) }
 
   claim if published is some(kept) { extends(result, kept) }
   claim last longer_than returned found
-    and is_cut(result.segments, mapping.segments, published, found)
-    and if found.is_empty() { result.segments == mapping.segments }
+    and is_cut(result.segments, mapping.segments, published, found + others)
+    and if found.is_empty() and others.is_empty() { result.segments == mapping.segments }
 
-  fits = samples.filter_map(
-    sample => Fit(sample, try report.find_fit(sample, mapping, tolerance), mapping)
-  )
-  var long = longer_than(limit, fits)
+  var long = longer_than(limit, fitting(samples, mapping, tolerance)) + others
   long.sort_by(silence => (silence.from.partition, silence.from.tick))
   cut(mapping, published, long)
+}
+
+fn fitting(samples: [Sample], mapping: Mapping, tolerance: Tolerance) -> List<Fit> {
+  samples.filter_map(
+    sample => Fit(sample, try report.find_fit(sample, mapping, tolerance), mapping)
+  )
 }
 
 // `extended` is `published` extended with `fresh`. That's done before any cutting, since a blank in
 // the fresh table would leave the whole of a gap unfilled, and hide doubtful segments.
 pub fn cut_extension(
-  extended: Mapping,
+  extended: Extension,
   published: Mapping,
   fresh: Mapping,
   samples: [Sample],
   tolerance: Tolerance,
   limit: i128,
 ) -> Mapping {
-  proved require extends(extended, published)
+  proved require extends(extended.mapping, published)
 
   claim extends(result, published)
 
-  var table = cut_long_silences(extended, published, samples, tolerance, limit)
-  if table.segments == extended.segments { return table }
+  // A silence's packets may no longer fit the published segments, so the fresh table's count too.
+  fresh_silences = longer_than(limit, fitting(samples, fresh, tolerance))
+  var others = silences.renumbered(fresh_silences, extended.shift)
+  var table = cut_long_silences(extended.mapping, published, samples, tolerance, limit, others)
+  if table.segments == extended.mapping.segments { return table }
 
   // Extending again mustn't change the table. But that fills each blank from its rounded ends, so
   // other packets may fit, and shorten a silence. What it would add is added now.
   loop {
     // A refusal changes nothing either.
     refilled = extension.extend(table, fresh, samples, tolerance) catch _ { return table }
-    next = cut_long_silences(refilled.mapping, table, samples, tolerance, limit)
+    others = silences.renumbered(fresh_silences, refilled.shift)
+    next = cut_long_silences(refilled.mapping, table, samples, tolerance, limit, others)
     if next.segments == table.segments { return table }
     table = next
   }

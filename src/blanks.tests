@@ -60,6 +60,15 @@ test "a published segment stays whole in a silence" {
   ).segments == [table[0], row(1, (25, 0), (30, 0))]
 }
 
+test "the fresh table's silences go by the published numbers, even if a partition has none" {
+  published = table_of([row(1, (0, lap), (10, lap)), row(1, (25, lap), (30, lap))])
+  fresh = table_of([row(1, (0, 0), (30, 0)), row(2, (0, lap + 1000), (30, lap + 1000))])
+  samples = [sent(0), sent(30), sent(12, lap + 1500), sent(25, lap)]
+  extended = extension.extend(published, fresh, samples, millisecond)
+  expect cut_extension(extended, published, fresh, samples, millisecond, 10 * second).segments
+    == [published.segments[0], row(1, (12, lap), (12, lap)), published.segments[1]]
+}
+
 type Coarse = Int where 0 <= it <= 40
 type Tenths = Int where -40 <= it <= 40
 
@@ -136,13 +145,12 @@ test "any flight's cut table keeps its segments as it grows, and extending it ag
     }
 
     once = extension.extend(published, fresh, samples, tolerance) catch :no_overlap { continue }
-    table = cut_extension(once.mapping, published, fresh, samples, tolerance, limit)
+    table = cut_extension(once, published, fresh, samples, tolerance, limit)
     expect table.segments[0] == published.segments[0]
     expect published.segments.all(segment => table.segments.has(segment))
 
     twice = extension.extend(table, fresh, samples, tolerance)
-    expect cut_extension(twice.mapping, table, fresh, samples, tolerance, limit).segments
-      == table.segments
+    expect cut_extension(twice, table, fresh, samples, tolerance, limit).segments == table.segments
     published = table
   }
 }

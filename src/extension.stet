@@ -13,7 +13,8 @@ pub table Refusal     | message: Str {
 }
 
 // `doubtful` has the position in the published table of each segment that the fresh one disputes.
-pub data Extension { mapping: Mapping, doubtful: List<Size> }
+// `shift` is what was added to the fresh table's partitions.
+pub data Extension { mapping: Mapping, doubtful: List<Size>, shift: Int }
 
 // `samples` are the packets that `fresh` was fitted to.
 pub fn extend(
@@ -58,7 +59,7 @@ pub fn extend(
     extended.append(segment) catch _ { panic("new segments follow the old ones") }
   }
 
-  Extension { mapping: extended, doubtful: doubtful(published, fresh, shared, tolerance) }
+  Extension { mapping: extended, doubtful: doubtful(published, fresh, shared, tolerance), shift }
 }
 
 pub spec fn keeps_segments(extended: Mapping, published: Mapping) -> Bool {

@@ -188,8 +188,9 @@ fn run_fit(options: FitOptions, calendar: Calendar) {
 
   // Silences go by those packets too, and are cut from the fitted or extended table at the given
   // limit.
-  claim before blanks.cut_long_silences(uncut, _, samples, tolerance, limit) {
+  claim before blanks.cut_long_silences(uncut, _, samples, tolerance, limit, others) {
     tolerance == options.tolerance.length
+      and (options.extend is not none or others.is_empty())
       and limit == options.max_silence?.length
       and is_uncut(uncut, options)
       and any packets.read(_, _, _, _) returned input {
@@ -250,7 +251,7 @@ fn run_fit(options: FitOptions, calendar: Calendar) {
     doubtful_lines = extended.doubtful.map(at => published.lines[at])
     mapping = if options.max_silence is some(limit) {
       blanks.cut_extension(
-        extended.mapping, published.mapping, mapping, samples, criteria.tolerance, limit.length,
+        extended, published.mapping, mapping, samples, criteria.tolerance, limit.length,
       )
     } else {
       extended.mapping

@@ -982,7 +982,8 @@ test "a blank hibernation stays blank when the packets before it are corrected" 
   })
 }
 
-test "a late pass that fits only the published table still ends a silence" with scenarios {
+test "a late pass that fits only the published table doesn't end the fresh table's silence"
+    with scenarios {
   published = published_days
     + "2,1,10,1259200,0,2020-03-04T00:00:00.0015Z,1259320,0,2020-03-04T00:02:00.0015Z,\n"
   input = daily_passes(7, 3, at => if at / day == 3 { 2400 } else { 0 })
@@ -990,7 +991,12 @@ test "a late pass that fits only the published table still ends a silence" with 
     expect fit_with(input, "--max-silence 90000").stderr.starts_with("2 segments; packets: 18 fit")
     without = extend_with(input, published)
     expect without.stderr.starts_with("5 segments; packets: 21 fit")
-    expect extend_with(input, published, "--max-silence 90000") == without
+    expect extend_with(input, published, "--max-silence 90000") == printed(
+      published_days
+        + "2,1,10,1259200,0,2020-03-04T00:00:00.001500000Z,1259320,0,2020-03-04T00:02:00.001500000Z,0.000000\n"
+        + "3,1,10,1345600,0,2020-03-05T00:00:00.000000000Z,1518520,0,2020-03-07T00:02:00.000000000Z,0.000000\n",
+      "3 segments; packets: 21 fit, 0 outlier, 0 rejected",
+    )
   })
 }
 
