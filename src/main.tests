@@ -485,6 +485,35 @@ test "a jump after a short first pass leaves a gap, and that pass is outliers" w
   })
 }
 
+// The seconds at which packets are sent, in daily passes.
+fn schedule(passes: Int, size: Int, apart: Int) -> List<Int> {
+  List.filled_by(passes * size, at => at / size * day + at % size * apart)
+}
+
+// Each packet has a reading, and the microseconds since the first was due.
+fn packets_stamped(stamps: [(Int, Int)]) -> Text {
+  var csv = "coarse,fine,received\n"
+  for (coarse, elapsed) in stamps {
+    time = instant("2020-01-01T00:00:00Z") + elapsed * microsecond
+    csv.add("{coarse},0,{Calendar([]).format(time, 6)}\n")
+  }
+
+  csv
+}
+
+test "a jump before the first pass's last two packets leaves a gap" with scenarios {
+  input = packets_stamped(schedule(8, 10, apart: 1).map(at => {
+    late = (if at > 7 { 500_000 } else { 0 }) + (if at % 7 == 5 { 100 } else { 0 })
+    (100_000_000 + at, 1_000_000 * at + late)
+  }))
+
+  with_tool(() => {
+    rows = fit_and_convert(input, "100000007,1\n100000007,255\n100001000,0\n").stdout.lines()
+    expect rows[1] == "100000007,1," and rows[2] == "100000007,255,"
+    expect rows[3].starts_with("100001000,0,2020-01-01T00:16:40.500")
+  })
+}
+
 // What `fit` prints after its summary. It has to succeed, with just this segment.
 fn warnings_for(input: Str, segment: Str) -> List<Text> {
   result = run_command("fit - --subticks 256 --tolerance 0.001 --report r", input: input)
