@@ -1,7 +1,7 @@
 // If the first or last pass is far from the line of the three beside it, no tick in the gap between
 // them may get a time.
 import ./excursions
-import ./flights { Flight, day, usual }
+import ./flights { Flight, Routine, day, usual }
 import ./layout
 import ./mapping { Mapping }
 import ./plain_lines { Point, is_within, line_through, point, span }
@@ -174,6 +174,39 @@ test "a fit is left alone unless an end pass is far" (mission: Mission, silences
 
   expect layout.fit_as_given(flight.samples, usual, Calendar([])).segments
     == layout.fit_as_given(flight.samples, usual, Calendar([]), :excerpt).segments
+}
+
+// With noise and aging, this is still as far as the rule asks.
+type Jump = Int where 10_000 <= it <= 900_000
+type SlowAging = Int where -3 <= it <= 3
+
+test "a jump inside an end pass leaves a gap, and no wrong time beside it" (
+  routine: Routine,
+  count: PassCount,
+  position: u8,
+  jump: Jump,
+  aging: SlowAging,
+  min_packets: MinPackets,
+) {
+  (is_at_start, sign) = (each(true, false), each(1, -1))
+  last_pass = (count - 1) * routine.size
+  jumped = 1 + Int(position) % (routine.size - 1) + if is_at_start { 0 } else { last_pass }
+  var flight = routine.flight(count)
+  flight.age(aging)
+  flight.jump(jumped, sign * jump)
+
+  mapping = layout.fit(flight.samples, Criteria { ..usual, min_packets }, Calendar([]))
+  points = flight.samples.map(point)
+  expect not covers_any_between(mapping, points[jumped - 1], points[jumped])
+
+  next = if is_at_start { routine.size } else { last_pass }
+  (from, to) = (points[next - 1], points[next])
+  if not covers_any_between(mapping, from, to) { return }
+  line = line_through([from, to]) else panic("two points are on a line")
+  for share in [0.0, 0.25, 0.5, 0.75, 1.0] {
+    tick = from.tick + share * (to.tick - from.tick)
+    expect is_within(mapping, Point { tick, late: line.at(tick) }, 3000)
+  }
 }
 
 // Long runs found these.

@@ -113,3 +113,32 @@ pub fn eventful(events: [Event]) -> Flight {
 
   flight
 }
+
+type PassSize = Int where 3 <= it <= 12
+type Noise = Int where 0 <= it <= 140
+
+pub table Spacing | seconds: Int {
+  second          | 1
+  ten_seconds     | 10
+  minute          | 60
+}
+
+// Daily passes that are all alike, from a steady clock.
+pub data Routine { size: PassSize, spacing: Spacing, slow_ppm: i8, noise: Noise, seed: u64 }
+
+// The packets at their true times.
+pub fn Routine.exact(self, passes: Int) -> Flight {
+  var flight = Flight { ..Flight(), slow_ppm: @slow_ppm }
+  for _ in 0..passes {
+    flight.send(@size, @spacing.seconds)
+    flight.wait(day - @size * @spacing.seconds)
+  }
+
+  flight
+}
+
+pub fn Routine.flight(self, passes: Int) -> Flight {
+  var flight = @exact(passes)
+  flight.add_noise(@noise, @seed)
+  flight
+}
