@@ -73,6 +73,8 @@ which is what `fit` writes without `--extend` or `--max-silence`. So rule 18 may
     their times, and the last pass has a segment of its own if it has `--min-packets` good packets, and
     is otherwise outliers. The same holds, mirrored, for the first pass. Rules 8 to 10 come first, so the
     packets that they remove don't count, even if they're good and an end's jump is then covered.
+    If an end pass's packets nearest the gap lie on that line too, and all the rest are that far from it, no
+    tick between the two groups gets a time. The gap gets that line's times, within five tolerances, or none.
 14. Each warning is printed exactly when README.md's rule for it says, and never changes the table, the
     report or the exit code.
 15. A reading that has a time in the old table has exactly that time, in the same partition, in the

@@ -62,10 +62,14 @@ one line, and all of its packets are as far from that line as a jump has to be, 
 time. That's so even if only the drift changed, and a later fit with more passes may then cover the gap.
 The end pass has a segment of its own if it has `--min-packets` good packets, and is otherwise outliers.
 
+A jump inside an end pass is found in the same way, if the packets nearest the gap lie on that line too, and
+all the rest are that far from it. No tick between the two groups gets a time. The gap gets that line's times,
+within five tolerances, or none.
+
 Other jumps usually leave a gap too. But any two passes lie on a line, so a jump can be taken for a
 change of drift. It's then covered with no warning, by times that are wrong by up to its size. That can
 happen:
-- just after the first pass or before the last, if the jump is under about eight tolerances, there aren't
+- in an end pass or the gap beside it, if the jump is under about eight tolerances, there aren't
   three passes on a line beside it, or those are short enough to be taken for bad packets (NOTES.md). One
   bad packet can keep them off a line, if it's their nearest to the gap;
 - within three passes of a change of drift, another jump or bad packets, or if the clock ages too fast

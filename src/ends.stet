@@ -1,11 +1,13 @@
 // Cuts off a first or last pass that's far from the line of the three beside it. One pass can't
-// show whether the clock jumped or changed its drift, so the gap is treated as a jump.
+// show whether the clock jumped or changed its drift, so the gap is treated as a jump. If the
+// packets nearest the gap are still on the line, the cut comes beyond them.
 part of runs
 
 type End = first | last
 
-// `side` is the three passes beside the end pass, and `next` is the first sample after the gap.
-type EndJump { pass: Pass, side: Run, next: Int }
+// `far` is the end pass, or the part of it that's beyond a jump. `side` is the three passes beside
+// it, with the rest of that pass. `next` is the first sample after the jump.
+type EndJump { far: Pass, side: Run, next: Int }
 
 fn Search.end_jump(self, survey: Survey, end: End) -> EndJump? {
   passes = survey.passes[..]
@@ -16,12 +18,23 @@ fn Search.end_jump(self, survey: Survey, end: End) -> EndJump? {
     :last => (passes[last], passes[last - side_passes..last], passes[last].from)
   }
 
-  side = try (@on_line(positions(beside[0].from, beside[side_passes - 1].to))
+  var side = try (@on_line(positions(beside[0].from, beside[side_passes - 1].to))
     else @on_line(beside.flat_map(other => other.good)))
   gap: i128 = @samples[next].time - @samples[next - 1].time
   limit = try @criteria.tolerance.mul_div(6 * side.length() + 4 * gap, side.length(), :floor)
-  if @samples[pass.from..pass.to].any(sample => side.line.holds(sample, limit)) { return none }
-  EndJump { pass, side, next }
+  near = positions(pass.from, pass.to).filter(at => side.line.holds(@samples[at], limit))
+  (from, to) = match end {
+    :first => (pass.from, pass.to - near.size)
+    :last => (pass.from + near.size, pass.to)
+  }
+
+  if from == to or near.any(at => from <= at < to) { return none }
+  if not near.is_empty() { side = try @on_line((side.members + near).sorted()) }
+  EndJump { far: pass.part(from, to), side, next: if end is :first { to } else { from } }
+}
+
+fn Pass.part(self, from: Int, to: Int) -> Pass {
+  Pass { ..self, from, to, good: @good.filter(at => from <= at < to) }
 }
 
 // The members as one run, however few they are, if a line holds them all.
@@ -87,9 +100,9 @@ fn Search.is_disputed(self, runs: [Run], side: Run) -> Bool {
 
 // Leaves the gap without times, and gives the end pass just the runs that it makes by itself.
 fn Search.cut_off(self, edit runs: List<Run>, jump: EndJump) {
-  later = @split_off(edit runs, jump.pass.to)
-  _ = @split_off(edit runs, jump.pass.from)
-  runs.append(@own_runs(jump.pass))
+  later = @split_off(edit runs, jump.far.to)
+  _ = @split_off(edit runs, jump.far.from)
+  runs.append(@own_runs(jump.far))
   runs.append(later)
   if edit runs.first_where(other => other.start() >= jump.next) is some(run) {
     run.follows_jump = true
@@ -136,7 +149,7 @@ pub fn borders_end_jump(
 
   with_it = Search(without.samples + [sample], criteria)
   jump = with_it.end_jump(with_it.survey([]), end) else return false
-  jump.side.samples.has(sample) or with_it.on_line(jump.pass.good) is not none
+  jump.side.samples.has(sample) or with_it.on_line(jump.far.good) is not none
 }
 
 // This stops at the first silence, so it's quick in a long mission.
