@@ -514,6 +514,33 @@ test "a jump before the first pass's last two packets leaves a gap" with scenari
   })
 }
 
+test "a reset after the second pass's second packet starts a partition" with scenarios {
+  input = packets_stamped(
+    schedule(12, 10, apart: 60).map(
+      at => (
+        100_000_000 + at - if at > day + 90 { 600 } else { 0 },
+        1_000_000 * at + if at == 540 { 100 } else { 0 },
+      )
+    )
+  )
+  with_tool(() => {
+    fitted = fit_with(input, "")
+    expect fitted.stderr.starts_with("2 segments; packets: 120 fit, 0 outlier")
+    expect fitted.stdout.lines()[2].starts_with("2,2,10,100085920,0,")
+  })
+}
+
+test "a reset that makes one reading come twice starts a partition" with scenarios {
+  input = packets_stamped(
+    schedule(7, 10, apart: 1)
+      .map(at => (100_000_000 + at - if at > 3 * day + 4 { 1 } else { 0 }, 1_000_000 * at))
+  )
+  with_tool(() => expect_fit(input, "2 segments; packets: 70 fit, 0 outlier", [
+    "1,1,256,100000000,0,2020-01-01T00:00:00.000000000Z,100259204,0,2020-01-04T00:00:04.000000000Z,0.000000",
+    "2,2,256,100259204,0,2020-01-04T00:00:05.000000000Z,100518408,0,2020-01-07T00:00:09.000000000Z,0.000000",
+  ]))
+}
+
 // What `fit` prints after its summary. It has to succeed, with just this segment.
 fn warnings_for(input: Str, segment: Str) -> List<Text> {
   result = run_command("fit - --subticks 256 --tolerance 0.001 --report r", input: input)
