@@ -82,6 +82,11 @@ pub fn Flight.jump(edit self, first: Int, microseconds: Int) {
   for packet in first..@samples.size { @delay(packet, microseconds) }
 }
 
+// Makes this packet and all the later ones read this many seconds less.
+pub fn Flight.set_back(edit self, first: Int, clock_seconds: Int) {
+  for edit sample in @samples[first..] { sample.tick.low -= u64(clock_seconds * 1_000_000) }
+}
+
 pub type Event =
   | packets(count: u8, apart: u8)
   | silence(u16)

@@ -1,6 +1,7 @@
 // After a reset the clock counts old ticks again. Every packet here is good, so each has to get its
 // own time, in its own partition.
-import ./flights { Flight, day, usual }
+import ./flights { Flight, Routine, day, usual }
+import ./runs { Criteria }
 import ./layout
 import ./mapping { Mapping }
 import ./packets { Sample }
@@ -65,4 +66,38 @@ test "a steady clock's reset starts a partition, and loses no packet" (
   mapping = layout.fit(before + after, usual, Calendar([]))
   expect before.all(sample => fits(mapping, 1, sample))
   expect after.all(sample => fits(mapping, 2, sample))
+}
+
+type PassCount = Int where 3 <= it <= 8
+type MinPackets = Int where 2 <= it <= 5
+
+// How far the clock goes back, counted in the time between two packets. So readings come twice.
+type Steps = Int where 1 <= it <= 15
+
+test "a reset inside any pass starts a partition and loses no packet, despite noise" (
+  routine: Routine,
+  count: PassCount,
+  position: u8,
+  steps: Steps,
+  min_packets: MinPackets,
+) {
+  var flight = routine.flight(count)
+  first = each(0..count) * routine.size + 1 + Int(position) % (routine.size - 1)
+  flight.set_back(first, steps * routine.spacing.seconds)
+  (before, after) = (flight.samples[..first], flight.samples[first..])
+  if min(before.size, after.size) < min_packets { return }
+
+  // Copies alone never show a reset.
+  if count_unshared(after, before) < min_packets - 1
+      or (2 * first == routine.size and steps == first) {
+    return
+  }
+
+  mapping = layout.fit(flight.samples, Criteria { ..usual, min_packets }, Calendar([]))
+  expect before.all(sample => fits(mapping, 1, sample))
+  expect after.all(sample => fits(mapping, 2, sample))
+}
+
+fn count_unshared(samples: [Sample], others: [Sample]) -> Int {
+  samples.count(sample => others.all(other => other.tick != sample.tick))
 }
