@@ -64,7 +64,8 @@ which is what `fit` writes without `--extend` or `--max-silence`. So rule 18 may
     is listed as outliers.
 12. If a steady clock is reset, with `--min-packets` good packets on each side, then a partition starts
     there and none of them is an outlier. That's so even if one packet is all that shows that the clock
-    went back. But a packet beside it may be taken for bad, which can hide the reset, if:
+    went back. A reading that comes twice in a pass is a reset if the clock then counts on along the later
+    packet's line. But a packet beside it may be taken for bad, which can hide the reset, if:
     - it's the only one of its partition in its pass, and noise, aging or another reset is near;
     - the packets come in pairs so close together that a line across the reset holds them.
 13. If the three passes before the last one lie on one line within the tolerance, and every packet of the

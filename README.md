@@ -39,7 +39,8 @@ refused, so join the two with `and`.
 **The table** gives each segment's first and last reading, with their times, and the mapping is the
 straight line between them. A segment starts at a leap second, or where three packets in a row
 (`--min-packets`) leave the old line and agree on a new one. A clock reset also starts a new
-*partition*, since the clock then counts the same ticks again.
+*partition*, since the clock then counts the same ticks again. A reading that comes twice in a pass is a
+reset if the clock then counts on along the later packet's line.
 
 **A sudden change of drift** between passes is found if the three passes before it lie on one line,
 within the tolerance, the three after it lie on another, and the lines cross in the gap. Times in the

@@ -3,7 +3,7 @@
 part of runs
 
 // Any two passes lie on a line, wherever the drift changed.
-const side_passes = 3
+pub const side_passes = 3
 
 const longest_silence_in_pass = 45 * 60 * seconds.second
 
@@ -36,7 +36,7 @@ fn Search.survey(self, runs: [Run]) -> Survey {
 }
 
 // Where each pass starts and ends. The samples are in the order they were sent.
-fn pass_ranges(samples: [Sample]) -> List<(Int, Int)> {
+pub fn pass_ranges(samples: [Sample]) -> List<(Int, Int)> {
   var ranges = List<(Int, Int)>(), from = 0
   for at, sample in samples {
     if samples.get(at + 1) is some(next) and next.time - sample.time <= longest_silence_in_pass {

@@ -4,10 +4,12 @@
 import big { Integer }
 import u128
 import ./clock { Tick }
+import ./eras { Era }
 import ./excursions
 import ./line { Line, Sums, from_tick, to_tick }
 import ./mapping { Mapping }
 import ./packets { Sample }
+import ./resets
 import ./runs { Criteria, Extent, Run, Tolerance, find_runs, wrongly_removed }
 import ./seconds { Resolution }
 import ./segment { Anchor, Partition, Segment }
@@ -26,6 +28,7 @@ pub fn fit(samples: [Sample], criteria: Criteria, calendar: Calendar) -> Mapping
   claim result.clock == criteria.clock and result.calendar == calendar
 
   sorted = samples.sorted_by(sample => (sample.time, sample.tick))
+  inside_passes = resets.find(sorted, criteria)
   var kept = copy sorted
   for _ in 0..max_screening_rounds {
     count = kept.size
@@ -35,7 +38,7 @@ pub fn fit(samples: [Sample], criteria: Criteria, calendar: Calendar) -> Mapping
   }
 
   kept.append(wrongly_removed(sorted, kept, criteria))
-  fit_as_given(kept, criteria, calendar)
+  fit_eras(eras.split(sorted, kept, inside_passes), criteria, calendar)
 }
 
 pub fn fit_as_given(
@@ -46,16 +49,25 @@ pub fn fit_as_given(
 ) -> Mapping {
   claim result.clock == criteria.clock and result.calendar == calendar
 
-  var mapping = Mapping(criteria.clock, calendar)
-  for stretch in stretches(find_runs(samples, criteria, extent), criteria) {
-    add_stretch(edit mapping, stretch)
+  fit_eras([Era { samples, extent }], criteria, calendar)
+}
+
+fn fit_eras(found: [Era], criteria: Criteria, calendar: Calendar) -> Mapping {
+  claim result.clock == criteria.clock and result.calendar == calendar
+
+  var mapping = Mapping(criteria.clock, calendar), next: Partition = 1
+  for era in found {
+    for stretch in stretches(find_runs(era.samples, criteria, era.extent), next, criteria) {
+      next = stretch.partition + 1
+      add_stretch(edit mapping, stretch)
+    }
   }
 
   mapping
 }
 
-fn stretches(runs: [Run], criteria: Criteria) -> List<Stretch> {
-  var found = List<Stretch>(), partition: Partition = 1
+fn stretches(runs: [Run], first_partition: Partition, criteria: Criteria) -> List<Stretch> {
+  var found = List<Stretch>(), partition = first_partition
   for index, run in runs {
     var first = from_tick(run.first_tick)
     if index > 0 {

@@ -1,7 +1,8 @@
 // Quick ways to compare a sample with those around it. They round, so they only point to packets
 // that may be bad. An exact line has the last word, and no time in a table comes from them.
-import ./clock { Tick }
+import ./clock { SpacecraftClock, Tick }
 import ./packets { Sample }
+import ./seconds
 
 // The straight line through two samples, which costs far less than a least-squares line.
 pub type Chord { start: Sample, rate: F64 }
@@ -11,6 +12,14 @@ pub fn Chord.through(start: Sample, end: Sample) -> Chord? {
   if start.tick == end.tick { return none }
   Chord { start, rate: F64(end.time - start.time) / ticks_from(start.tick, end.tick) }
 }
+
+// The line through a sample, if the clock kept perfect time.
+pub fn Chord.nominal(start: Sample, clock: SpacecraftClock) -> Chord {
+  Chord { start, rate: F64(seconds.second) / F64(clock.subticks_per_second) }
+}
+
+// The parallel line through another sample.
+pub fn Chord.moved_to(self, start: Sample) -> Chord { Chord { ..self, start } }
 
 // The subtraction is exact, so large counts lose nothing.
 pub fn ticks_from(from: Tick, to: Tick) -> F64 {

@@ -5,6 +5,7 @@ import ./runs { Criteria }
 import ./layout
 import ./mapping { Mapping }
 import ./packets { Sample }
+import ./seconds
 import ./utc { Calendar }
 
 // The time from one packet to the next. Two that are much closer lie on almost any line, so they
@@ -100,4 +101,48 @@ test "a reset inside any pass starts a partition and loses no packet, despite no
 
 fn count_unshared(samples: [Sample], others: [Sample]) -> Int {
   samples.count(sample => others.all(other => other.tick != sample.tick))
+}
+
+fn ordinary(passes: Int) -> Flight {
+  Routine { size: 10, spacing: :minute, slow_ppm: 20, noise: 100, seed: 1 }.flight(passes)
+}
+
+// How many packets fit each partition.
+fn counts(samples: [Sample]) -> List<Int> {
+  mapping = layout.fit(samples, usual, Calendar([]))
+  List.filled_by(
+    mapping.segments.last()?.partition else 0,
+    at => samples.count(sample => fits(mapping, at + 1, sample)),
+  )
+}
+
+test "a bad packet, a pause or a change of drift doesn't hide a reset inside a pass" {
+  var flight = ordinary(7)
+  flight.set_back(35, 180)
+  flight.jump(35, each(0, 600_000_000))
+  flight.change_drift(Flight().coarse + 3 * day + 600, each(0, 1000))
+  bad = each(33..37)
+  flight.delay(bad, each(50_000, -20_000_000))
+  expect counts(flight.samples) == if bad < 35 { [34, 35] } else { [35, 34] }
+}
+
+test "a reading that comes twice isn't a reset if the clock counts on along the earlier line" {
+  var flight = ordinary(7)
+  packet = each(0..70)
+  flight.samples.push(flight.samples[packet])
+  flight.delay(70, each(1_000_000, 60_000_000))
+  expect counts(flight.samples) == [70]
+}
+
+test "packets that step back and later return to the line are outliers" {
+  var flight = ordinary(30)
+  count = each(3, 20, 50)
+  for packet in 125..125 + count { flight.delay(packet, 180_000_000) }
+  flight.samples.remove_range(125 + count, 128 + count)
+  flight.samples.extend(flight.samples[122..125].map(sample => Sample {
+    ..sample,
+    time: sample.time + 180 * seconds.second,
+  }))
+
+  expect counts(flight.samples) == [297 - count]
 }

@@ -52,24 +52,28 @@ fn Run.add(edit self, member: Int, sample: Sample) {
 }
 
 // The samples are in the order they were sent, since ticks start over at a reset.
-type Search { samples: List<Sample>, criteria: Criteria }
+type Search { samples: List<Sample>, criteria: Criteria, ends_at_reset: Bool = false }
 
 fn Search.new(samples: [Sample], criteria: Criteria) -> Search {
   Search { samples: samples.sorted_by(sample => (sample.time, sample.tick)), criteria }
 }
 
-// Whether the samples are all of the data. An excerpt has no first or last pass.
-pub type Extent = whole | excerpt
+// Whether the samples are all of the data. An excerpt has no first or last pass. An era is what
+// lies between resets, and reaches the passes at the data's `ends`.
+pub type Extent = whole | excerpt | era(ends: List<End>, ends_at_reset: Bool)
 
 // Returns the runs in order of time. The order of the samples makes no difference.
 pub fn find_runs(samples: [Sample], criteria: Criteria, extent: Extent = :whole) -> List<Run> {
-  search = Search(samples, criteria)
+  search = Search { ..Search(samples, criteria), ends_at_reset: extent is :era(_, true) }
   var runs = search.grow_all()
   survey = search.survey(runs)
-  end_jumps = match extent {
-    :whole => End.all.filter_map(end => search.end_jump(survey, end))
+  ends: List<End> = match extent {
+    :whole => [:first, :last]
     :excerpt => []
+    :era(reached, _) => reached
   }
+
+  end_jumps = ends.filter_map(end => search.end_jump(survey, end))
 
   // A side is restored first, so that a change of drift or a jump near it has the last word.
   for jump in end_jumps { search.restore_side(edit runs, jump) }
@@ -158,8 +162,12 @@ fn Search.admits_copy(self, run: Run, latest: Int) -> Bool {
 fn Search.admits(self, run: Run, at: Int) -> Bool {
   if @holds(run.line, at) { return true }
 
+  // The packets beyond a reset have already borne out a lone one before it.
   witnesses = @samples[at..].first_items(@criteria.min_packets)
-  if witnesses.size < 2 { return false }
+  if witnesses.size < 2 and (not @ends_at_reset or is_one_pass(@samples.last_items(2))) {
+    return false
+  }
+
   turned = @criteria.clock_line(run.sums.plus(Sums.of(witnesses))) else return false
   witnesses.all(witness => turned.holds(witness, @criteria.tolerance)) and @stays_on(turned, run)
 }

@@ -1,0 +1,53 @@
+// Splits the packets at the resets inside passes, so that no run can reach across one.
+import ./packets { Sample }
+import ./resets { Reset }
+import ./runs { End, Extent, pass_ranges }
+import ./utc { Instant }
+
+pub data Era { samples: List<Sample>, extent: Extent }
+
+// `kept` is what's left of the `given` samples without the bad ones. A reset is forgotten if one of
+// its sides was all bad, as when it leaves a line and returns. Otherwise the packets that show it
+// are put back.
+pub fn split(given: [Sample], take kept: List<Sample>, found: [Reset]) -> List<Era> {
+  if found.is_empty() { return [Era { samples: kept, extent: :whole }] }
+
+  kept.sort_by(sample => (sample.time, sample.tick))
+  var starts = List<Instant>(), restored = Set<Sample>()
+  for reset in found {
+    removed =
+      reset.sides.map(side => side.filter(sample => has(given, sample) and not has(kept, sample)))
+    if removed[0] == reset.sides[0] or removed[1] == reset.sides[1] { continue }
+    starts.push(reset.start)
+    restored.extend(removed[0] + removed[1])
+  }
+
+  kept.append(restored.keys())
+  kept.sort_by(sample => (sample.time, sample.tick))
+  split_at(starts, kept)
+}
+
+// The samples are in the order they were sent.
+fn has(samples: [Sample], wanted: Sample) -> Bool {
+  samples.get(
+    samples.partition_point(sample => (sample.time, sample.tick) < (wanted.time, wanted.tick))
+  ) == wanted
+}
+
+fn split_at(starts: [Instant], samples: [Sample]) -> List<Era> {
+  passes = pass_ranges(samples)
+  var eras = List<Era>(), from = 0
+  for to in starts.map(start => samples.partition_point(sample => sample.time < start))
+      + [samples.size] {
+    if from == to { continue }
+    ends = End.all.filter(end => match end {
+      :first => from < passes[0].1
+      :last => to > passes[passes.size - 1].0
+    })
+
+    eras.push(Era { samples: samples[from..to], extent: :era(ends, to < samples.size) })
+    from = to
+  }
+
+  eras
+}
