@@ -541,6 +541,28 @@ test "a reset that makes one reading come twice starts a partition" with scenari
   ]))
 }
 
+// One station is exact. From `first_day` on, another stamps the same packets `late` seconds later.
+fn heard_twice(sent: [Int], first_day: Int, late: Int) -> Text {
+  copies = sent.filter(at => at >= first_day * day).map(at => (at, at + late))
+  packets_stamped(
+    (sent.map(at => (at, at)) + copies).map(((at, stamp)) => (100_000_000 + at, 1_000_000 * stamp))
+  )
+}
+
+test "the table doesn't leave a good station for a late one" with scenarios {
+  input = heard_twice(schedule(30, 60, apart: 60), first_day: 10, late: 1)
+  with_tool(() => expect_fit(input, "1 segment; packets: 1800 fit, 1200 outlier", [
+    "1,1,256,100000000,0,2020-01-01T00:00:00.000000000Z,102509140,0,2020-01-30T00:59:00.000000000Z,0.000000",
+  ]))
+}
+
+test "a station that's later than a pass lasts starts no partition" with scenarios {
+  input = heard_twice(schedule(8, 5, apart: 1), first_day: 5, late: 18)
+  with_tool(() => expect_fit(input, "1 segment; packets: 40 fit, 15 outlier", [
+    "1,1,256,100000000,0,2020-01-01T00:00:00.000000000Z,100604804,0,2020-01-08T00:00:04.000000000Z,0.000000",
+  ]))
+}
+
 // What `fit` prints after its summary. It has to succeed, with just this segment.
 fn warnings_for(input: Str, segment: Str) -> List<Text> {
   result = run_command("fit - --subticks 256 --tolerance 0.001 --report r", input: input)
