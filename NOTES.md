@@ -6,7 +6,7 @@ None.
 
 ## Rules that must always hold
 
-Rules 1 to 7 hold for every table, including an extended one. Rules 8 to 13 describe the *fresh table*,
+Rules 1 to 7 hold for every table, including an extended one. Rules 8 to 13 and 21 describe the *fresh table*,
 which is what `fit` writes without `--extend` or `--max-silence`. So rule 18 may blank a gap that rule 10 covers.
 
 1. A clock reading has one time: segments cover increasing tick ranges that never overlap.
@@ -68,6 +68,8 @@ which is what `fit` writes without `--extend` or `--max-silence`. So rule 18 may
     packet's line. But a packet beside it may be taken for bad, which can hide the reset, if:
     - it's the only one of its partition in its pass, and noise, aging or another reset is near;
     - the packets come in pairs so close together that a line across the reset holds them.
+
+    Rule 21 comes first, so copies alone never show a reset.
 13. If the three passes before the last one lie on one line within the tolerance, and every packet of the
     last pass is over 6 + 4 × gap ÷ side tolerances from it, then no tick in the last gap gets a time,
     even if the clock only changed its drift. The side is the time that the three passes span. They keep
@@ -90,6 +92,10 @@ which is what `fit` writes without `--extend` or `--max-silence`. So rule 18 may
     one in the last decimal. The two packets' readings keep exactly their times, unless they're inside another
     such silence.
 20. If no silence is longer than `--max-silence`, the option changes nothing.
+21. Once three passes have set a line, another station's early or late copies never take the table off it while
+    the good station continues it, or start a partition. README.md says when packets can't settle that.
+22. `--extend --max-silence` adds no time to a silence that the same command leaves blank without `--extend`,
+    unless rule 17 needs it.
 
 ## Other rules
 
@@ -125,8 +131,10 @@ which is what `fit` writes without `--extend` or `--max-silence`. So rule 18 may
   have started again from zero.
 - Packets that leave a line by less than twice the tolerance and return may be outliers too, or may
   get segments of their own.
-- If stations disagree about a pass, the table follows the one that continues its line. Where there's no
-  line yet, it follows the latest.
+- Copies disagree if they're over the tolerance apart, or twice that if most of their pass's agree. With no line
+  yet, the earliest are followed in place of the latest if only they lie on a line.
+- A *pause* is over twice the time between the packets beside it. A reading that comes twice within four
+  tolerances isn't a reset.
 - No line is fitted that's under half or over twice the clock's nominal rate.
 - Packets have equal weight. Quality fields matter only to the filter.
 - A trusted packet that no segment covers is an outlier. Its residual is measured from the line of the

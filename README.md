@@ -40,7 +40,7 @@ refused, so join the two with `and`.
 straight line between them. A segment starts at a leap second, or where three packets in a row
 (`--min-packets`) leave the old line and agree on a new one. A clock reset also starts a new
 *partition*, since the clock then counts the same ticks again. A reading that comes twice in a pass is a
-reset if the clock then counts on along the later packet's line.
+reset if the clock then counts on along the later packet's line, for `--min-packets` packets in all.
 
 **A sudden change of drift** between passes is found if the three passes before it lie on one line,
 within the tolerance, the three after it lie on another, and the lines cross in the gap. Times in the
@@ -81,6 +81,31 @@ happen:
 
 **The report** marks each packet `fit`, `outlier` or `rejected` (by the filter). Its residual is the
 time it was sent, less the table's time for its reading.
+
+**Copies** are packets of one pass with the same reading, as from two stations. Once three passes have set a
+line, the table follows the copies that continue it, for as long as they do. Those that miss it are outliers,
+and so is the rest of what their station heard in that pass. The table stays with its station through a change
+of drift, a jump or a reset, if the copies stay as far apart. If that station stops for good, the table jumps to
+the other.
+
+**Copies alone never show a reset,** even in the last pass. So a clock that's set back there, and counts
+nothing but the same readings again, gives outliers until a later pass shows the reset. So does one that
+repeats readings there after a pause. A whole pass that comes again after a pause is always taken for copies.
+
+The fitting doesn't read a station's name, so **stations can't always be told apart.** The table may then follow
+the wrong one, with no warning, so filter out a station that you know to be wrong. That can happen:
+- if they disagree before three passes have set a line, as at the start of the data, or when one joins at a
+  change of drift, a jump or a reset, or just after it. The table follows the copies that the packets nearby
+  lead to, and if there are none, the latest;
+- if a jump or a change of drift puts the other station's copies on the old line;
+- if they're only a few tolerances apart, and the packets are noisy or the clock ages fast;
+- in passes that the good station didn't hear, which have no copies of its packets.
+
+Nor can a station always be told from a reset. A late one starts a partition if it joins in the last pass,
+follows the good one with no pause, and hears two readings beyond it (one less than `--min-packets`). So can
+an early one in the first pass, and any copies that follow with no pause if there are under four passes.
+The other way round, a reset that repeats readings may be taken for a jump if a station nearby is late by as
+much, or joins in that pass, or if bad packets or another jump are near.
 
 **Bad packets** are removed before the table is fitted, so that they don't bend it. With the
 exceptions that NOTES.md lists, these are outliers:
@@ -137,6 +162,9 @@ would write without `--extend` or `--max-silence`, and "Fitting" describes that.
 The report, the summary and the warnings of resets and silences go by the table that's written. `fit` exits
 with 2 and writes nothing if no packet overlaps the old table as above, if that table has other subticks or
 `convert` would refuse it, or if it's one of the outputs.
+
+If a late station shares every pass that's given, the fresh table follows it (see "Fitting"), and `fit` finds no
+overlap. Filter it out, or give packets from before it joined.
 
 **A wrong time stays too,** as from a late last pass, until you delete its rows from the table and extend
 again. Until then, its late packets are still reported as `fit`. The warning of doubtful segments, below,
@@ -252,13 +280,14 @@ crash, and it's only tested that it never does.
 - the rest of `--max-silence`: finding the silences, that their two readings keep their times, and how far
   other times move;
 - with both options, that long silences are left blank, and that the other new ticks get their times;
-- the fitting itself, which is the choice of lines, boundaries, resets, jumps and bad packets. The proofs
-  would allow a table with no segments, or one that's wrong between its packets.
+- the fitting itself, which is the choice of lines, boundaries, resets, jumps, copies and bad packets. The
+  proofs would allow a table with no segments, or one that's wrong between its packets.
 
 test/mission.py checks a three-year mission against its true times. src/bad_packets.tests spoils drawn
 missions and compares their tables with the good packets', src/drift_changes.tests checks the times
 across drawn changes of drift, src/clock_jumps.tests and src/end_jumps.tests check that drawn jumps leave
 gaps, and src/resets.tests that drawn resets lose no packet. Each allows the exceptions that NOTES.md lists.
+src/stations.tests adds drawn early and late stations, and expects just the good station's table.
 test/daily.py extends drawn missions' tables after every pass, with and without `--max-silence`, and compares
 each with a plain model.
 

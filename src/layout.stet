@@ -4,12 +4,12 @@
 import big { Integer }
 import u128
 import ./clock { Tick }
+import ./copies
 import ./eras { Era }
 import ./excursions
 import ./line { Line, Sums, from_tick, to_tick }
 import ./mapping { Mapping }
-import ./packets { Sample }
-import ./resets
+import ./packets { Sample, in_order }
 import ./runs { Criteria, Extent, Run, Tolerance, find_runs, wrongly_removed }
 import ./seconds { Resolution }
 import ./segment { Anchor, Partition, Segment }
@@ -22,14 +22,13 @@ type Stretch { partition: Partition, line: Line, first: Integer, last: Integer }
 // One bad packet can hide another. More rounds than this seldom find anything but noise.
 const max_screening_rounds = 3
 
-// Bad packets are removed first, so that the table is just what it would be without them. Any that
-// a change of drift explains are then put back.
+// Bad copies and other bad packets are removed first, so that the table is just what it would be
+// without them. Any that a change of drift explains are then put back.
 pub fn fit(samples: [Sample], criteria: Criteria, calendar: Calendar) -> Mapping {
   claim result.clock == criteria.clock and result.calendar == calendar
 
-  sorted = samples.sorted_by(sample => (sample.time, sample.tick))
-  inside_passes = resets.find(sorted, criteria)
-  var kept = copy sorted
+  sifted = copies.sift(in_order(samples), criteria)
+  var kept = copy sifted.kept
   for _ in 0..max_screening_rounds {
     count = kept.size
     kept = excursions.remove(kept, criteria, calendar)
@@ -37,8 +36,8 @@ pub fn fit(samples: [Sample], criteria: Criteria, calendar: Calendar) -> Mapping
     if kept.size == count { break }
   }
 
-  kept.append(wrongly_removed(sorted, kept, criteria))
-  fit_eras(eras.split(sorted, kept, inside_passes), criteria, calendar)
+  kept.append(wrongly_removed(sifted.kept, kept, criteria))
+  fit_eras(eras.split(sifted.kept, kept, sifted.resets), criteria, calendar)
 }
 
 pub fn fit_as_given(

@@ -558,9 +558,12 @@ test "the table doesn't leave a good station for a late one" with scenarios {
 
 test "a station that's later than a pass lasts starts no partition" with scenarios {
   input = heard_twice(schedule(8, 5, apart: 1), first_day: 5, late: 18)
-  with_tool(() => expect_fit(input, "1 segment; packets: 40 fit, 15 outlier", [
-    "1,1,256,100000000,0,2020-01-01T00:00:00.000000000Z,100604804,0,2020-01-08T00:00:04.000000000Z,0.000000",
-  ]))
+  segment = "1,1,256,100000000,0,2020-01-01T00:00:00.000000000Z,100604804,0,2020-01-08T00:00:04.000000000Z,0.000000"
+  with_tool(() => {
+    // The last pass's copies were stamped after the table's end, which is the warning's rule.
+    expect warnings_for(input, segment) == ["warning: possible reset at line 52"]
+    expect read_file("r")?.count(",outlier,") == 15
+  })
 }
 
 // What `fit` prints after its summary. It has to succeed, with just this segment.

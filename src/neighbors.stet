@@ -21,6 +21,10 @@ pub fn Chord.nominal(start: Sample, clock: SpacecraftClock) -> Chord {
 // The parallel line through another sample.
 pub fn Chord.moved_to(self, start: Sample) -> Chord { Chord { ..self, start } }
 
+pub fn Chord.has_rate_near(self, other: Chord, share: F64) -> Bool {
+  (@rate / other.rate - 1).abs() <= share
+}
+
 // The subtraction is exact, so large counts lose nothing.
 pub fn ticks_from(from: Tick, to: Tick) -> F64 {
   count = to.checked_sub(from) else return -ticks_from(to, from)

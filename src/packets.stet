@@ -8,6 +8,14 @@ import ./utc { Calendar, Instant }
 // What a packet says: the clock read `tick` when the packet was sent, at `time`.
 pub data Sample { tick: Tick, time: Instant }
 
+// In the order they were sent.
+pub fn in_order(samples: [Sample]) -> List<Sample> {
+  samples.sorted_by(sample => (sample.time, sample.tick))
+}
+
+// The time from the first sample to the last. They're in the order they were sent.
+pub fn spread(samples: [Sample]) -> i128 { samples[samples.size - 1].time - samples[0].time }
+
 // A rejected packet may be too damaged to have a sample.
 pub type Content = trusted(Sample) | rejected(Sample?)
 

@@ -2,7 +2,7 @@
 // packet's line. They're found first, since the few packets beside one can look bad or tilt a run.
 // A reset between two passes is left for the runs to show.
 import ./neighbors { Chord, Side }
-import ./packets { Sample }
+import ./packets { Sample, spread }
 import ./runs { Criteria, pass_ranges, side_passes }
 import ./utc { Instant }
 
@@ -19,12 +19,11 @@ pub fn find(samples: [Sample], criteria: Criteria) -> List<Reset> {
       // One bad packet may lie between the two sides.
       for last in reverse max(0, first - 2)..first {
         if found.last() is some(reset) and pass[last].time < reset.start { break }
-        step = Step.between(pass[..=last], pass[first..], criteria) else continue
-        before = Flank.of(
-          step.earlier,
-          passes[..number].last_items(side_passes).reversed().map(Side.earlier),
-        )
-        after = Flank.of(step.later, passes[number + 1..].first_items(side_passes).map(Side.later))
+        step = Step.between(pass, last, first, criteria) else continue
+        (behind, ahead) =
+          (passes[..number].last_items(side_passes), passes[number + 1..].first_items(side_passes))
+        before = Flank.of([step.earlier] + behind.reversed().map(Side.earlier), criteria)
+        after = Flank.of([step.later] + ahead.map(Side.later), criteria)
         sides = step.sides_of_reset(before, after, criteria) else continue
         found.push(Reset { start: pass[first].time, sides })
       }
@@ -36,47 +35,65 @@ pub fn find(samples: [Sample], criteria: Criteria) -> List<Reset> {
 
 // A place in a pass where the reading doesn't rise. `size` is how much time the clock seems to
 // lose, by the `nominal` line of the packet before it.
-type Step { earlier: Side, later: Side, nominal: Chord, size: F64 }
+type Step { earlier: Side, skipped: [Sample], later: Side, nominal: Chord, size: F64 }
 
 // How many packets on each side get a quick look, before any line is fitted.
 const glance = 4
 
+// A clock that's further than this from its nominal rate is left to the runs. Scattered packets
+// would lie on some such line.
+const max_rate_error = 0.01
+
 // Returns none if the nearest packets show that the step doesn't last, as most bad packets' and
 // copies' don't.
-fn Step.between(before: [Sample], after: [Sample], criteria: Criteria) -> Step? {
-  (last, first) = (before[before.size - 1], after[0])
+fn Step.between(pass: [Sample], from: Int, to: Int, criteria: Criteria) -> Step? {
+  (last, skipped, first) = (pass[from], pass[from + 1..to], pass[to])
   if first.tick > last.tick { return none }
+
+  // Three copies in a row are just three stations.
+  if skipped.any(sample => last.tick == sample.tick and sample.tick == first.tick) { return none }
+
   nominal = Chord.nominal(last, criteria.clock)
   size = nominal.error(first)
   if size <= 4 * F64(criteria.tolerance) { return none }
 
-  (earlier, later) = (Side.earlier(before), Side.later(after))
+  (earlier, later) = (Side.earlier(pass[..=from]), Side.later(pass[to..]))
   for (side, own, other) in [(earlier, last, first), (later, first, last)] {
     nearest = side.nearest(glance)
     goes_on = nearest.any(
       sample => sample.tick != own.tick and nominal.moved_to(own).holds(sample, size / 4)
     )
     crosses = nearest.any(sample => nominal.moved_to(other).holds(sample, size / 4))
-    if crosses or (nearest.size == glance and not goes_on) { return none }
+    recurs = nearest
+      .chunks_by(sample => sample.tick)
+      .any(copies => (F64(spread(copies)) - size).abs() <= size / 4)
+    if crosses or recurs or (nearest.size == glance and not goes_on) { return none }
   }
 
-  Step { earlier, later, nominal, size }
+  // A few of many scattered copies may line up, but then the good packets among them don't step.
+  (behind, ahead) = (earlier.nearest(8 * glance), later.nearest(8 * glance))
+  astray = behind.count(sample => nominal.error(sample) > size / 2)
+    + ahead.count(sample => nominal.error(sample) < size / 2)
+  if astray > max(glance, (behind.size + ahead.size) / 8) { return none }
+
+  Step { earlier, skipped, later, nominal, size }
 }
 
 // `pass` counts outward from the step's own, which is 0.
 type Witness { sample: Sample, pass: Int }
 
-// Packets on one side of a step, from the nearest outward. They thin out, so that a long pass is
-// quick.
+// Packets on one side of a step, from the nearest outward.
 type Flank { witnesses: List<Witness> }
 
-fn Flank.of(own: Side, others: [Side]) -> Flank {
+// The middle of a long pass is thinned out, to stay quick. Each end has enough packets to count.
+fn Flank.of(passes: [Side], criteria: Criteria) -> Flank {
   var witnesses = List<Witness>()
-  for pass, side in [own] + others {
+  for pass, side in passes {
+    end_size = 2 * min(criteria.min_packets, side.samples.size)
     var at = 0
-    while at < side.samples.size {
-      witnesses.push(Witness { sample: side.get(at) else panic("it's in the pass"), pass })
-      at = max(at + 1, min(at + at / 2, side.samples.size - 1))
+    while side.get(at) is some(sample) {
+      witnesses.push(Witness { sample, pass })
+      at = max(at + 1, min(at + (at - end_size) / 2, side.samples.size - end_size))
     }
   }
 
@@ -92,6 +109,8 @@ fn Flank.on(self, line: Chord, limit: F64) -> Flank {
   Flank { witnesses: @witnesses.filter(witness => line.holds(witness.sample, limit)) }
 }
 
+fn Flank.other_passes(self) -> Int { @witnesses.chunks_by(witness => witness.pass).size - 1 }
+
 fn Flank.in_pass(self) -> List<Sample> {
   @witnesses.filter(witness => witness.pass == 0).map(witness => witness.sample)
 }
@@ -105,7 +124,7 @@ fn Step.sides_of_reset(
 ) -> [List<Sample>; 2]? {
   tolerance = F64(criteria.tolerance)
   near = min(8 * tolerance, @size / 4)
-  slope = try best_slope(before, after, near)
+  slope = try @best_slope(before, after, near)
 
   // If the step dwarfs it, a side may bend a little, as it may at a jump.
   limit = max(near, @size / 100)
@@ -114,22 +133,24 @@ fn Step.sides_of_reset(
     return none
   }
 
-  (earlier, later) = (before.on(old_line, limit), after.on(new_line, limit))
-  if not is_enough(earlier, later, criteria.min_packets)
-      or could_be_copies(earlier, later, criteria.min_packets) {
+  // A good packet isn't to be skipped. The step beside it is judged in its turn.
+  if @skipped.any(sample => old_line.holds(sample, near) or new_line.holds(sample, near)) {
     return none
   }
 
+  (earlier, later) = (before.on(old_line, limit), after.on(new_line, limit))
+  evidence = Evidence { before, after, earlier, later, min_packets: criteria.min_packets }
+  if not evidence.is_enough() or evidence.could_be_copies(@skipped.size) { return none }
   [earlier.good(old_line, tolerance), later.good(new_line, tolerance)]
 }
 
 // The clock's rate isn't known yet. This tries chords from the step to each pass, for the one that
 // puts the most packets on the two lines.
-fn best_slope(before: Flank, after: Flank, near: F64) -> Chord? {
+fn Step.best_slope(self, before: Flank, after: Flank, near: F64) -> Chord? {
   var slopes = List<Chord>()
   for flank in [before, after] {
     for pass in flank.witnesses.chunks_by(witness => witness.pass) {
-      for end in [pass[pass.size / 2], pass[pass.size - 1]] {
+      for end in [min(2, pass.size - 1), pass.size / 2, pass.size - 1].map(at => pass[at]) {
         slopes.append(
           [before.nearest(), after.nearest()].filter_map(start => Chord.through(start, end.sample))
         )
@@ -137,29 +158,80 @@ fn best_slope(before: Flank, after: Flank, near: F64) -> Chord? {
     }
   }
 
-  try slopes.min_by(slope => before.misfit(after, slope, near) + after.misfit(before, slope, near))
+  slopes.retain(slope => slope.has_rate_near(@nominal, max_rate_error))
+
+  // Like resets in other passes can suit a wrong slope. So the nearest packets come first, though
+  // one may be bad.
+  try slopes.min_by(slope => {
+    missed = before.count_missed(after, slope, near) + after.count_missed(before, slope, near)
+    (max(1, missed), before.misfit(after, slope, near) + after.misfit(before, slope, near))
+  })
 }
 
-// A packet on the other side's line counts for half, since it's another station's or a bad one.
+// How many of the pass's nearest packets are on neither side's line.
+fn Flank.count_missed(self, other: Flank, slope: Chord, near: F64) -> Int {
+  lines = [@line(slope), other.line(slope)]
+  @witnesses.first_items(glance)
+    .count(witness => witness.pass == 0 and not lines.any(line => line.holds(witness.sample, near)))
+}
+
+// A packet on the other side's line counts for less than one on neither, since it may be another
+// station's.
 fn Flank.misfit(self, other: Flank, slope: Chord, near: F64) -> F64 {
   (own, others) = (@line(slope), other.line(slope))
-  @witnesses.sum(
-    witness => min(
-      near,
-      min(own.error(witness.sample).abs(), others.error(witness.sample).abs() + near / 2),
-    )
+  @witnesses.sum(witness => {
+    (off_own, off_other) = (own.error(witness.sample).abs(), others.error(witness.sample).abs())
+    min(near, min(off_own, off_other + near / 3))
+  })
+}
+
+// `earlier` and `later` are those of the packets `before` and `after` a step that lie on their
+// side's line.
+type Evidence {
+  before: read Flank,
+  after: read Flank,
+  earlier: read Flank,
+  later: read Flank,
+  min_packets: Int,
+}
+
+fn Evidence.passes_around(self) -> Int { @before.other_passes() + @after.other_passes() }
+
+// Any packet lies on a line with one other pass, so it takes most of them, and two at least.
+fn Evidence.is_borne_out(self) -> Bool {
+  @earlier.other_passes() + @later.other_passes() > max(1, @passes_around() / 2)
+}
+
+// Each side needs `min_packets` readings. One that's alone in its pass needs the other passes too.
+fn Evidence.is_enough(self) -> Bool {
+  [@earlier, @later].all(
+    flank => Set.of(flank.witnesses.map(witness => witness.sample.tick)).size >= @min_packets
+      and (flank.spacing() is not none or @is_borne_out())
   )
 }
 
-// Each side needs `min_packets` readings. Any one packet lies on a line with another pass, so it
-// takes two more to vouch for a packet that's alone.
-fn is_enough(earlier: Flank, later: Flank, min_packets: Int) -> Bool {
-  other_passes =
-    [earlier, later].sum(flank => Set.of(flank.witnesses.map(witness => witness.pass)).size - 1)
-  [earlier, later].all(
-    flank => Set.of(flank.witnesses.map(witness => witness.sample.tick)).size >= min_packets
-      and (other_passes >= 2 or flank.spacing() is not none)
-  )
+// A station that's off by more than a pass lasts gives the pass's readings again, usually after a
+// pause.
+fn Evidence.could_be_copies(self, skipped: Int) -> Bool {
+  (last, first) = (@before.nearest(), @after.nearest())
+  spacings = [@earlier.spacing(), @later.spacing()].filter_map(spacing => spacing)
+  is_paused = spacings.max() is some(longest) and first.time - last.time > (2 + skipped) * longest
+  has_line = @passes_around() >= side_passes
+
+  (only_earlier, only_later) = (@earlier.beyond(@after), @later.beyond(@before))
+  leads_in = only_earlier.witnesses.size >= @min_packets - 1
+  counts_on = only_later.witnesses.size >= @min_packets - 1
+  is_whole_pass =
+    first.tick < last.tick and (only_earlier.in_pass() + only_later.in_pass()).is_empty()
+  if not is_paused {
+    return has_line and (not counts_on or (is_whole_pass and not (leads_in and @is_borne_out())))
+  }
+
+  if is_whole_pass or not (leads_in and counts_on) { return true }
+
+  // The station may just have heard more packets. Only the later passes can tell.
+  if has_line and @later.other_passes() == 0 { return true }
+  (has_line or only_later.in_pass().is_empty()) and not @is_borne_out()
 }
 
 // The time from the nearest packet to the next reading, if the pass has one.
@@ -169,31 +241,15 @@ fn Flank.spacing(self) -> i128? {
   (next.time - @nearest().time).abs()
 }
 
-// A station that's off by more than a pass lasts gives the pass's readings again, usually after a
-// pause.
-fn could_be_copies(earlier: Flank, later: Flank, min_packets: Int) -> Bool {
-  (only_earlier, only_later) = (earlier.beyond(later), later.beyond(earlier))
-  is_paused = [earlier, later].filter_map(flank => flank.spacing()).max() is some(spacing)
-    and later.nearest().time - earlier.nearest().time > 2 * spacing
-  is_whole_pass = later.nearest().tick < earlier.nearest().tick
-    and (only_earlier + only_later).all(witness => witness.pass > 0)
-  if only_later.size < min_packets - 1 { return true }
-  if only_earlier.size < min_packets - 1 {
-    is_paused or is_whole_pass
-  } else {
-    is_paused and is_whole_pass
-  }
-}
-
 // The packets that can't be copies of the other side's, since they're outside its readings or in
 // another pass.
-fn Flank.beyond(self, other: Flank) -> List<Witness> {
-  ticks = other.in_pass().map(sample => sample.tick)
-  @witnesses.filter(
-    witness => witness.pass > 0
-      or ticks.all(tick => tick < witness.sample.tick)
-      or ticks.all(tick => tick > witness.sample.tick)
-  )
+fn Flank.beyond(self, other: Flank) -> Flank {
+  ticks = other.in_pass().map(sample => sample.tick).sorted()
+  Flank {
+    witnesses: @witnesses.filter(
+      witness => witness.pass > 0 or not (ticks[0] <= witness.sample.tick <= ticks[ticks.size - 1])
+    ),
+  }
 }
 
 // The packets that agree with the median one, since the nearest may itself be a little off.

@@ -52,6 +52,29 @@ fn fits(mapping: Mapping, partition: Int, sample: Sample) -> Bool {
     and (found.time - sample.time).abs() <= usual.tolerance
 }
 
+const longest_silence_in_pass = 45 * 60 * seconds.second
+
+// The packets that have no copy among the `others`.
+fn count_unshared(samples: [Sample], others: [Sample]) -> Int {
+  samples.count(
+    sample => not others.any(
+      other => other.tick == sample.tick
+        and (other.time - sample.time).abs() <= longest_silence_in_pass
+    )
+  )
+}
+
+// Rule 12 gives way if three other passes set a line, and one side has little but copies.
+fn is_just_copies(before: [Sample], after: [Sample], min_packets: Int) -> Bool {
+  all = before + after
+  silences = List.filled_by(all.size - 1, at => all[at + 1].time - all[at].time)
+  silences.count(length => length > longest_silence_in_pass) >= 3
+    and (count_unshared(after, before) < min_packets - 1
+      or (count_unshared(before, after) == 0
+        and silences.get(2 * before.size - 1) is some(length)
+        and length > longest_silence_in_pass))
+}
+
 test "a steady clock's reset starts a partition, and loses no packet" (
   first_reading: u32,
   slow_ppm: i8,
@@ -63,6 +86,7 @@ test "a steady clock's reset starts a partition, and loses no packet" (
   before = flight.fly(eras[0])
   flight.reset(restart, silence)
   after = flight.fly(eras[1])
+  if is_just_copies(before, after, usual.min_packets) { return }
 
   mapping = layout.fit(before + after, usual, Calendar([]))
   expect before.all(sample => fits(mapping, 1, sample))
@@ -87,20 +111,11 @@ test "a reset inside any pass starts a partition and loses no packet, despite no
   flight.set_back(first, steps * routine.spacing.seconds)
   (before, after) = (flight.samples[..first], flight.samples[first..])
   if min(before.size, after.size) < min_packets { return }
-
-  // Copies alone never show a reset.
-  if count_unshared(after, before) < min_packets - 1
-      or (2 * first == routine.size and steps == first) {
-    return
-  }
+  if is_just_copies(before, after, min_packets) { return }
 
   mapping = layout.fit(flight.samples, Criteria { ..usual, min_packets }, Calendar([]))
   expect before.all(sample => fits(mapping, 1, sample))
   expect after.all(sample => fits(mapping, 2, sample))
-}
-
-fn count_unshared(samples: [Sample], others: [Sample]) -> Int {
-  samples.count(sample => others.all(other => other.tick != sample.tick))
 }
 
 fn ordinary(passes: Int) -> Flight {
@@ -145,4 +160,34 @@ test "packets that step back and later return to the line are outliers" {
   }))
 
   expect counts(flight.samples) == [297 - count]
+}
+
+// A drawn run found this.
+test "with no line yet, one repeated reading can show a reset" {
+  var flight = Flight()
+  flight.send(4)
+  flight.wait(3540)
+  flight.send(2)
+  flight.set_back(3, 120)
+  expect counts(flight.samples) == [3, 3]
+}
+
+test "two new readings at the end of the last pass are enough to show a reset" {
+  var flight = ordinary(5)
+  flight.set_back(41, 60)
+  flight.samples.truncate(44)
+  expect counts(flight.samples) == [41, 3]
+  expect counts(flight.samples[..43]) == [41]
+
+  flight = Routine { size: 12, spacing: :second, slow_ppm: 0, noise: 1, seed: 64 }.flight(5)
+  flight.set_back(53, 5)
+  expect counts(flight.samples) == [53, 7]
+  expect counts(flight.samples[..each(58, 59)]) == [53]
+}
+
+test "each of several like resets starts a partition, in one pass or in many" {
+  var flight = Flight()
+  if each(true, false) { flight.send(80) } else { flight = ordinary(8) }
+  for first in 5..80 by 10 { flight.set_back(first, 180) }
+  expect counts(flight.samples) == [5, 10, 10, 10, 10, 10, 10, 10, 5]
 }

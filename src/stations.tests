@@ -53,9 +53,15 @@ test "nor do they if each station misses some packets" (
   flight = routine.flight(12)
   var rng = random.new(seed), good = List<Sample>(), bad = List<Sample>()
   copies = station.copies(flight, routine.size)
+
+  // README.md's limit: in the last pass, late packets that follow with no pause and reach past the
+  // good ones can't be told from a reset.
+  could_be_reset = not station.is_early and station.bias is not :half_hour
   for at, sample in flight.samples {
     // Both hear the middle packet, so the pass has copies.
-    misser = if at % routine.size == routine.size / 2 { 0 } else { rng.below(4) }
+    is_shared = at % routine.size == routine.size / 2
+      or (could_be_reset and [11 * routine.size, 12 * routine.size - 1].has(at))
+    misser = if is_shared { 0 } else { rng.below(4) }
     if misser != 1 { good.push(sample) }
     if misser != 2 {
       bad.append(copies.filter(other => other.tick == sample.tick))
@@ -63,6 +69,21 @@ test "nor do they if each station misses some packets" (
   }
 
   expect fitted(good + bad) == fitted(good)
+}
+
+// A drawn run found this. The late station's extra packets look like a clock that counts on.
+test "a late station that hears more of the last pass starts no partition" {
+  flight = Routine { size: 4, spacing: :second, slow_ppm: 0, noise: 0, seed: 0 }.flight(12)
+  good = flight.samples[..45] + [flight.samples[46]]
+  expect fitted(good + stamped(flight.samples[44..], Bias.half_hour.microseconds)) == fitted(good)
+}
+
+// So did this. A wrong rate puts the pass before on the early line, and the one after on the late
+// line.
+test "an early and a late station in one pass don't look like a reset" {
+  flight = Routine { size: 3, spacing: :ten_seconds, slow_ppm: 0, noise: 0, seed: 0 }.flight(12)
+  copies = [-18_000_000, 18_000_000].flat_map(late => stamped(flight.samples[9..12], late))
+  expect fitted(flight.samples + copies) == fitted(flight.samples)
 }
 
 // None of them puts the other station's copies on the old line.
@@ -88,4 +109,67 @@ test "the table stays with its station through a change of drift, a jump or a re
 
   copies = Station { bias, is_early, heard: [true; 9] }.copies(flight, routine.size)
   expect fitted(flight.samples + copies) == fitted(flight.samples)
+}
+
+const ordinary = Routine { size: 5, spacing: :second, slow_ppm: 20, noise: 100, seed: 1 }
+
+fn days(flight: Flight, from: Int, to: Int) -> [Sample] {
+  flight.samples[from * ordinary.size..to * ordinary.size]
+}
+
+test "when the good station stops, the table jumps to the other, in the same partition" {
+  (flight, late) = (ordinary.flight(20), each(1_000_000, 18_000_000, -18_000_000))
+  good = days(flight, 0, 10)
+  actual = fitted(good + stamped(days(flight, each(3, 9), 20), late))
+  expect actual == fitted(good + stamped(days(flight, 10, 20), late))
+  expect actual.map(segment => Int(segment.partition)) == [1, 1]
+}
+
+test "the table goes back to the good station after passes that only the other heard" {
+  (flight, late) = (ordinary.flight(24), each(20_000, 1_000_000, -18_000_000))
+  good = days(flight, 0, 10) + days(flight, each(11, 12, 14), 24)
+  expect fitted(good + stamped(days(flight, 5, 24), late)) == fitted(good)
+}
+
+// In the daily routine, the passes that set the line are dropped one by one.
+test "one earlier pass or a few later ones tell the stations apart" {
+  (flight, late) = (ordinary.flight(8), each(1_000_000, 18_000_000, -18_000_000))
+  (from, to) = each((1, 8), (2, 8), (0, 1), (0, 4))
+  expect fitted(flight.samples + stamped(days(flight, from, to), late)) == fitted(flight.samples)
+}
+
+test "if two stations share every pass, the table follows the latest" {
+  flight = ordinary.flight(8)
+  late = stamped(flight.samples, each(20_000, 1_000_000, 18_000_000))
+  expect fitted(flight.samples + late) == fitted(late)
+}
+
+test "two noisy stations that agree are both fitted" {
+  var flight = Flight()
+  for _ in 0..8 { flight.send_pass(30) }
+  flight.samples.extend(copy flight.samples)
+  flight.add_noise(300)
+  expect fitted(flight.samples) == layout.fit_as_given(flight.samples, usual, Calendar([])).segments
+}
+
+test "copies whose delays are scattered aren't followed, even from the first packet" {
+  var flight = ordinary.flight(each(1, 8)), rng = random.new(1)
+  good = copy flight.samples
+  for at in 0..good.size { flight.delay(at, 10_000 + rng.below(100_000_000)) }
+  expect fitted(good + flight.samples) == fitted(good)
+}
+
+test "scattered copies in a long pass never line up as a reset" {
+  var flight = Flight(), rng = random.new(2)
+  flight.send(10_000, apart: 1)
+  good = copy flight.samples
+  for at in 0..good.size { flight.delay(at, 10_000 + rng.below(100_000_000)) }
+  expect fitted(good + flight.samples) == fitted(good)
+}
+
+test "copies are all outliers if the good station missed that packet" {
+  flight = ordinary.flight(6)
+  good = flight.samples[..flight.samples.size - each(1..=3)]
+  copies = [20_000, each(1_000_000, -300_000)].flat_map(late => stamped(days(flight, 3, 6), late))
+  expect fitted(good + copies) == fitted(good)
 }

@@ -24,6 +24,9 @@ FAULTS = {
     "a placeholder for a fifth of the readings": lambda at: (at if at % 5 else 0, at),
     "a spacecraft's clock that stops": lambda at: (min(at, PACKETS // 4), at),
     "scattered readings": lambda at: (at if at % 5 else at * 7919 % 10**8, at),
+    "a late station's copies": lambda at: (at // 2, at // 2 + 18 * (at % 2)),
+    "copies that are as late as the clock drifts between packets": lambda at: (at // 2 * 60, at // 2 * 60.005 + at % 2 * 0.005),
+    "a reset after every hundred packets": lambda at: (at - at // 100 * 50, at),
     "one packet over and over": lambda at: (at, at) if at % 2 else (PACKETS // 2, PACKETS // 2),
 }
 
