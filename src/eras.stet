@@ -1,5 +1,5 @@
 // Splits the packets at the resets inside passes, so that no run can reach across one.
-import ./packets { Sample }
+import ./packets { Sample, in_order }
 import ./resets { Reset }
 import ./runs { End, Extent, pass_ranges }
 import ./utc { Instant }
@@ -12,7 +12,7 @@ pub data Era { samples: List<Sample>, extent: Extent }
 pub fn split(given: [Sample], take kept: List<Sample>, found: [Reset]) -> List<Era> {
   if found.is_empty() { return [Era { samples: kept, extent: :whole }] }
 
-  kept.sort_by(sample => (sample.time, sample.tick))
+  kept = in_order(kept)
   var starts = List<Instant>(), restored = Set<Sample>()
   for reset in found {
     removed =
@@ -22,9 +22,7 @@ pub fn split(given: [Sample], take kept: List<Sample>, found: [Reset]) -> List<E
     restored.extend(removed[0] + removed[1])
   }
 
-  kept.append(restored.keys())
-  kept.sort_by(sample => (sample.time, sample.tick))
-  split_at(starts, kept)
+  split_at(starts, in_order(kept + restored.keys()))
 }
 
 // The samples are in the order they were sent.

@@ -54,19 +54,14 @@ pub fn fit_as_given(
 fn fit_eras(found: [Era], criteria: Criteria, calendar: Calendar) -> Mapping {
   claim result.clock == criteria.clock and result.calendar == calendar
 
-  var mapping = Mapping(criteria.clock, calendar), next: Partition = 1
-  for era in found {
-    for stretch in stretches(find_runs(era.samples, criteria, era.extent), next, criteria) {
-      next = stretch.partition + 1
-      add_stretch(edit mapping, stretch)
-    }
-  }
-
+  runs = found.flat_map(era => find_runs(era.samples, criteria, era.extent))
+  var mapping = Mapping(criteria.clock, calendar)
+  for stretch in stretches(runs, criteria) { add_stretch(edit mapping, stretch) }
   mapping
 }
 
-fn stretches(runs: [Run], first_partition: Partition, criteria: Criteria) -> List<Stretch> {
-  var found = List<Stretch>(), partition = first_partition
+fn stretches(runs: [Run], criteria: Criteria) -> List<Stretch> {
+  var found = List<Stretch>(), partition: Partition = 1
   for index, run in runs {
     var first = from_tick(run.first_tick)
     if index > 0 {
@@ -135,6 +130,12 @@ pub fn point_on(line: Line, tick: Tick, resolution: Resolution) -> Sample? {
 
 // Whether the clock counted some of the earlier run's ticks again before or during the later one.
 fn is_reset(earlier: Run, later: Run, tolerance: Tolerance, resolution: Resolution) -> Bool {
+  // Scattered copies can pass for a reset inside a pass, but then the line just goes on.
+  if earlier.ends_at_reset
+      and not earlier.line.is_near(later.line, later.first_tick, 4 * tolerance) {
+    return true
+  }
+
   // Packets that are closer together than their errors can overlap a little with no reset.
   went_back = later.first_tick < earlier.last_tick
     and not earlier.line.is_near(later.line, later.first_tick, 2 * tolerance)

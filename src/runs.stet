@@ -7,7 +7,7 @@ import ./layout { joint, point_on }
 import ./line { Line, Sums, to_tick }
 import ./minimax
 import ./neighbors { Chord, Side, is_straight }
-import ./packets { Sample }
+import ./packets { Sample, in_order }
 import ./seconds
 import ./utc
 
@@ -34,7 +34,8 @@ pub type Run {
   pub readonly line: Line,
   pub readonly first_tick: Tick,
   pub readonly last_tick: Tick,
-  pub readonly follows_jump: Bool = false,  // the passes show a jump, whatever the runs' lines do
+  pub readonly follows_jump: Bool = false,   // the passes show a jump, whatever the runs' lines do
+  pub readonly ends_at_reset: Bool = false,  // the readings step back after it, inside a pass
 }
 
 fn Run.start(self) -> Int { @members[0] }
@@ -55,7 +56,7 @@ fn Run.add(edit self, member: Int, sample: Sample) {
 type Search { samples: List<Sample>, criteria: Criteria, ends_at_reset: Bool = false }
 
 fn Search.new(samples: [Sample], criteria: Criteria) -> Search {
-  Search { samples: samples.sorted_by(sample => (sample.time, sample.tick)), criteria }
+  Search { samples: in_order(samples), criteria }
 }
 
 // Whether the samples are all of the data. An excerpt has no first or last pass. An era is what
@@ -79,6 +80,7 @@ pub fn find_runs(samples: [Sample], criteria: Criteria, extent: Extent = :whole)
   for jump in end_jumps { search.restore_side(edit runs, jump) }
   runs = search.break_at_jumps(search.mend(runs, survey), survey)
   for jump in end_jumps { search.cut_off(edit runs, jump) }
+  if edit runs.last() is some(run) { run.ends_at_reset = search.ends_at_reset }
   runs
 }
 

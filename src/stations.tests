@@ -173,3 +173,16 @@ test "copies are all outliers if the good station missed that packet" {
   copies = [20_000, each(1_000_000, -300_000)].flat_map(late => stamped(days(flight, 3, 6), late))
   expect fitted(good + copies) == fitted(good)
 }
+
+test "copies that are scattered far from their pass start no partition" (
+  routine: Routine,
+  is_early: Bool,
+) {
+  var flight = routine.flight(12), rng = random.new(routine.seed)
+  good = copy flight.samples
+  for at in 0..good.size {
+    flight.delay(at, (600_000_000 + rng.below(60_000_000)) * if is_early { -1 } else { 1 })
+  }
+
+  expect fitted(good + flight.samples[3 * routine.size..]).all(segment => segment.partition == 1)
+}
