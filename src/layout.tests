@@ -155,6 +155,18 @@ test "any samples at all give a table" (samples: List<Sample>, criteria: Criteri
   _ = fit(samples, criteria, Calendar([]))
 }
 
+type Few = Int where 0 <= it <= 7
+
+// Each packet has a pass, a reading in it, and how many seconds late it is.
+test "any copies at all give a table" (packets: List<(Few, Few, Few)>, drawn: Criteria) {
+  samples = packets.map(((pass, reading, late)) => Sample {
+    tick: tick_at(3600 * pass + reading),
+    time: Flight().time + (3600 * pass + reading + late) * seconds.second,
+  })
+
+  _ = fit(samples, each(usual, drawn, Criteria { ..drawn, clock: usual.clock }), Calendar([]))
+}
+
 test "a clock at any rate and count is fitted to its last decimal, to the ends of the calendar" (
   spacecraft: clock.SpacecraftClock,
   coarse: u64,
