@@ -84,9 +84,9 @@ time it was sent, less the table's time for its reading.
 
 **Copies** are packets of one pass with the same reading, as from two stations. Once three passes have set a
 line, the table follows the copies that continue it, for as long as they do. Those that miss it are outliers,
-and so is the rest of what their station heard in that pass. The table stays with its station through a change
-of drift, a jump or a reset, if the copies stay as far apart. If that station stops for good, the table jumps to
-the other.
+and so is the rest of what their station heard in that pass, if it's steadily several tolerances off. The table
+stays with its station through a change of drift, a jump or a reset, if the copies stay as far apart. If that
+station stops for good, the table jumps to the other.
 
 **Copies alone never show a reset,** even in the last pass. So a clock that's set back there, and counts
 nothing but the same readings again, gives outliers until a later pass shows the reset. So does one that
@@ -105,7 +105,7 @@ Nor can a station always be told from a reset. A late one starts a partition if 
 follows the good one with no pause, and hears two readings beyond it (one less than `--min-packets`). So can
 an early one in the first pass, and any copies that follow with no pause if there are under four passes.
 The other way round, a reset that repeats readings may be taken for a jump if a station nearby is late by as
-much, or joins in that pass, or if bad packets or another jump are near.
+much, or joins in that pass, if bad packets or another jump are near, or if the clock's rate is over 1% off.
 
 **Bad packets** are removed before the table is fitted, so that they don't bend it. With the
 exceptions that NOTES.md lists, these are outliers:

@@ -1,5 +1,7 @@
 # Reviews
 
+Bugs 1, 3, 4 and 5 have since been fixed, and a second `--filter` is refused. Bug 2 and the other gaps are open.
+
 ## 2027-01-07, at e16c861
 
 There are two bugs, both with `--extend`. Their inputs use these shell functions. `packets DAYS CLOCK LATE` prints
