@@ -291,7 +291,7 @@ src/stations.tests adds drawn early and late stations, and expects just the good
 test/daily.py extends drawn missions' tables after every pass, with and without `--max-silence`, and compares
 each with a plain model.
 
-A million packets took 5 to 15 s and up to 350 MB, or about a minute when over a quarter were outliers,
+A million packets took 5 to 15 s and up to 390 MB, or about a minute when over a quarter were outliers,
 as with a tolerance below their noise. Extending a table of 100,000 segments added under half a second.
-Cutting a silence after each of a million packets added 0.5 s and took 410 MB, or 1.4 s and 650 MB with
+Cutting a silence after each of a million packets added 0.5 s and took 410 MB, or 2.3 s and 890 MB with
 `--extend`. The report on such a table takes minutes if the tolerance is days.
