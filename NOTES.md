@@ -6,8 +6,8 @@ None.
 
 ## Rules that must always hold
 
-Rules 1 to 7 hold for every table, including an extended one. Rules 8 to 13 and 21 describe the *fresh table*,
-which is what `fit` writes without `--extend` or `--max-silence`. So rule 18 may blank a gap that rule 10 covers.
+Rules 1 to 7 hold for every table, including an extended one. Rules 8 to 14 describe the *fresh table*, which
+is what `fit` writes without `--extend` or `--max-silence`. So rule 18 may blank a gap that rule 10 covers.
 
 1. A clock reading has one time: segments cover increasing tick ranges that never overlap.
 2. No segment's UTC span contains a leap second.
@@ -69,7 +69,7 @@ which is what `fit` writes without `--extend` or `--max-silence`. So rule 18 may
     - it's the only one of its partition in its pass, and noise, aging or another reset is near;
     - the packets come in pairs so close together that a line across the reset holds them.
 
-    Rule 21 comes first, so copies alone never show a reset.
+    Rule 14 comes first, so copies alone never show a reset.
 13. If the three passes before the last one lie on one line within the tolerance, and every packet of the
     last pass is over 6 + 4 × gap ÷ side tolerances from it, then no tick in the last gap gets a time,
     even if the clock only changed its drift. The side is the time that the three passes span. They keep
@@ -78,39 +78,31 @@ which is what `fit` writes without `--extend` or `--max-silence`. So rule 18 may
     packets that they remove don't count, even if they're good and an end's jump is then covered.
     If an end pass's packets nearest the gap lie on that line too, and all the rest are that far from it, no
     tick between the two groups gets a time. The gap gets that line's times, within five tolerances, or none.
-14. Each warning is printed exactly when README.md's rule for it says, and never changes the table, the
-    report or the exit code.
-15. A reading that has a time in the old table has exactly that time, in the same partition, in the
-    extended table. Every old segment stays, and nothing is added before the first.
-16. An extended table adds just the new segments and the filled gaps that README.md describes, less what
-    rule 18 blanks.
-17. Extending it again, with the same packets and options, changes nothing.
-18. If a silence is longer than `--max-silence`, no tick between its two packets' readings has a time, unless
-    rule 15 or 17 needs it. Silences go by the packets that fit when the same command is run without that option.
-    With `--extend`, those between packets that fit the fresh table count too, here and in rules 19 and 20.
-19. Every other tick has a time just if it has one without `--max-silence`, in the same partition, and to within
-    one in the last decimal. The two packets' readings keep exactly their times, unless they're inside another
-    such silence.
-20. If no silence is longer than `--max-silence`, the option changes nothing.
-21. Once three passes have set a line, another station's early or late copies never take the table off it while
+14. Once three passes have set a line, another station's early or late copies never take the table off it while
     the good station continues it, or start a partition. README.md says when packets can't settle that.
-22. `--extend --max-silence` adds no time to a silence that the same command leaves blank without `--extend`,
-    unless rule 17 needs it.
+15. Each warning is printed exactly when README.md's rule for it says, and never changes the table, the
+    report or the exit code.
+16. An extended table keeps every old segment, so a reading that had a time has exactly that time, in the same
+    partition. It adds nothing before the first, and elsewhere just the new segments and the filled gaps that
+    README.md describes, less what rule 18 blanks.
+17. Extending it again, with the same packets and options, changes nothing.
+18. `--max-silence` blanks the ticks between the two readings of each silence that's longer, unless rule 16 or 17
+    needs their times. Silences go by the packets that fit when the same command is run without that option. With
+    `--extend`, the fresh table's count too, so it adds no time to a silence that's blank without `--extend`.
+    Every other tick has a time just if it has one without the option, in the same partition, and to within one
+    in the last decimal. A silence's two readings keep exactly their times, unless they're inside another long
+    one. If no silence is that long, the option changes nothing.
 
 ## Other rules
 
-- A silence of over 45 minutes ends a pass, so packets that are further apart are each a pass.
-- Each reset starts a new *partition*, as in SPICE, and ticks are ordered by partition first.
-  Partitions are numbered from 1 by the resets that the trusted packets show. So they may differ from
-  a mission's own numbers. Replayed or very late packets at an end of the data may make a partition.
-- A silence's length counts leap seconds. If several packets that fit were sent at the moment that it starts
-  or ends, its ticks are those between the nearest readings.
+- Partitions are numbered from 1 by the resets that the trusted packets show, so they may differ from a
+  mission's own numbers. Ticks are ordered by partition first, as in SPICE.
+- If several packets that fit were sent at the moment that a silence starts or ends, its ticks are those between
+  the nearest readings.
 - `--max-silence` cuts a segment even if no tick lies between the two readings, which keeps their times exact.
 - If a second `--extend` would fill some of a blank silence, the first run fills it (rule 17). That takes packets
   that were sent out of their readings' order, or an outlier that misses the tolerance only by rounding.
-- A table doesn't say which gaps are blank silences, so a later `--extend` treats them like any other gap.
-- A tick inside a leap second gets no time, and a trusted packet that was sent in one is an outlier.
-- The light time is an optional column, `light_time`, which is subtracted from the receipt time.
+- A trusted packet that was sent in a leap second is an outlier.
 - Packets on both sides of a leap second share one least-squares line, which is then cut in two.
 - Where the drift changes, two segments meet at the tick where their lines cross. If they don't cross
   there, but come within twice the tolerance, a segment with no packets joins them. Any larger step is

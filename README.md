@@ -114,6 +114,8 @@ exceptions that NOTES.md lists, these are outliers:
 - Packets that leave a line by more than twice the tolerance and return, with twice as many on the line
   on each side, such as a late pass or a late station's copies of one.
 
+Replayed or very late packets at an end of the data may make a partition.
+
 The packets can't always settle which of them are bad. Bad ones may then be reported as fit, and bend
 the table, leave a gap in it, or pass for a reset and so shift the partitions' numbers. That can happen:
 - at the very start or end of the data, or beside a jump or a reset;
