@@ -2,56 +2,6 @@
 // another, and the lines cross in the gap between them, then the drift changed once, there.
 part of runs
 
-// Any two passes lie on a line, wherever the drift changed.
-pub const side_passes = 3
-
-const longest_silence_in_pass = 45 * 60 * seconds.second
-
-// The samples in `from..to`.
-type Pass {
-  from: Int,
-  to: Int,
-  good: List<Int>,  // those that are in a run, or all of them if none is
-  is_held: Bool,    // whether they're all in runs
-}
-
-fn Search.middle(self, pass: Pass) -> Sample { @samples[pass.good[pass.good.size / 2]] }
-
-// All the passes, and the error of a typical packet.
-type Survey { passes: List<Pass>, noise: F64 }
-
-fn Search.survey(self, runs: [Run]) -> Survey {
-  var in_run = List.filled(@samples.size, false)
-  for run in runs {
-    for member in run.members { in_run[member] = true }
-  }
-
-  passes = pass_ranges(@samples).map(((from, to)) => {
-    held = positions(from, to).filter(at => in_run[at])
-    good = if held.is_empty() { positions(from, to) } else { held }
-    Pass { from, to, good, is_held: held.size == to - from }
-  })
-
-  Survey { passes, noise: neighbors.noise(@samples) }
-}
-
-// Where each pass starts and ends. The samples are in the order they were sent.
-pub fn pass_ranges(samples: [Sample]) -> List<(Int, Int)> {
-  var ranges = List<(Int, Int)>(), from = 0
-  for at, sample in samples {
-    if samples.get(at + 1) is some(next) and next.time - sample.time <= longest_silence_in_pass {
-      continue
-    }
-
-    ranges.push((from, at + 1))
-    from = at + 1
-  }
-
-  ranges
-}
-
-fn positions(from: Int, to: Int) -> List<Int> { List.filled_by(to - from, at => from + at) }
-
 // `before` and `after` are the passes on each side of the gap, and their lines cross at `tick`.
 type Change {
   before: Run,
@@ -65,14 +15,11 @@ type Change {
 fn Search.change(self, survey: Survey, next: Int) -> Change? {
   if @samples.size / 2 < @criteria.min_packets { return none }
   passes = survey.passes[..]
-  if not (@looks_straight(passes[next - side_passes..]) and @looks_straight(passes[next..])) {
-    return none
-  }
+  if not [next - side_passes, next].all(first => @looks_straight(survey, first)) { return none }
 
-  length = @samples[passes[next].from].time - @samples[passes[next].from - 1].time
-  gap = Gap { length: F64(length), noise: survey.noise }
-  before = try @side(gap, next, count => passes[next - count..next])
-  after = try @side(gap, passes.size - next, count => passes[next..next + count])
+  gap = F64(passes[next].first().time - passes[next - 1].last().time)
+  before = try @side(survey, gap, next, count => passes[next - count..next])
+  after = try @side(survey, gap, passes.size - next, count => passes[next..next + count])
   :corner(crossing) = joint(before, after, @criteria) else return none
 
   // If the passes only just lie on the lines, as when a clock ages fast, then the lines are
@@ -85,53 +32,53 @@ fn Search.change(self, survey: Survey, next: Int) -> Change? {
   Change { before, after, tick: try to_tick(crossing), beside, leeway }
 }
 
-// A quick test of the first three passes, which any that lie on a line will pass.
-fn Search.looks_straight(self, passes: [Pass]) -> Bool {
-  middles = passes[..side_passes].map(pass => @middle(pass))
+// A quick test of the three passes from `first` on, which any that lie on a line will pass.
+fn Search.looks_straight(self, survey: Survey, first: Int) -> Bool {
+  middles = arrays.map([0, 1, 2], at => survey.middle(survey.passes[first + at]))
   is_straight(middles[0], middles[1], middles[2], 2 * F64(@criteria.tolerance))
 }
 
-// What a line has to be extended across, and how noisy its packets are.
-type Gap { length: F64, noise: F64 }
-
-// The run on one side of a gap. `nearest` gives any number of the `available` passes there. Passes
-// that are close together say little about a long gap, so the run has more of them if it can.
-fn Search.side(self, gap: Gap, available: Int, nearest: fn(Int) -> [Pass]) -> Run? {
+// The run on one side of a gap that's this long. `nearest` gives any number of the `available`
+// passes there. Passes that are close together say little about a long gap, so the run has more of
+// them if it can.
+fn Search.side(self, survey: Survey, gap: F64, available: Int, nearest: fn(Int) -> [Pass]) -> Run? {
   var count = side_passes
-  while count < available and not @is_enough(nearest(count), gap) { count += 1 }
+  while count < available and not @is_enough(nearest(count), gap, survey.noise) { count += 1 }
   while count > side_passes {
-    if @straight_run(nearest(count)) is some(run) { return run }
+    passes = nearest(count)
+    if @straight_run(passes, survey.good_in(passes)) is some(run) { return run }
     count /= 2
   }
 
-  @straight_run(nearest(side_passes))
+  fewest = nearest(side_passes)
+  @straight_run(fewest, survey.good_in(fewest))
 }
 
 // Whether the passes span a fair share of the gap, or else are quiet enough for their line to cross
 // it.
-fn Search.is_enough(self, passes: [Pass], gap: Gap) -> Bool {
+fn Search.is_enough(self, passes: [Pass], gap: F64, noise: F64) -> Bool {
   (from, to) = (passes[0].from, passes[passes.size - 1].to)
   length = F64(@samples[to - 1].time - @samples[from].time)
-  slope_error = gap.noise / (length * F64(to - from).sqrt())
+  slope_error = noise / (length * F64(to - from).sqrt())
   to - from >= @criteria.min_packets
-    and (3 * length >= gap.length or 5 * slope_error * gap.length <= F64(@criteria.tolerance))
+    and (3 * length >= gap or 5 * slope_error * gap <= F64(@criteria.tolerance))
 }
 
-// The passes as one run, if they lie on a line.
-fn Search.straight_run(self, passes: [Pass]) -> Run? {
+// The passes as one run, if they lie on a line, or if those of their samples that are `good` do.
+fn Search.straight_run(self, passes: [Pass], good: [Int]) -> Run? {
   (from, to) = (passes[0].from, passes[passes.size - 1].to)
   whole = try @run(positions(from, to))
   if whole.is_within(@criteria.tolerance) { return whole }
 
-  good = try @run(passes.flat_map(pass => pass.good))
-  line = try (@line_holding(good) else @line_missing_one(good, passes))
+  good_run = try @run(good)
+  line = try (@line_holding(good_run) else @line_missing_one(good_run, passes))
   Run { ..try @run(@held_by(line, from, to)), line }
 }
 
 // A bad packet at the edge of a pass can tilt a run toward itself, and so be taken for good.
 fn Search.line_missing_one(self, good: Run, passes: [Pass]) -> Line? {
   worst = try good.members.max_by(at => good.line.error(@samples[at]).abs())
-  if passes.any(pass => pass.good == [worst]) { return none }
+  if passes.any(pass => pass.has(worst) and good.count_in(pass) == 1) { return none }
   line = try @line_holding(try @run(good.members.filter(at => at != worst)))
   if line.holds(@samples[worst], 2 * @criteria.tolerance) { none } else { line }
 }
@@ -142,6 +89,8 @@ fn Search.line_holding(self, run: Run) -> Line? {
   line = try @criteria.clock_line(try minimax.sums(run.samples, run.line))
   if run.members.all(at => @holds(line, at)) { line } else { none }
 }
+
+fn Run.count_in(self, pass: Pass) -> Int { @members.count(at => pass.has(at)) }
 
 fn Run.is_within(self, limit: i128) -> Bool { @samples.all(sample => @line.holds(sample, limit)) }
 
@@ -158,7 +107,7 @@ pub fn wrongly_removed(samples: [Sample], kept: [Sample], criteria: Criteria) ->
   for next in side_passes..=survey.passes.size - side_passes {
     // An outermost pass isn't reason enough, since even a stray can lie on a line with two others.
     inner = survey.passes[next - side_passes + 1..next + side_passes - 1]
-    if not inner.any(pass => removed.has(search.samples[pass.from])) { continue }
+    if not inner.any(pass => removed.has(pass.first())) { continue }
     change = search.change(survey, next) else continue
     if not search.could_be_excursion(change, kept, removed) {
       on_lines.extend(change.before.samples + change.after.samples)
@@ -170,10 +119,10 @@ pub fn wrongly_removed(samples: [Sample], kept: [Sample], criteria: Criteria) ->
 
 fn removed_passes(samples: [Sample], kept: [Sample]) -> Set<Sample> {
   var removed = Set<Sample>()
-  for (from, to) in pass_ranges(samples) {
-    next = kept.get(kept.partition_point(sample => sample.time < samples[from].time))
-    if next is some(sample) and sample.time <= samples[to - 1].time { continue }
-    removed.extend(samples[from..to])
+  for pass in find_passes(samples) {
+    next = kept.get(first_from(kept, pass.first().time))
+    if next is some(sample) and sample.time <= pass.last().time { continue }
+    removed.extend(pass.samples)
   }
 
   removed
@@ -199,6 +148,6 @@ fn Search.could_be_excursion(self, change: Change, kept: [Sample], removed: Set<
 
 // Whether a sample is near the chord between the kept ones on each side of it.
 fn is_near_chord(sample: Sample, kept: [Sample], limit: i128) -> Bool {
-  next = kept.partition_point(other => other.time < sample.time)
+  next = first_from(kept, sample.time)
   0 < next < kept.size and is_straight(kept[next - 1], sample, kept[next], F64(limit))
 }

@@ -1,8 +1,9 @@
 // Copies are packets of one pass that have the same reading. Where they disagree, either a station
 // is wrong or the clock was reset.
-import ./packets { Sample, in_order, spread }
+import ./packets { Sample, first_from, in_order, spread }
+import ./passes { Pass, find_passes }
 import ./resets { Reset }
-import ./runs { Criteria, pass_ranges }
+import ./runs { Criteria }
 import ./stations { follow }
 
 // Both lists are in order of time.
@@ -13,7 +14,7 @@ pub data Sifted { kept: List<Sample>, resets: List<Reset> }
 // The samples are in the order they were sent.
 pub fn sift(take samples: List<Sample>, criteria: Criteria) -> Sifted {
   apparent = resets.find(samples, criteria)
-  if not split(samples, []).any(pass => is_disputed(pass, criteria)) {
+  if not find_passes(samples).any(pass => is_disputed(pass, criteria)) {
     return Sifted { kept: samples, resets: apparent }
   }
 
@@ -25,12 +26,12 @@ pub fn sift(take samples: List<Sample>, criteria: Criteria) -> Sifted {
 }
 
 // The passes, each cut at its resets.
-fn split(samples: [Sample], found: [Reset]) -> List<[Sample]> {
-  cuts = pass_ranges(samples).map(range => range.1)
-    + found.map(reset => samples.partition_point(sample => sample.time < reset.start))
-  var passes = List<[Sample]>(), from = 0
+fn split(samples: [Sample], found: [Reset]) -> List<Pass> {
+  cuts =
+    find_passes(samples).map(pass => pass.to) + found.map(reset => first_from(samples, reset.start))
+  var passes = List<Pass>(), from = 0
   for to in cuts.sorted() {
-    if from < to { passes.push(samples[from..to]) }
+    if from < to { passes.push(Pass.of(samples, from, to)) }
     from = to
   }
 
@@ -39,10 +40,11 @@ fn split(samples: [Sample], found: [Reset]) -> List<[Sample]> {
 
 // Those that are alone in their pass, and account for all of its copies that disagree.
 fn plain_resets(found: [Reset], samples: [Sample], criteria: Criteria) -> List<Reset> {
-  split(samples, []).filter_map(pass => {
-    from = found.partition_point(reset => reset.start <= pass[0].time)
-    inside = found[from..found.partition_point(reset => reset.start <= pass[pass.size - 1].time)]
-    if inside.size == 1 and not split(pass, inside).any(part => is_disputed(part, criteria)) {
+  find_passes(samples).filter_map(pass => {
+    from = found.partition_point(reset => reset.start <= pass.first().time)
+    inside = found[from..found.partition_point(reset => reset.start <= pass.last().time)]
+    if inside.size == 1
+        and not split(pass.samples, inside).any(part => is_disputed(part, criteria)) {
       inside[0]
     } else {
       none
@@ -50,8 +52,8 @@ fn plain_resets(found: [Reset], samples: [Sample], criteria: Criteria) -> List<R
   })
 }
 
-fn is_disputed(pass: [Sample], criteria: Criteria) -> Bool {
-  pass
+fn is_disputed(pass: Pass, criteria: Criteria) -> Bool {
+  pass.samples
     .sorted_by(sample => sample.tick)
     .chunks_by(sample => sample.tick)
     .any(copies => spread(copies) > criteria.tolerance)

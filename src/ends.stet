@@ -18,11 +18,10 @@ fn Search.end_jump(self, survey: Survey, end: End) -> EndJump? {
     :last => (passes[last], passes[last - side_passes..last], passes[last].from)
   }
 
-  var side = try (@on_line(positions(beside[0].from, beside[side_passes - 1].to))
-    else @on_line(beside.flat_map(other => other.good)))
+  var side = try (@on_line(all_in(beside)) else @on_line(survey.good_in(beside)))
   gap: i128 = @samples[next].time - @samples[next - 1].time
   limit = try @criteria.tolerance.mul_div(6 * side.length() + 4 * gap, side.length(), :floor)
-  near = positions(pass.from, pass.to).filter(at => side.line.holds(@samples[at], limit))
+  near = all_in([pass]).filter(at => side.line.holds(@samples[at], limit))
   (from, to) = match end {
     :first => (pass.from, pass.to - near.size)
     :last => (pass.from + near.size, pass.to)
@@ -30,11 +29,7 @@ fn Search.end_jump(self, survey: Survey, end: End) -> EndJump? {
 
   if from == to or near.any(at => from <= at < to) { return none }
   if not near.is_empty() { side = try @on_line((side.members + near).sorted()) }
-  EndJump { far: pass.part(from, to), side, next: if end is :first { to } else { from } }
-}
-
-fn Pass.part(self, from: Int, to: Int) -> Pass {
-  Pass { ..self, from, to, good: @good.filter(at => from <= at < to) }
+  EndJump { far: Pass.of(@samples, from, to), side, next: if end is :first { to } else { from } }
 }
 
 // The members as one run, however few they are, if a line holds them all.
@@ -75,15 +70,15 @@ fn Search.restore_side(self, edit runs: List<Run>, jump: EndJump) {
 // Two close passes lie on a line with almost any far one. This says whether they're in a longer
 // run, which shows a jump or a corner on the way there that the side's line would cover.
 fn Search.is_disputed(self, runs: [Run], side: Run) -> Bool {
-  for pass, (from, _) in pass_ranges(side.samples)[1..] {
-    gap: i128 = side.samples[from].time - side.samples[from - 1].time
+  for number, pass in find_passes(side.samples)[1..] {
+    gap: i128 = pass.first().time - side.samples[pass.from - 1].time
     if gap <= 4 * (side.length() - gap) { continue }
 
-    next = runs.partition_point(run => run.start() < side.members[from])
+    next = runs.partition_point(run => run.start() < side.members[pass.from])
     earlier = runs.get(next - 1) else continue
     later = runs.get(next) else continue
-    close_passes = pass_ranges(if pass == 0 { later.samples } else { earlier.samples }).size
-    if earlier.end() > side.members[from] or close_passes < side_passes { continue }
+    close_passes = find_passes(if number == 0 { later.samples } else { earlier.samples }).size
+    if earlier.end() > side.members[pass.from] or close_passes < side_passes { continue }
 
     return match joint(earlier, later, @criteria) {
       :jump | :reset => true
@@ -110,11 +105,11 @@ fn Search.cut_off(self, edit runs: List<Run>, jump: EndJump) {
 }
 
 fn Search.own_runs(self, pass: Pass) -> List<Run> {
-  var runs = Search(@samples[pass.from..pass.to], @criteria).grow_all()
+  var runs = Search(pass.samples, @criteria).grow_all()
   for edit run in runs { run.members = run.members.map(at => pass.from + at) }
 
   // Noise or a bad packet can leave a short pass with no seed, although it has enough good packets.
-  whole = @straight_run([Pass { ..pass, good: positions(pass.from, pass.to) }]) else return runs
+  whole = @straight_run([pass], all_in([pass])) else return runs
   is_better = whole.members.size > runs.sum(run => run.members.size)
     and Set.of(whole.samples.map(sample => sample.tick)).size >= @criteria.min_packets
   if is_better { [whole] } else { runs }
@@ -149,14 +144,5 @@ pub fn borders_end_jump(
 
   with_it = Search(without.samples + [sample], criteria)
   jump = with_it.end_jump(with_it.survey([]), end) else return false
-  jump.side.samples.has(sample) or with_it.on_line(jump.far.good) is not none
-}
-
-// This stops at the first silence, so it's quick in a long mission.
-fn is_one_pass(samples: [Sample]) -> Bool {
-  for at in 1..samples.size {
-    if samples[at].time - samples[at - 1].time > longest_silence_in_pass { return false }
-  }
-
-  true
+  jump.side.samples.has(sample) or with_it.on_line(all_in([jump.far])) is not none
 }

@@ -1,7 +1,8 @@
 // Splits the packets at the resets inside passes, so that no run can reach across one.
-import ./packets { Sample, in_order }
+import ./packets { Sample, first_from, in_order }
+import ./passes { find_passes }
 import ./resets { Reset }
-import ./runs { End, Extent, pass_ranges }
+import ./runs { End, Extent }
 import ./utc { Instant }
 
 pub data Era { samples: List<Sample>, extent: Extent }
@@ -33,14 +34,13 @@ fn has(samples: [Sample], wanted: Sample) -> Bool {
 }
 
 fn split_at(starts: [Instant], samples: [Sample]) -> List<Era> {
-  passes = pass_ranges(samples)
+  passes = find_passes(samples)
   var eras = List<Era>(), from = 0
-  for to in starts.map(start => samples.partition_point(sample => sample.time < start))
-      + [samples.size] {
+  for to in starts.map(start => first_from(samples, start)) + [samples.size] {
     if from == to { continue }
     ends = End.all.filter(end => match end {
-      :first => from < passes[0].1
-      :last => to > passes[passes.size - 1].0
+      :first => from < passes[0].to
+      :last => to > passes[passes.size - 1].from
     })
 
     eras.push(Era { samples: samples[from..to], extent: :era(ends, to < samples.size) })

@@ -7,8 +7,8 @@ fn Search.break_at_jumps(self, take runs: List<Run>, survey: Survey) -> List<Run
   var reached = List<Run>(), ahead = runs
   ahead.reverse()
   for next in 1..passes.size {
-    before = passes[..next].last_items(side_passes).flat_map(pass => pass.good)
-    after = passes[next..].first_items(side_passes).flat_map(pass => pass.good)
+    before = survey.good_in(passes[..next].last_items(side_passes))
+    after = survey.good_in(passes[next..].first_items(side_passes))
     if not is_jump(@samples_at(before), @samples_at(after), F64(@criteria.tolerance)) { continue }
 
     move_runs(edit ahead, edit reached, until: after[0])
@@ -19,9 +19,7 @@ fn Search.break_at_jumps(self, take runs: List<Run>, survey: Survey) -> List<Run
       // Bad packets can look like a jump. That's what they are if the run passes over them, and has
       // more than one pass on each side.
       passes_over = earlier.end() <= before[before.size - 1] or later.start() > after[0]
-      if passes_over and [earlier, later].all(part => pass_ranges(part.samples).size > 1) {
-        continue
-      }
+      if passes_over and [earlier, later].all(part => not is_one_pass(part.samples)) { continue }
 
       _ = reached.pop()
       keeps_line = @is_in_change(survey, next)

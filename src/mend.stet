@@ -12,7 +12,7 @@ fn Search.mend(self, take runs: List<Run>, survey: Survey) -> List<Run> {
   for next in side_passes..=passes.size - side_passes {
     around = passes[next - side_passes..next + side_passes]
     move_runs(edit ahead, edit reached, until: around[around.size - 1].to)
-    if @is_plain(reached, around) { continue }
+    if @is_plain(reached, survey, around) { continue }
     change = @change(survey, next) else continue
     move_runs(edit ahead, edit reached, until: change.after.end())
     if not @needs_mending(reached, change) or @drops_good_packet(change, survey, next) { continue }
@@ -44,20 +44,20 @@ fn run_around(runs: [Run], at: Int) -> read Run? {
 
 // Whether it's plain that the gap in the middle of these passes needs no mending. Fitting lines to
 // the sides of every gap would be slow.
-fn Search.is_plain(self, runs: [Run], passes: [Pass]) -> Bool {
+fn Search.is_plain(self, runs: [Run], survey: Survey, passes: [Pass]) -> Bool {
   (previous, next) = (passes[side_passes - 1], passes[side_passes])
   run = run_around(runs, previous.from) else return false
   near = 2 * @criteria.tolerance
 
   // One line isn't a change, even if noise makes a few of its packets outliers.
   if run.start() < passes[0].to and passes[passes.size - 1].from < run.end() {
-    return [previous, next].all(pass => run.line.holds(@middle(pass), near))
+    return [previous, next].all(pass => run.line.holds(survey.middle(pass), near))
   }
 
   // There's no corner to cut if each side was heading for the other.
   (before, after) = (@samples[..next.from], @samples[next.from..])
-  previous.is_held
-    and next.is_held
+  survey.is_all_in_runs(previous)
+    and survey.is_all_in_runs(next)
     and Side.earlier(before).surprise(after[0]) <= F64(near)
     and Side.later(after).surprise(before[before.size - 1]) <= F64(near)
     and @jumps(runs, previous.from, next.to).is_empty()
@@ -83,9 +83,7 @@ fn Search.drops_good_packet(self, change: Change, survey: Survey, next: Int) -> 
     and earlier.after.has_all(pass)
 }
 
-fn Run.has_all(self, pass: Pass) -> Bool {
-  @members.count(at => pass.from <= at < pass.to) == pass.to - pass.from
-}
+fn Run.has_all(self, pass: Pass) -> Bool { @count_in(pass) == pass.samples.size }
 
 // Two passes that are close together lie on a line with almost any that's far off, even beyond a
 // jump. So a jump in a much longer gap stays, if the runs on each side have three passes of their
@@ -99,7 +97,7 @@ fn Search.hides_jump(self, runs: [Run], change: Change) -> Bool {
       and tick <= change.after.last_tick
     not crosses
       and @time_between(earlier, later) > 4 * @time_between(change.before, change.after)
-      and [earlier, later].all(run => pass_ranges(run.samples).size >= side_passes)
+      and [earlier, later].all(run => find_passes(run.samples).size >= side_passes)
   })
 }
 

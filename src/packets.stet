@@ -13,6 +13,12 @@ pub fn in_order(samples: [Sample]) -> List<Sample> {
   samples.sorted_by(sample => (sample.time, sample.tick))
 }
 
+// The position of the first sample from a time on, or else their number. They're in the order they
+// were sent.
+pub fn first_from(samples: [Sample], time: Instant) -> Size {
+  samples.partition_point(sample => sample.time < time)
+}
+
 // The time from the first sample to the last. They're in the order they were sent.
 pub fn spread(samples: [Sample]) -> i128 { samples[samples.size - 1].time - samples[0].time }
 

@@ -3,7 +3,8 @@
 // A reset between two passes is left for the runs to show.
 import ./neighbors { Chord, Side }
 import ./packets { Sample, spread }
-import ./runs { Criteria, pass_ranges, side_passes }
+import ./passes { Pass, find_passes, side_passes }
+import ./runs { Criteria }
 import ./utc { Instant }
 
 // `start` is when the first packet after it was sent. `sides` has some of the packets that lie on
@@ -12,20 +13,22 @@ pub data Reset { start: Instant, sides: [List<Sample>; 2] }
 
 // The samples are in the order they were sent, and so are the resets.
 pub fn find(samples: [Sample], criteria: Criteria) -> List<Reset> {
-  passes = pass_ranges(samples).map(((from, to)) => samples[from..to])
+  passes = find_passes(samples)
   var found = List<Reset>()
   for number, pass in passes {
-    for first in 1..pass.size {
+    for first in 1..pass.samples.size {
       // One bad packet may lie between the two sides.
       for last in reverse max(0, first - 2)..first {
-        if found.last() is some(reset) and pass[last].time < reset.start { break }
+        if found.last() is some(reset) and pass.samples[last].time < reset.start { break }
         step = Step.between(pass, last, first, criteria) else continue
         (behind, ahead) =
           (passes[..number].last_items(side_passes), passes[number + 1..].first_items(side_passes))
-        before = Flank.of([step.earlier] + behind.reversed().map(Side.earlier), criteria)
-        after = Flank.of([step.later] + ahead.map(Side.later), criteria)
+        earlier = behind.reversed().map(other => Side.earlier(other.samples))
+        later = ahead.map(other => Side.later(other.samples))
+        before = Flank.of([step.earlier] + earlier, criteria)
+        after = Flank.of([step.later] + later, criteria)
         sides = step.sides_of_reset(before, after, criteria) else continue
-        found.push(Reset { start: pass[first].time, sides })
+        found.push(Reset { start: pass.samples[first].time, sides })
       }
     }
   }
@@ -46,8 +49,8 @@ const max_rate_error = 0.01
 
 // Returns none if the nearest packets show that the step doesn't last, as most bad packets' and
 // copies' don't.
-fn Step.between(pass: [Sample], from: Int, to: Int, criteria: Criteria) -> Step? {
-  (last, skipped, first) = (pass[from], pass[from + 1..to], pass[to])
+fn Step.between(pass: Pass, from: Int, to: Int, criteria: Criteria) -> Step? {
+  (last, skipped, first) = (pass.samples[from], pass.samples[from + 1..to], pass.samples[to])
   if first.tick > last.tick { return none }
 
   // Three copies in a row are just three stations.
@@ -57,7 +60,7 @@ fn Step.between(pass: [Sample], from: Int, to: Int, criteria: Criteria) -> Step?
   size = nominal.error(first)
   if size <= 4 * F64(criteria.tolerance) { return none }
 
-  (earlier, later) = (Side.earlier(pass[..=from]), Side.later(pass[to..]))
+  (earlier, later) = (Side.earlier(pass.samples[..=from]), Side.later(pass.samples[to..]))
   for (side, own, other) in [(earlier, last, first), (later, first, last)] {
     nearest = side.nearest(glance)
     goes_on = nearest.any(

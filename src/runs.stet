@@ -1,13 +1,15 @@
 // Finds the runs: stretches of packets during which the clock kept a steady rate.
-part refine, changes, mend, jumps, ends
+part refine, survey, changes, mend, jumps, ends
 
+import arrays
 import big { Integer }
 import ./clock { SpacecraftClock, Tick }
 import ./layout { joint, point_on }
 import ./line { Line, Sums, to_tick }
 import ./minimax
 import ./neighbors { Chord, Side, is_straight }
-import ./packets { Sample, in_order }
+import ./packets { Sample, first_from, in_order }
+import ./passes { Pass, find_passes, is_one_pass, side_passes }
 import ./seconds
 import ./utc
 

@@ -1,7 +1,8 @@
 // Follows the station whose copies continue the line. Nothing says which station a copy is from, so
 // stations are known by how far apart their stamps are.
 import ./neighbors { Chord, Side, is_straight }
-import ./packets { Sample, in_order, spread }
+import ./packets { Sample, first_from, in_order, spread }
+import ./passes { Pass }
 import ./runs { Criteria }
 import ./track { Course, Track }
 import ./utc { Instant }
@@ -10,17 +11,17 @@ import ./utc { Instant }
 // showed.
 pub data Verdict { kept: List<Sample>, unexplained: List<Sample> }
 
-// Each pass is in the order it was sent.
-pub fn follow(passes: [[Sample]], criteria: Criteria) -> Verdict {
-  by_reading = passes.map(pass => pass.sorted_by(sample => sample.tick))
+pub fn follow(passes: [Pass], criteria: Criteria) -> Verdict {
+  by_reading = passes.map(pass => pass.samples.sorted_by(sample => sample.tick))
   var follower = Follower(by_reading, criteria)
-  for pass in by_reading { follower.add_pass(readings(pass)) }
+  for samples in by_reading { follower.add_pass(readings(samples)) }
   Verdict { kept: follower.kept, unexplained: follower.unexplained }
 }
 
-// The copies of each reading, in the order they were sent. The pass is sorted by reading.
-fn readings(pass: [Sample]) -> List<[Sample]> {
-  var found = pass.chunks_by(sample => sample.tick)
+// The copies of each reading, in the order they were sent. The samples are one pass's, sorted by
+// reading.
+fn readings(samples: [Sample]) -> List<[Sample]> {
+  var found = samples.chunks_by(sample => sample.tick)
   found.sort_by(copies => copies[0].time)
   found
 }
@@ -61,10 +62,11 @@ type Follower {
   unexplained: List<Sample> = [],
 }
 
-fn Follower.new(passes: [List<Sample>], criteria: Criteria) -> Follower {
+// `by_reading` has each pass's samples, sorted by reading.
+fn Follower.new(by_reading: [List<Sample>], criteria: Criteria) -> Follower {
   var agreed = List<Sample>(), earliest = List<Sample>(), latest = List<Sample>()
-  for pass in passes {
-    for copies in readings(pass) {
+  for samples in by_reading {
+    for copies in readings(samples) {
       if spread(copies) <= criteria.tolerance { agreed.push(copies[0]) }
       earliest.push(copies[0])
       latest.push(copies[copies.size - 1])
@@ -81,12 +83,13 @@ fn Follower.new(passes: [List<Sample>], criteria: Criteria) -> Follower {
 
 fn Follower.tolerance(self) -> F64 { F64(@criteria.tolerance) }
 
-fn Follower.add_pass(edit self, pass: [[Sample]]) {
-  course = @track.course(pass[0][0])
+// `heard` has the copies of each of the pass's readings.
+fn Follower.add_pass(edit self, heard: [[Sample]]) {
+  course = @track.course(heard[0][0])
   start = @kept.size
-  slack = @slack(pass, course)
+  slack = @slack(heard, course)
   var choices = List<Choice>()
-  for copies in pass {
+  for copies in heard {
     if spread(copies) <= slack {
       @kept.extend(copies)
       continue
@@ -122,12 +125,12 @@ fn usual_choice(choices: [Choice], course: Course?) -> Choice {
 }
 
 // Copies that are no further apart than this are all kept, for the runs to judge.
-fn Follower.slack(self, pass: [[Sample]], course: Course?) -> i128 {
-  spreads = pass.filter(copies => copies.size > 1).map(copies => spread(copies))
+fn Follower.slack(self, heard: [[Sample]], course: Course?) -> i128 {
+  spreads = heard.filter(copies => copies.size > 1).map(copies => spread(copies))
   wide = spreads.filter(length => length > @criteria.tolerance)
 
   // With no line yet, one odd reading may be all that shows a reset.
-  if course is none and @usual is none and pass.size > 1 and wide is [only] { return only }
+  if course is none and @usual is none and heard.size > 1 and wide is [only] { return only }
 
   // If most copies agree, the others may just be noisy.
   if 2 * wide.size > spreads.size { @criteria.tolerance } else { 2 * @criteria.tolerance }
@@ -219,7 +222,7 @@ fn Follower.surprise(self, sample: Sample, course: Course?) -> F64 {
 }
 
 fn from_on(samples: [Sample], first: Sample) -> Side {
-  Side.later(samples[samples.partition_point(sample => sample.time < first.time)..])
+  Side.later(samples[first_from(samples, first.time)..])
 }
 
 // A station that's wrong about its copies is just as wrong about the packets of that pass that only
@@ -251,11 +254,11 @@ fn Follower.remove_other_stations(
 
 // The pass is what was kept from `start` on.
 fn Follower.add_to_track(edit self, start: Int, course: Course?) {
-  pass = @kept[start..]
-  middle = pass[pass.size / 2]
+  samples = @kept[start..]
+  middle = samples[samples.size / 2]
   slope = (if @typical is some(last) { Chord.through(last, middle) } else { none })
     else Chord.nominal(middle, @criteria.clock)
-  var typical = pass.sorted_by(sample => slope.error(sample))[pass.size / 2]
+  var typical = samples.sorted_by(sample => slope.error(sample))[samples.size / 2]
 
   // A pass that only the other station heard doesn't set a new line.
   if not @is_usual_recent

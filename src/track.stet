@@ -2,7 +2,7 @@
 // packets don't move it.
 import ./neighbors { Chord, Side, is_straight }
 import ./packets { Sample }
-import ./runs { side_passes }
+import ./passes { side_passes }
 
 // `missed` has the passes since the last one that was `on_line`.
 pub type Track { tolerance: F64, on_line: List<Sample> = [], missed: List<Sample> = [] }
