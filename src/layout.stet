@@ -2,15 +2,13 @@
 // each leap second. Runs are fitted in elapsed time, so packets on both sides of a leap second
 // share a line.
 import big { Integer }
-import u128
-import ./clock { Tick }
 import ./copies
 import ./eras { Era }
 import ./excursions
-import ./line { Line, Sums, from_tick, to_tick }
+import ./line { Line, from_tick, to_tick }
 import ./mapping { Mapping }
 import ./packets { Sample, in_order }
-import ./runs { Criteria, Extent, Run, Tolerance, find_runs, wrongly_removed }
+import ./runs { Criteria, Extent, Run, find_runs, joint, wrongly_removed }
 import ./seconds { Resolution }
 import ./segment { Anchor, Partition, Segment }
 import ./strays
@@ -83,66 +81,6 @@ fn stretches(runs: [Run], criteria: Criteria) -> List<Stretch> {
   }
 
   found
-}
-
-// What happened between one run's last packet and the next one's first.
-pub type Joint =
-  | reset
-  | corner(Integer)  // The drift changed at this tick, so both lines are extended to it.
-  | bridge(Line)     // The lines nearly meet, and this one joins their ends.
-  | jump             // Nobody knows when, so the ticks between the runs are left without a time.
-
-pub fn joint(earlier: Run, later: Run, criteria: Criteria) -> Joint {
-  if is_reset(earlier, later, criteria.tolerance, criteria.clock.resolution()) { return :reset }
-  if later.follows_jump { return :jump }
-  if corner(earlier, later, criteria.tolerance) is some(tick) { return :corner(tick) }
-  if bridge(earlier, later, criteria) is some(line) { return :bridge(line) }
-  :jump
-}
-
-// The lines may cross a little inside one of the runs, if the packets beyond that fit the other
-// line.
-fn corner(earlier: Run, later: Run, tolerance: Tolerance) -> Integer? {
-  crossing = try earlier.line.crossing(later.line)
-  tick = try to_tick(crossing)
-  if tick < earlier.middle_tick() or later.middle_tick() <= tick { return none }
-  fits = earlier.samples.all(sample => sample.tick <= tick or later.line.holds(sample, tolerance))
-    and later.samples.all(sample => sample.tick > tick or earlier.line.holds(sample, tolerance))
-  if fits { crossing } else { none }
-}
-
-// Each line may be off by the tolerance, so a step of up to twice that isn't evidence of a jump.
-fn bridge(earlier: Run, later: Run, criteria: Criteria) -> Line? {
-  ticks = [earlier.last_tick, later.first_tick]
-  if not ticks.any(tick => earlier.line.is_near(later.line, tick, 2 * criteria.tolerance)) {
-    return none
-  }
-
-  resolution = criteria.clock.resolution()
-  from = try point_on(earlier.line, earlier.last_tick, resolution)
-  to = try point_on(later.line, later.first_tick, resolution)
-  criteria.clock_line(Sums.of([from, to]))
-}
-
-pub fn point_on(line: Line, tick: Tick, resolution: Resolution) -> Sample? {
-  Sample { tick, time: try Instant.of(try line.time_at(tick, resolution).to_i128()) }
-}
-
-// Whether the clock counted some of the earlier run's ticks again before or during the later one.
-fn is_reset(earlier: Run, later: Run, tolerance: Tolerance, resolution: Resolution) -> Bool {
-  // Scattered copies can pass for a reset inside a pass, but then the line just goes on.
-  if earlier.ends_at_reset
-      and not earlier.line.is_near(later.line, later.first_tick, 4 * tolerance) {
-    return true
-  }
-
-  // Packets that are closer together than their errors can overlap a little with no reset.
-  went_back = later.first_tick < earlier.last_tick
-    and not earlier.line.is_near(later.line, later.first_tick, 2 * tolerance)
-
-  // The clock may have started again from zero, and passed its old count before the next packet.
-  zero_time = later.line.time_at(u128.zero, resolution)
-  went_back or zero_time.compare(earlier.line.time_at(earlier.last_tick, resolution)) > 0
 }
 
 fn add_stretch(edit mapping: Mapping, take stretch: Stretch) {

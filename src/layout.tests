@@ -1,5 +1,5 @@
 import random
-import ./clock
+import ./clock { Tick }
 import ./flights { Event, Flight, eventful, instant, microsecond, tick_at, usual }
 import ./table_file
 

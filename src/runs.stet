@@ -1,17 +1,17 @@
 // Finds the runs: stretches of packets during which the clock kept a steady rate.
-part refine, survey, changes, mend, jumps, ends
+part joints, refine, survey, changes, mend, jumps, ends
 
 import arrays
 import big { Integer }
+import u128
 import ./clock { SpacecraftClock, Tick }
-import ./layout { joint, point_on }
 import ./line { Line, Sums, to_tick }
 import ./minimax
 import ./neighbors { Chord, Side, is_straight }
 import ./packets { Sample, first_from, in_order }
 import ./passes { Pass, find_passes, is_one_pass, side_passes }
-import ./seconds
-import ./utc
+import ./seconds { Resolution }
+import ./utc { Instant }
 
 // No two instants are further apart than the upper limit, which is some 8,000 years.
 pub type Tolerance = i128 where 0 < it <= utc.latest
@@ -32,7 +32,7 @@ pub fn Criteria.clock_line(self, sums: Sums) -> Line? {
 pub type Run {
   members: List<Int>,
   sums: Sums,
-  pub readonly samples: List<Sample>,
+  samples: List<Sample>,
   pub readonly line: Line,
   pub readonly first_tick: Tick,
   pub readonly last_tick: Tick,
@@ -43,7 +43,7 @@ pub type Run {
 fn Run.start(self) -> Int { @members[0] }
 fn Run.end(self) -> Int { @members[@members.size - 1] + 1 }
 
-pub fn Run.middle_tick(self) -> Tick { @samples[@samples.size / 2].tick }
+fn Run.middle_tick(self) -> Tick { @samples[@samples.size / 2].tick }
 
 // The caller has to refit the line.
 fn Run.add(edit self, member: Int, sample: Sample) {
