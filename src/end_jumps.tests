@@ -5,7 +5,7 @@ import ./flights { Flight, Routine, day, usual }
 import ./layout
 import ./mapping { Mapping }
 import ./plain_lines { Point, is_within, line_through, point, span }
-import ./runs { Criteria }
+import ./runs { Criteria, excerpt }
 import ./utc { Calendar }
 
 table PassSize | packets: Int {
@@ -140,7 +140,7 @@ fn Mission.expect_gap(self, hours: [Int]) {
   kept = if may_cut_both { @passes(points, 1, 3) } else { side }
 
   // NOTES.md says when the three passes gain no times. Even then they lose none.
-  uncut = layout.fit_as_given(flight.samples, criteria, calendar, :excerpt)
+  uncut = layout.fit_as_given(flight.samples, criteria, calendar, excerpt)
   must_all_fit = side.size >= @min_packets and not is_lopsided(side)
   expect count_fitting(mapping, kept)
     >= if must_all_fit { kept.size } else { count_fitting(uncut, kept) }
@@ -173,7 +173,7 @@ test "a fit is left alone unless an end pass is far" (mission: Mission, silences
   }
 
   expect layout.fit_as_given(flight.samples, usual, Calendar([])).segments
-    == layout.fit_as_given(flight.samples, usual, Calendar([]), :excerpt).segments
+    == layout.fit_as_given(flight.samples, usual, Calendar([]), excerpt).segments
 }
 
 // With noise and aging, this is still as far as the rule asks.

@@ -3,7 +3,7 @@
 // packets nearest the gap are still on the line, the cut comes beyond them.
 part of runs
 
-pub type End = first | last
+type End = first | last
 
 // `far` is the end pass, or the part of it that's beyond a jump. `side` is the three passes beside
 // it, with the rest of that pass. `next` is the first sample after the jump.

@@ -1,8 +1,9 @@
-// Splits the packets at the resets inside passes, so that no run can reach across one.
+// An era is what lies between two resets inside passes. Each is fitted by itself, so that no run
+// can reach across such a reset.
 import ./packets { Sample, first_from, in_order }
-import ./passes { find_passes }
+import ./passes { find_passes, is_one_pass }
 import ./resets { Reset }
-import ./runs { End, Extent }
+import ./runs { Extent, all_data }
 import ./utc { Instant }
 
 pub data Era { samples: List<Sample>, extent: Extent }
@@ -11,7 +12,7 @@ pub data Era { samples: List<Sample>, extent: Extent }
 // its sides was all bad, as when it leaves a line and returns. Otherwise the packets that show it
 // are put back.
 pub fn split(given: [Sample], take kept: List<Sample>, found: [Reset]) -> List<Era> {
-  if found.is_empty() { return [Era { samples: kept, extent: :whole }] }
+  if found.is_empty() { return [Era { samples: kept, extent: all_data }] }
 
   kept = in_order(kept)
   var starts = List<Instant>(), restored = Set<Sample>()
@@ -38,12 +39,16 @@ fn split_at(starts: [Instant], samples: [Sample]) -> List<Era> {
   var eras = List<Era>(), from = 0
   for to in starts.map(start => first_from(samples, start)) + [samples.size] {
     if from == to { continue }
-    ends = End.all.filter(end => match end {
-      :first => from < passes[0].to
-      :last => to > passes[passes.size - 1].from
-    })
+    era = samples[from..to]
+    extent = Extent {
+      reaches_first_pass: from < passes[0].to,
+      reaches_last_pass: to > passes[passes.size - 1].from,
 
-    eras.push(Era { samples: samples[from..to], extent: :era(ends, to < samples.size) })
+      // If just one packet of the pass came before the reset, those beyond it have borne it out.
+      bears_out_last: to < samples.size and not is_one_pass(era.last_items(2)),
+    }
+
+    eras.push(Era { samples: era, extent })
     from = to
   }
 

@@ -16,6 +16,13 @@ pub fn joint(earlier: Run, later: Run, criteria: Criteria) -> Joint {
   :jump
 }
 
+// The joint between the last run of one era and the first of a later one. The readings step back
+// between them, which is a reset unless the line just goes on, as it does among scattered copies.
+pub fn joint_between_eras(earlier: Run, later: Run, criteria: Criteria) -> Joint {
+  goes_on = earlier.line.is_near(later.line, later.first_tick, 4 * criteria.tolerance)
+  if goes_on { joint(earlier, later, criteria) } else { :reset }
+}
+
 // The lines may cross a little inside one of the runs, if the packets beyond that fit the other
 // line.
 fn corner(earlier: Run, later: Run, tolerance: Tolerance) -> Integer? {
@@ -46,12 +53,6 @@ fn point_on(line: Line, tick: Tick, resolution: Resolution) -> Sample? {
 
 // Whether the clock counted some of the earlier run's ticks again before or during the later one.
 fn is_reset(earlier: Run, later: Run, tolerance: Tolerance, resolution: Resolution) -> Bool {
-  // Scattered copies can pass for a reset inside a pass, but then the line just goes on.
-  if earlier.ends_at_reset
-      and not earlier.line.is_near(later.line, later.first_tick, 4 * tolerance) {
-    return true
-  }
-
   // Packets that are closer together than their errors can overlap a little with no reset.
   went_back = later.first_tick < earlier.last_tick
     and not earlier.line.is_near(later.line, later.first_tick, 2 * tolerance)

@@ -8,7 +8,9 @@ import ./excursions
 import ./line { Line, from_tick, to_tick }
 import ./mapping { Mapping }
 import ./packets { Sample, in_order }
-import ./runs { Criteria, Extent, Run, find_runs, joint, wrongly_removed }
+import ./runs {
+  Criteria, Extent, Joint, Run, all_data, find_runs, joint, joint_between_eras, wrongly_removed,
+}
 import ./seconds { Resolution }
 import ./segment { Anchor, Partition, Segment }
 import ./strays
@@ -42,7 +44,7 @@ pub fn fit_as_given(
   samples: [Sample],
   criteria: Criteria,
   calendar: Calendar,
-  extent: Extent = :whole,
+  extent: Extent = all_data,
 ) -> Mapping {
   claim result.clock == criteria.clock and result.calendar == calendar
 
@@ -52,35 +54,48 @@ pub fn fit_as_given(
 fn fit_eras(found: [Era], criteria: Criteria, calendar: Calendar) -> Mapping {
   claim result.clock == criteria.clock and result.calendar == calendar
 
-  runs = found.flat_map(era => find_runs(era.samples, criteria, era.extent))
+  runs_by_era = found.map(era => find_runs(era.samples, criteria, era.extent))
   var mapping = Mapping(criteria.clock, calendar)
-  for stretch in stretches(runs, criteria) { add_stretch(edit mapping, stretch) }
+  for stretch in stretches(runs_by_era, criteria) { add_stretch(edit mapping, stretch) }
   mapping
 }
 
-fn stretches(runs: [Run], criteria: Criteria) -> List<Stretch> {
-  var found = List<Stretch>(), partition: Partition = 1
-  for index, run in runs {
-    var first = from_tick(run.first_tick)
-    if index > 0 {
-      match joint(runs[index - 1], run, criteria) {
-        :reset => partition += 1
-        :jump => {}
-        :corner(tick) => {
-          first = tick.add_int(1)
-          found[found.size - 1].last = tick
-        }
-        :bridge(line) => {
-          after_previous = found[found.size - 1].last.add_int(1)
-          found.push(Stretch { partition, line, first: after_previous, last: first.sub_int(1) })
-        }
-      }
-    }
+fn stretches(runs_by_era: [List<Run>], criteria: Criteria) -> List<Stretch> {
+  var found = List<Stretch>(), previous: read Run? = none
+  for runs in runs_by_era {
+    for index, run in runs {
+      joined = previous.map(earlier => if index == 0 {
+        joint_between_eras(earlier, run, criteria)
+      } else {
+        joint(earlier, run, criteria)
+      })
 
-    found.push(Stretch { partition, line: run.line, first, last: from_tick(run.last_tick) })
+      add_run(edit found, run, joined)
+      previous = run
+    }
   }
 
   found
+}
+
+// `joined` is how the run follows the one before it, if there is one.
+fn add_run(edit found: List<Stretch>, run: Run, joined: read Joint?) {
+  var partition: Partition = found.last()?.partition else 1
+  var first = from_tick(run.first_tick)
+  match joined {
+    none | some(:jump) => {}
+    some(:reset) => partition += 1
+    some(:corner(tick)) => {
+      first = tick.add_int(1)
+      found[found.size - 1].last = tick
+    }
+    some(:bridge(line)) => {
+      after_previous = found[found.size - 1].last.add_int(1)
+      found.push(Stretch { partition, line, first: after_previous, last: first.sub_int(1) })
+    }
+  }
+
+  found.push(Stretch { partition, line: run.line, first, last: from_tick(run.last_tick) })
 }
 
 fn add_stretch(edit mapping: Mapping, take stretch: Stretch) {

@@ -36,8 +36,7 @@ pub type Run {
   pub readonly line: Line,
   pub readonly first_tick: Tick,
   pub readonly last_tick: Tick,
-  pub readonly follows_jump: Bool = false,   // the passes show a jump, whatever the runs' lines do
-  pub readonly ends_at_reset: Bool = false,  // the readings step back after it, inside a pass
+  pub readonly follows_jump: Bool = false,  // the passes show a jump, whatever the runs' lines do
 }
 
 fn Run.start(self) -> Int { @members[0] }
@@ -55,34 +54,42 @@ fn Run.add(edit self, member: Int, sample: Sample) {
 }
 
 // The samples are in the order they were sent, since ticks start over at a reset.
-type Search { samples: List<Sample>, criteria: Criteria, ends_at_reset: Bool = false }
+type Search { samples: List<Sample>, criteria: Criteria, extent: Extent }
 
-fn Search.new(samples: [Sample], criteria: Criteria) -> Search {
-  Search { samples: in_order(samples), criteria }
+fn Search.new(samples: [Sample], criteria: Criteria, extent: Extent = all_data) -> Search {
+  Search { samples: in_order(samples), criteria, extent }
 }
 
-// Whether the samples are all of the data. An excerpt has no first or last pass. An era is what
-// lies between resets, and reaches the passes at the data's `ends`.
-pub type Extent = whole | excerpt | era(ends: List<End>, ends_at_reset: Bool)
+// What the rest of the data says about the two ends of some samples.
+pub data Extent {
+  reaches_first_pass: Bool,
+  reaches_last_pass: Bool,
+  bears_out_last: Bool = false,  // whether later packets show that the last sample is good
+}
+
+// All of the data, and a stretch from the middle of it.
+pub const all_data = Extent { reaches_first_pass: true, reaches_last_pass: true }
+pub const excerpt = Extent { reaches_first_pass: false, reaches_last_pass: false }
+
+fn Extent.reaches(self, end: End) -> Bool {
+  match end {
+    :first => @reaches_first_pass
+    :last => @reaches_last_pass
+  }
+}
 
 // Returns the runs in order of time. The order of the samples makes no difference.
-pub fn find_runs(samples: [Sample], criteria: Criteria, extent: Extent = :whole) -> List<Run> {
-  search = Search { ..Search(samples, criteria), ends_at_reset: extent is :era(_, true) }
+pub fn find_runs(samples: [Sample], criteria: Criteria, extent: Extent = all_data) -> List<Run> {
+  search = Search(samples, criteria, extent)
   var runs = search.grow_all()
   survey = search.survey(runs)
-  ends: List<End> = match extent {
-    :whole => [:first, :last]
-    :excerpt => []
-    :era(reached, _) => reached
-  }
-
-  end_jumps = ends.filter_map(end => search.end_jump(survey, end))
+  end_jumps =
+    End.all.filter(end => extent.reaches(end)).filter_map(end => search.end_jump(survey, end))
 
   // A side is restored first, so that a change of drift or a jump near it has the last word.
   for jump in end_jumps { search.restore_side(edit runs, jump) }
   runs = search.break_at_jumps(search.mend(runs, survey), survey)
   for jump in end_jumps { search.cut_off(edit runs, jump) }
-  if edit runs.last() is some(run) { run.ends_at_reset = search.ends_at_reset }
   runs
 }
 
@@ -165,16 +172,15 @@ fn Search.admits_copy(self, run: Run, latest: Int) -> Bool {
 // run.
 fn Search.admits(self, run: Run, at: Int) -> Bool {
   if @holds(run.line, at) { return true }
+  if not @is_followed(at) { return false }
 
-  // The packets beyond a reset have already borne out a lone one before it.
   witnesses = @samples[at..].first_items(@criteria.min_packets)
-  if witnesses.size < 2 and (not @ends_at_reset or is_one_pass(@samples.last_items(2))) {
-    return false
-  }
-
   turned = @criteria.clock_line(run.sums.plus(Sums.of(witnesses))) else return false
   witnesses.all(witness => turned.holds(witness, @criteria.tolerance)) and @stays_on(turned, run)
 }
+
+// Whether anything after a sample can bear it out.
+fn Search.is_followed(self, at: Int) -> Bool { at + 1 < @samples.size or @extent.bears_out_last }
 
 fn Search.stays_on(self, line: Line, run: Run) -> Bool {
   [run.first_tick, run.last_tick].all(tick => line.is_near(run.line, tick, @criteria.tolerance))

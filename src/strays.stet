@@ -7,7 +7,7 @@ import ./mapping { Mapping }
 import ./neighbors { Place, is_straight }
 import ./packets { Sample }
 import ./report
-import ./runs { Criteria, Tolerance, borders_end_jump }
+import ./runs { Criteria, Tolerance, borders_end_jump, excerpt }
 import ./utc { Calendar }
 
 // Refitting everything for each suspect would take too long, so they share this many samples on
@@ -105,7 +105,7 @@ pub fn Trial.refit_without(self, place: Place, limit: i128) -> Refit? {
 }
 
 fn Trial.refit(self, take samples: List<Sample>) -> Refit {
-  mapping = layout.fit_as_given(samples, @criteria, @calendar, :excerpt)
+  mapping = layout.fit_as_given(samples, @criteria, @calendar, excerpt)
   Refit { samples, mapping, tolerance: @criteria.tolerance }
 }
 
