@@ -118,7 +118,7 @@ fn Follower.add_pass(edit self, heard: [[Sample]]) {
 
 // The good station may have missed a packet that others heard, so choices on the line come first.
 fn usual_choice(choices: [Choice], course: Course?) -> Choice {
-  var best = choices.filter(choice => course is some(line) and line.holds(choice.chosen))
+  var best = choices.filter(choice => course?.holds(choice.chosen) == true)
   if best.is_empty() { best = choices }
   best.sort_by(choice => choice.spread())
   best[best.size / 2]
@@ -144,21 +144,41 @@ fn Follower.is_known_station(self, late: F64) -> Bool {
   @usual is some(usual) and usual.rejects(late, @tolerance())
 }
 
-// `choices` are the ones that were already made in this pass.
+// The line is the best evidence of which copy is right. Next comes the station that's being
+// followed, which carries the table through a change of drift, a jump or a reset. With neither,
+// there's only a guess. `choices` are the ones that were already made in this pass.
 fn Follower.choose(self, copies: [Sample], course: Course?, choices: [Choice]) -> Sample {
-  same = (if @is_usual_recent { @same_station(copies, @usual) } else { none })
-    else @same_station(copies, choices.last())
-  line = course else return same else @guess(copies, course, choices)
+  followed = @followed_copy(copies, choices)
+  @copy_on_course(copies, course, followed, choices)
+    else followed
+    else @guess(copies, course, choices)
+}
+
+// The copy that continues the line, if one does so clearly enough to overrule the `followed` one.
+fn Follower.copy_on_course(
+  self,
+  copies: [Sample],
+  course: Course?,
+  followed: Sample?,
+  choices: [Choice],
+) -> Sample? {
+  expected = try course
   nearest =
-    copies.min_by(sample => line.chord.error(sample).abs()) else panic("a reading has a packet")
-  followed = same
-    else return if line.holds(nearest) { nearest } else { @guess(copies, course, choices) }
+    copies.min_by(sample => expected.chord.error(sample).abs()) else panic("a reading has a packet")
+  rival = followed else return if expected.holds(nearest) { nearest } else { none }
 
   // Once the drift has changed, another station may cross the old line. So it takes a clear miss,
   // straight from the line, to leave a station.
-  was_on_line = choices.last().map(choice => line.holds(choice.chosen)) else @track.is_current()
-  margin = min(line.limit / 2, line.chord.error(followed).abs() - @tolerance())
-  if was_on_line and line.chord.holds(nearest, margin) { nearest } else { followed }
+  was_on_line = choices.last().map(choice => expected.holds(choice.chosen)) else @track.is_current()
+  margin = min(expected.limit / 2, expected.chord.error(rival).abs() - @tolerance())
+  if was_on_line and expected.chord.holds(nearest, margin) { nearest } else { none }
+}
+
+// The copy from the station that's being followed. The pass before comes first, since its usual
+// choice stands for many readings, and this pass's last choice for just one.
+fn Follower.followed_copy(self, copies: [Sample], choices: [Choice]) -> Sample? {
+  (if @is_usual_recent { @same_station(copies, @usual) } else { none })
+    else @same_station(copies, choices.last())
 }
 
 // The copy from the station that was chosen before, if the copies are as far apart as they were
@@ -236,11 +256,11 @@ fn Follower.remove_other_stations(
   course: Course?,
 ) {
   (first, last) = (choices[0].chosen, choices[choices.size - 1].chosen)
-  line = if course is some(set) and set.holds(usual.chosen) { set.chord } else { none }
-  slope = line else Chord.through(first, last) else return
+  is_on_course = course?.holds(usual.chosen) == true
+  slope = (if is_on_course { course?.chord } else { Chord.through(first, last) }) else return
 
   // Only the line is sure enough to overrule a choice.
-  settled = Set.of(if line is none { choices.map(choice => choice.chosen.tick) } else { [] })
+  settled = Set.of(if is_on_course { [] } else { choices.map(choice => choice.chosen.tick) })
   for sample in @kept.split_off(start) {
     late = slope.moved_to(usual.chosen).error(sample)
     is_in_reach = course is not none or first.tick < sample.tick < last.tick
@@ -262,9 +282,9 @@ fn Follower.add_to_track(edit self, start: Int, course: Course?) {
 
   // A pass that only the other station heard doesn't set a new line.
   if not @is_usual_recent
-      and course is some(line)
-      and not line.holds(typical)
-      and @usual?.station(line.chord.error(typical), @tolerance()) is some(offset)
+      and course is some(expected)
+      and not expected.holds(typical)
+      and @usual?.station(expected.chord.error(typical), @tolerance()) is some(offset)
       and Instant.of(typical.time - offset) is some(time) {
     typical.time = time
   }
