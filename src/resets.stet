@@ -1,6 +1,8 @@
 // Finds resets inside a pass: the readings step back, and the clock then counts on along the later
 // packet's line. They're found first, since the few packets beside one can look bad or tilt a run.
 // A reset between two passes is left for the runs to show.
+part evidence
+
 import ./neighbors { Chord, Side }
 import ./packets { Sample, spread }
 import ./passes { Pass, find_passes, side_passes }
@@ -143,7 +145,10 @@ fn Step.sides_of_reset(
 
   (earlier, later) = (before.on(old_line, limit), after.on(new_line, limit))
   evidence = Evidence { before, after, earlier, later, min_packets: criteria.min_packets }
-  if not evidence.is_enough() or evidence.could_be_copies(@skipped.size) { return none }
+  if not evidence.is_enough() or Repeat.of(evidence, @skipped.size).could_be_copies() {
+    return none
+  }
+
   [earlier.good(old_line, tolerance), later.good(new_line, tolerance)]
 }
 
@@ -186,73 +191,6 @@ fn Flank.misfit(self, other: Flank, slope: Chord, near: F64) -> F64 {
     (off_own, off_other) = (own.error(witness.sample).abs(), others.error(witness.sample).abs())
     min(near, min(off_own, off_other + near / 3))
   })
-}
-
-// `earlier` and `later` are those of the packets `before` and `after` a step that lie on their
-// side's line.
-type Evidence {
-  before: read Flank,
-  after: read Flank,
-  earlier: read Flank,
-  later: read Flank,
-  min_packets: Int,
-}
-
-fn Evidence.passes_around(self) -> Int { @before.other_passes() + @after.other_passes() }
-
-// Any packet lies on a line with one other pass, so it takes most of them, and two at least.
-fn Evidence.is_borne_out(self) -> Bool {
-  @earlier.other_passes() + @later.other_passes() > max(1, @passes_around() / 2)
-}
-
-// Each side needs `min_packets` readings. One that's alone in its pass needs the other passes too.
-fn Evidence.is_enough(self) -> Bool {
-  [@earlier, @later].all(
-    flank => Set.of(flank.witnesses.map(witness => witness.sample.tick)).size >= @min_packets
-      and (flank.spacing() is not none or @is_borne_out())
-  )
-}
-
-// A station that's off by more than a pass lasts gives the pass's readings again, usually after a
-// pause.
-fn Evidence.could_be_copies(self, skipped: Int) -> Bool {
-  (last, first) = (@before.nearest(), @after.nearest())
-  spacings = [@earlier.spacing(), @later.spacing()].filter_map(spacing => spacing)
-  is_paused = spacings.max() is some(longest) and first.time - last.time > (2 + skipped) * longest
-  has_line = @passes_around() >= side_passes
-
-  (only_earlier, only_later) = (@earlier.beyond(@after), @later.beyond(@before))
-  leads_in = only_earlier.witnesses.size >= @min_packets - 1
-  counts_on = only_later.witnesses.size >= @min_packets - 1
-  is_whole_pass =
-    first.tick < last.tick and (only_earlier.in_pass() + only_later.in_pass()).is_empty()
-  if not is_paused {
-    return has_line and (not counts_on or (is_whole_pass and not (leads_in and @is_borne_out())))
-  }
-
-  if is_whole_pass or not (leads_in and counts_on) { return true }
-
-  // The station may just have heard more packets. Only the later passes can tell.
-  if has_line and @later.other_passes() == 0 { return true }
-  (has_line or only_later.in_pass().is_empty()) and not @is_borne_out()
-}
-
-// The time from the nearest packet to the next reading, if the pass has one.
-fn Flank.spacing(self) -> i128? {
-  packets = @in_pass()
-  next = try packets.first_where(sample => sample.tick != @nearest().tick)
-  (next.time - @nearest().time).abs()
-}
-
-// The packets that can't be copies of the other side's, since they're outside its readings or in
-// another pass.
-fn Flank.beyond(self, other: Flank) -> Flank {
-  ticks = other.in_pass().map(sample => sample.tick).sorted()
-  Flank {
-    witnesses: @witnesses.filter(
-      witness => witness.pass > 0 or not (ticks[0] <= witness.sample.tick <= ticks[ticks.size - 1])
-    ),
-  }
 }
 
 // The packets that agree with the median one, since the nearest may itself be a little off.
