@@ -42,8 +42,17 @@ pub fn find(samples: [Sample], criteria: Criteria) -> List<Reset> {
 // lose, by the `nominal` line of the packet before it.
 type Step { earlier: Side, skipped: [Sample], later: Side, nominal: Chord, size: F64 }
 
+// A packet is plainly on one side's line if it's within a quarter of the step. That's as wide a
+// margin as leaves half of the step to neither line. It's a share, and not some tolerances, since a
+// line at the nominal rate drifts away from good packets.
+fn margin(step_size: F64) -> F64 { step_size / 4 }
+
 // How many packets on each side get a quick look, before any line is fitted.
 const glance = 4
+
+// How many get a second look. It's enough that scattered copies seldom line up by chance, and few
+// enough to count at every step.
+const long_look = 8 * glance
 
 // A clock that's further than this from its nominal rate is left to the runs. Scattered packets
 // would lie on some such line.
@@ -60,25 +69,31 @@ fn Step.between(pass: Pass, from: Int, to: Int, criteria: Criteria) -> Step? {
 
   nominal = Chord.nominal(last, criteria.clock)
   size = nominal.error(first)
-  if size <= 4 * F64(criteria.tolerance) { return none }
+
+  // A step this small may only be noise.
+  near = margin(size)
+  if near <= F64(criteria.tolerance) { return none }
 
   (earlier, later) = (Side.earlier(pass.samples[..=from]), Side.later(pass.samples[to..]))
   for (side, own, other) in [(earlier, last, first), (later, first, last)] {
     nearest = side.nearest(glance)
-    goes_on = nearest.any(
-      sample => sample.tick != own.tick and nominal.moved_to(own).holds(sample, size / 4)
-    )
-    crosses = nearest.any(sample => nominal.moved_to(other).holds(sample, size / 4))
+    goes_on =
+      nearest.any(sample => sample.tick != own.tick and nominal.moved_to(own).holds(sample, near))
+    crosses = nearest.any(sample => nominal.moved_to(other).holds(sample, near))
     recurs = nearest
       .chunks_by(sample => sample.tick)
-      .any(copies => (F64(spread(copies)) - size).abs() <= size / 4)
+      .any(copies => (F64(spread(copies)) - size).abs() <= near)
     if crosses or recurs or (nearest.size == glance and not goes_on) { return none }
   }
 
   // A few of many scattered copies may line up, but then the good packets among them don't step.
-  (behind, ahead) = (earlier.nearest(8 * glance), later.nearest(8 * glance))
+  // A packet is astray if it's nearer to the other side's line than to its own.
+  (behind, ahead) = (earlier.nearest(long_look), later.nearest(long_look))
   astray = behind.count(sample => nominal.error(sample) > size / 2)
     + ahead.count(sample => nominal.error(sample) < size / 2)
+
+  // A real reset may have bad packets near it, so a few are allowed, or up to one in eight. That's
+  // well below the half or so that are astray where copies alternate with good packets.
   if astray > max(glance, (behind.size + ahead.size) / 8) { return none }
 
   Step { earlier, skipped, later, nominal, size }
@@ -90,15 +105,21 @@ type Witness { sample: Sample, pass: Int }
 // Packets on one side of a step, from the nearest outward.
 type Flank { witnesses: List<Witness> }
 
-// The middle of a long pass is thinned out, to stay quick. Each end has enough packets to count.
+// The middle of a long pass is thinned out, to stay quick. Both ends are kept whole, since a side's
+// own packets are counted there. Each has twice `min_packets`, in case half are copies or bad.
 fn Flank.of(passes: [Side], criteria: Criteria) -> Flank {
   var witnesses = List<Witness>()
   for pass, side in passes {
     end_size = 2 * min(criteria.min_packets, side.samples.size)
+    far_end = side.samples.size - end_size
     var at = 0
     while side.get(at) is some(sample) {
       witnesses.push(Witness { sample, pass })
-      at = max(at + 1, min(at + (at - end_size) / 2, side.samples.size - end_size))
+
+      // Each stride is half of the way already come from the near end. So the witnesses grow only
+      // with the logarithm of the pass's size, and are densest near the step.
+      stride = (at - end_size) / 2
+      at = max(at + 1, min(at + stride, far_end))
     }
   }
 
@@ -128,7 +149,7 @@ fn Step.sides_of_reset(
   criteria: Criteria,
 ) -> [List<Sample>; 2]? {
   tolerance = F64(criteria.tolerance)
-  near = min(8 * tolerance, @size / 4)
+  near = min(8 * tolerance, margin(@size))
   slope = try @best_slope(before, after, near)
 
   // If the step dwarfs it, a side may bend a little, as it may at a jump.
@@ -183,8 +204,10 @@ fn Flank.count_missed(self, other: Flank, slope: Chord, near: F64) -> Int {
     .count(witness => witness.pass == 0 and not lines.any(line => line.holds(witness.sample, near)))
 }
 
-// A packet on the other side's line counts for less than one on neither, since it may be another
-// station's.
+// How badly a slope suits this side. No packet counts for more than `near`, so that a bad one can't
+// decide. One on the other side's line may be another station's, so it counts for less. But it has
+// to count for something, or a slope that puts good packets on the wrong line would do as well as
+// the right one. A third is a compromise between the two, and isn't derived from anything.
 fn Flank.misfit(self, other: Flank, slope: Chord, near: F64) -> F64 {
   (own, others) = (@line(slope), other.line(slope))
   @witnesses.sum(witness => {
