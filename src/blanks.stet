@@ -27,26 +27,14 @@ spec fn is_silent(long: [Silence], position: Position) -> Bool {
   }
 }
 
-// Cuts the silences of over `limit` out of the table, and any `others`. Its segments that came from
-// `published` stay whole.
-pub fn cut_long_silences(
-  mapping: Mapping,
-  published: read Mapping?,
-  samples: [Sample],
-  tolerance: Tolerance,
-  limit: i128,
-  others: [Silence] = [],
-) -> Mapping {
-  proved require if published is some(kept) { extends(mapping, kept) }
+// Cuts the silences of over `limit` out of a table that has nothing published.
+pub fn cut_fresh(fresh: Mapping, samples: [Sample], tolerance: Tolerance, limit: i128) -> Mapping {
+  claim last longer_than returned long
+    and is_cut(result.segments, fresh.segments, [], long)
+    and if long.is_empty() { result.segments == fresh.segments }
 
-  claim if published is some(kept) { extends(result, kept) }
-  claim last longer_than returned found
-    and is_cut(result.segments, mapping.segments, published, found + others)
-    and if found.is_empty() and others.is_empty() { result.segments == mapping.segments }
-
-  var long = longer_than(limit, fitting(samples, mapping, tolerance)) + others
-  long.sort_by(silence => (silence.from.partition, silence.from.tick))
-  cut(mapping, published, long)
+  nothing = Mapping(fresh.clock, copy fresh.calendar)
+  cut(fresh, nothing, in_order(longer_than(limit, fitting(samples, fresh, tolerance))))
 }
 
 fn fitting(samples: [Sample], mapping: Mapping, tolerance: Tolerance) -> List<Fit> {
@@ -71,8 +59,7 @@ pub fn cut_extension(
 
   // A silence's packets may no longer fit the published segments, so the fresh table's count too.
   fresh_silences = longer_than(limit, fitting(samples, fresh, tolerance))
-  var others = silences.renumbered(fresh_silences, extended.shift)
-  var table = cut_long_silences(extended.mapping, published, samples, tolerance, limit, others)
+  var table = cut_additions(extended, published, fresh_silences, samples, tolerance, limit)
   if table.segments == extended.mapping.segments { return table }
 
   // Extending again mustn't change the table. But that fills each blank from its rounded ends, so
@@ -80,11 +67,53 @@ pub fn cut_extension(
   loop {
     // A refusal changes nothing either.
     refilled = extension.extend(table, fresh, samples, tolerance) catch _ { return table }
-    others = silences.renumbered(fresh_silences, refilled.shift)
-    next = cut_long_silences(refilled.mapping, table, samples, tolerance, limit, others)
+    next = cut_additions(refilled, table, fresh_silences, samples, tolerance, limit)
     if next.segments == table.segments { return table }
     table = next
   }
+}
+
+// Cuts what was added to `published`, at the extended table's long silences and the fresh table's.
+fn cut_additions(
+  extended: Extension,
+  published: Mapping,
+  fresh_silences: [Silence],
+  samples: [Sample],
+  tolerance: Tolerance,
+  limit: i128,
+) -> Mapping {
+  proved require extends(extended.mapping, published)
+
+  claim extends(result, published)
+  claim last longer_than returned own
+    and last renumbered returned fresh
+    and is_cut(result.segments, extended.mapping.segments, published.segments, own + fresh)
+    and if own.is_empty() and fresh.is_empty() { result.segments == extended.mapping.segments }
+
+  long = longer_than(limit, fitting(samples, extended.mapping, tolerance))
+    + renumbered(fresh_silences, extended)
+  cut(extended.mapping, published, in_order(long))
+}
+
+// What the extended table has of the fresh table's silences. One that runs on into a partition with
+// no number stops at that end of the table. That end is published, so it would keep its time
+// anyway.
+fn renumbered(fresh_silences: [Silence], extended: Extension) -> List<Silence> {
+  segments = extended.mapping.segments[..]
+  (opening, closing) = (segments[0], segments[segments.size - 1])
+  first = Position { partition: opening.partition, tick: opening.first.tick }
+  last = Position { partition: closing.partition, tick: closing.last.tick }
+  fresh_silences.filter_map(silence => {
+    (from, to) = (extended.renumber(silence.from), extended.renumber(silence.to))
+    if from is none and to is none { return none }
+    inside = Silence { ..silence, from: from else first, to: to else last }
+    if inside.to.is_before(inside.from) { none } else { inside }
+  })
+}
+
+fn in_order(take long: List<Silence>) -> List<Silence> {
+  long.sort_by(silence => (silence.from.partition, silence.from.tick))
+  long
 }
 
 // They may still overlap.
@@ -99,39 +128,31 @@ spec fn end_before(long: [Silence], segment: Segment) -> Bool {
   every silence in long { not start.is_before(silence.to) }
 }
 
-spec fn was_published(published: read Mapping?, position: Position) -> Bool {
-  published is some(kept) and has_time(kept.segments, position)
-}
-
 // A tick loses its time just if it's in a silence and wasn't published. None gains one.
-spec fn is_cut(
-  after: [Segment],
-  before: [Segment],
-  published: read Mapping?,
-  long: [Silence],
-) -> Bool {
+spec fn is_cut(after: [Segment], before: [Segment], published: [Segment], long: [Silence]) -> Bool {
   every position: Position {
     has_time(after, position)
       == (has_time(before, position)
-        and (was_published(published, position) or not is_silent(long, position)))
+        and (has_time(published, position) or not is_silent(long, position)))
   }
 }
 
-fn cut(mapping: Mapping, published: read Mapping?, long: [Silence]) -> Mapping {
+// The segments that came from `published` stay whole.
+fn cut(mapping: Mapping, published: Mapping, long: [Silence]) -> Mapping {
   proved require are_in_order(long)
-  proved require if published is some(kept) { extends(mapping, kept) }
+  proved require keeps_segments(mapping, published)
 
-  claim is_cut(result.segments, mapping.segments, published, long)
-  claim if published is some(kept) { extends(result, kept) }
+  claim is_cut(result.segments, mapping.segments, published.segments, long)
+  claim if extends(mapping, published) { extends(result, published) }
   claim if long.is_empty() { result.segments == mapping.segments }
 
   var table = Mapping(mapping.clock, copy mapping.calendar), passed = 0
   for at, segment in mapping.segments {
-    invariant is_cut(table.segments, mapping.segments[..at], published, long)
-    invariant if published is some(kept) {
+    invariant is_cut(table.segments, mapping.segments[..at], published.segments, long)
+    invariant if extends(mapping, published) {
       table.segments.first() == mapping.segments[..at].first()
         and every done in mapping.segments[..at] {
-          if kept.segments.has(done) { table.segments.has(done) }
+          if published.segments.has(done) { table.segments.has(done) }
         }
     }
 
@@ -146,7 +167,7 @@ fn cut(mapping: Mapping, published: read Mapping?, long: [Silence]) -> Mapping {
       passed += 1
     }
 
-    is_published = published?.convert(start.partition, start.tick) is not none
+    is_published = published.convert(start.partition, start.tick) is not none
     parts: List<Segment> = if is_published {
       [segment]
     } else {

@@ -14,7 +14,7 @@ fn blanked(
   samples: [Sample],
   tolerance: Tolerance = millisecond,
 ) -> List<Segment> {
-  cut_long_silences(table_of(segments), none, samples, tolerance, 10 * second).segments
+  cut_fresh(table_of(segments), samples, tolerance, 10 * second).segments
 }
 
 test "a silence is cut out if it's over the limit, and not if it's exactly that long" {
@@ -51,13 +51,9 @@ test "a reading that ends one silence and is inside another gets no time" {
 test "a published segment stays whole in a silence" {
   table = [row(1, (0, 0), (10, 0)), row(1, (11, 0), (19, 0)), row(1, (20, 0), (30, 0))]
   samples = [sent(5), sent(25)]
-  expect cut_long_silences(
-    table_of(table),
-    table_of(table[..1]),
-    samples,
-    millisecond,
-    second,
-  ).segments == [table[0], row(1, (25, 0), (30, 0))]
+  extended = Extension { mapping: table_of(table), doubtful: [], shift: 0 }
+  expect cut_additions(extended, table_of(table[..1]), [], samples, millisecond, second).segments
+    == [table[0], row(1, (25, 0), (30, 0))]
 }
 
 test "the fresh table's silences go by the published numbers, even if a partition has none" {
@@ -67,6 +63,28 @@ test "the fresh table's silences go by the published numbers, even if a partitio
   extended = extension.extend(published, fresh, samples, millisecond)
   expect cut_extension(extended, published, fresh, samples, millisecond, 10 * second).segments
     == [published.segments[0], row(1, (12, lap), (12, lap)), published.segments[1]]
+}
+
+test "a fresh silence that runs into a partition with no number is cut as far as the table goes" {
+  is_at_start = each(true, false)
+  number = if is_at_start { 1 } else { Int.max_value() }
+  table = [
+    row(number, (0, 0), (10, 0)),
+    row(number, (11, 0), (19, 0)),
+    row(number, (20, 0), (30, 0)),
+  ]
+  extended = Extension { mapping: table_of(table), doubtful: [], shift: number - 2 }
+  silence = Silence {
+    start: sent(0).time,
+    end: sent(30).time,
+    from: Position { partition: if is_at_start { 1 } else { 2 }, tick: sent(15).tick },
+    to: Position { partition: if is_at_start { 2 } else { 3 }, tick: sent(15).tick },
+  }
+
+  published = table_of([table[0], table[2]])
+  kept = if is_at_start { row(number, (15, 0), (19, 0)) } else { row(number, (11, 0), (15, 0)) }
+  expect cut_additions(extended, published, [silence], [], millisecond, second).segments
+    == [table[0], kept, table[2]]
 }
 
 type Coarse = Int where 0 <= it <= 40
@@ -94,7 +112,7 @@ test "just the ticks in long silences lose their times, and no other moves by ov
     row(2, (21, lap), (40, lap - 11)),
   ])
   (tolerance, limit) = (3 * second, (Int(limit_tenths) + 1) * second / 10)
-  written = cut_long_silences(table, none, packets.map(packet => packet.sample()), tolerance, limit)
+  written = cut_fresh(table, packets.map(packet => packet.sample()), tolerance, limit)
 
   fitting = packets
     .filter(
@@ -140,9 +158,7 @@ test "any flight's cut table keeps its segments as it grows, and extending it ag
   for quarter in 1..=4 {
     samples = flight.samples[..flight.samples.size * quarter / 4]
     fresh = layout.fit(samples, Criteria { ..usual, tolerance }, Calendar([]))
-    if published.segments.is_empty() {
-      published = cut_long_silences(fresh, none, samples, tolerance, limit)
-    }
+    if published.segments.is_empty() { published = cut_fresh(fresh, samples, tolerance, limit) }
 
     once = extension.extend(published, fresh, samples, tolerance) catch :no_overlap { continue }
     table = cut_extension(once, published, fresh, samples, tolerance, limit)

@@ -16,6 +16,13 @@ pub table Refusal     | message: Str {
 // `shift` is what was added to the fresh table's partitions.
 pub data Extension { mapping: Mapping, doubtful: List<Size>, shift: Int }
 
+// Where a position of the fresh table is in the extended one. Returns none if its partition has no
+// number there, since that would be under 1 or over 2^63 - 1.
+pub fn Extension.renumber(self, fresh: Position) -> Position? {
+  partition = try Partition.of(try fresh.partition.checked_add(@shift))
+  Position { partition, tick: fresh.tick }
+}
+
 // `samples` are the packets that `fresh` was fitted to.
 pub fn extend(
   published: Mapping,

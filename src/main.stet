@@ -8,7 +8,7 @@ import ./convert
 import ./extension
 import ./layout
 import ./mapping { Mapping }
-import ./packets { PacketFile }
+import ./packets { PacketFile, Sample }
 import ./quality { QualityFilter }
 import ./report { Row }
 import ./runs { Criteria, MinPackets, Tolerance }
@@ -144,6 +144,11 @@ fn read_published(options: FitOptions, calendar: Calendar) -> TableFile? {
   published
 }
 
+// Whether these are the samples of the packets that passed the filter.
+spec fn are_trusted(samples: [Sample]) -> Bool {
+  any packets.read(_, _, _, _) returned input { samples == packets.trusted_samples(input.packets) }
+}
+
 // Whether this is the extended table if one was asked for, and otherwise the fresh one.
 spec fn is_uncut(mapping: Mapping, options: FitOptions) -> Bool {
   if options.extend is none {
@@ -153,12 +158,26 @@ spec fn is_uncut(mapping: Mapping, options: FitOptions) -> Bool {
   }
 }
 
+// Whether it's that table that's being cut, by the trusted packets and the options' two lengths.
+spec fn is_cut_as_asked(
+  uncut: Mapping,
+  samples: [Sample],
+  tolerance: Tolerance,
+  limit: i128,
+  options: FitOptions,
+) -> Bool {
+  is_uncut(uncut, options)
+    and are_trusted(samples)
+    and tolerance == options.tolerance.length
+    and limit == options.max_silence?.length
+}
+
 // Whether it's that table, with its long silences cut out if that was asked for.
 spec fn is_final(mapping: Mapping, options: FitOptions) -> Bool {
   if options.max_silence is none {
     is_uncut(mapping, options)
   } else if options.extend is none {
-    last blanks.cut_long_silences returned cut and identical(mapping, cut)
+    last blanks.cut_fresh returned cut and identical(mapping, cut)
   } else {
     last blanks.cut_extension returned cut and identical(mapping, cut)
   }
@@ -166,11 +185,7 @@ spec fn is_final(mapping: Mapping, options: FitOptions) -> Bool {
 
 fn run_fit(options: FitOptions, calendar: Calendar) {
   // The table is fitted to the trusted packets alone.
-  claim before layout.fit(samples, _, _) {
-    any packets.read(_, _, _, _) returned input {
-      samples == packets.trusted_samples(input.packets)
-    }
-  }
+  claim before layout.fit(samples, _, _) { are_trusted(samples) }
 
   // It's the old table that's extended, or else a cut extension of it, with that fit and those
   // packets.
@@ -178,24 +193,21 @@ fn run_fit(options: FitOptions, calendar: Calendar) {
     tolerance == options.tolerance.length
       and ((last table_file.read returned table and identical(published, table.mapping))
         or (options.max_silence is not none
-          and last blanks.cut_long_silences returned cut
+          and last blanks.cut_additions returned cut
           and identical(published, cut)))
       and (last layout.fit returned fitted and identical(fresh, fitted))
-      and any packets.read(_, _, _, _) returned input {
-        samples == packets.trusted_samples(input.packets)
-      }
+      and are_trusted(samples)
   }
 
   // Silences go by those packets too, and are cut from the fitted or extended table at the given
   // limit.
-  claim before blanks.cut_long_silences(uncut, _, samples, tolerance, limit, others) {
-    tolerance == options.tolerance.length
-      and (options.extend is not none or others.is_empty())
-      and limit == options.max_silence?.length
-      and is_uncut(uncut, options)
-      and any packets.read(_, _, _, _) returned input {
-        samples == packets.trusted_samples(input.packets)
-      }
+  claim before blanks.cut_fresh(uncut, samples, tolerance, limit) {
+    options.extend is none and is_cut_as_asked(uncut, samples, tolerance, limit, options)
+  }
+
+  claim before blanks.cut_additions(uncut, _, _, samples, tolerance, limit) {
+    options.extend is not none
+      and is_cut_as_asked(uncut.mapping, samples, tolerance, limit, options)
   }
 
   // The report judges every packet by the table that's written, and the tolerance that was asked
@@ -257,7 +269,7 @@ fn run_fit(options: FitOptions, calendar: Calendar) {
       extended.mapping
     }
   } else if options.max_silence is some(limit) {
-    mapping = blanks.cut_long_silences(mapping, none, samples, criteria.tolerance, limit.length)
+    mapping = blanks.cut_fresh(mapping, samples, criteria.tolerance, limit.length)
   }
 
   rows = report.rows(file.packets, mapping, criteria.tolerance)

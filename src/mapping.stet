@@ -1,7 +1,6 @@
 // The segment table: the whole mapping from ticks to time. Every table is built here, whether it's
 // fitted or read from a file, so every table keeps the rules below its type.
-import u128 { U128 }
-import ./clock { SpacecraftClock, Tick, tick_before }
+import ./clock { SpacecraftClock, Tick, tick_after, tick_before }
 import ./seconds
 import ./segment { Partition, Segment, time_increases_strictly }
 import ./utc { Calendar, Instant, LeapSecond }
@@ -118,10 +117,7 @@ pub fn Mapping.covers_between(self, from: Position, to: Position) -> Bool {
 
   segment = @segments.get(index) else return false
   var next = Position { partition: segment.partition, tick: segment.first.tick }
-  if not from.is_before(next) {
-    next.tick = from.tick.checked_add(U128 { low: 1 }) else panic("the segment has a later tick")
-  }
-
+  if not from.is_before(next) { next.tick = tick_after(from.tick) }
   next.is_before(to)
 }
 

@@ -1,5 +1,4 @@
 // A silence runs between two packets that fit, with none that fits sent between them.
-import u128
 import ./mapping { Mapping, Position }
 import ./packets { Sample }
 import ./report { Residual }
@@ -31,21 +30,4 @@ pub fn longer_than(limit: i128, take fits: List<Fit>) -> List<Silence> {
   }
 
   found
-}
-
-// The same silences, in a table whose partitions' numbers are higher by `shift`.
-pub fn renumbered(found: [Silence], shift: Int) -> List<Silence> {
-  found.map(silence => Silence {
-    ..silence,
-    from: shifted(silence.from, shift),
-    to: shifted(silence.to, shift),
-  })
-}
-
-// A partition that's left without a number is before or after every reading of the table.
-fn shifted(position: Position, shift: Int) -> Position {
-  number = position.partition.checked_add(shift)
-    else return Position { partition: Int.max_value(), tick: u128.max_value }
-  if number < 1 { return Position { partition: 1, tick: u128.zero } }
-  Position { partition: number, tick: position.tick }
 }
