@@ -42,6 +42,14 @@ data FitOptions {
   out: cli.File?,  // where to write the table, in place of standard output
 } where filter is none or filter_file is none, "--filter and --filter-file can't both be used"
 
+fn FitOptions.criteria(self) -> Criteria {
+  Criteria {
+    clock: SpacecraftClock { subticks_per_second: @subticks },
+    tolerance: @tolerance.length,
+    min_packets: @min_packets,
+  }
+}
+
 type SecondsOption { length: Tolerance }
 
 SecondsOption is Shown, FromText {
@@ -227,67 +235,87 @@ fn run_fit(options: FitOptions, calendar: Calendar) {
       or (last table_file.read returned table and blanks.extends(written, table.mapping))
   }
 
-  (input, report_path, out) = (options.packets.path(), options.report.path(), options.out?.path())
-  output = destination(out)
-  packet_file = input else redirected("/dev/stdin")
+  refuse_overwriting(options)
+  inputs = read_inputs(options, calendar)
+  built = build_table(inputs, options, calendar)
+  write_report(inputs.file, built, options)
+  write_table(built.mapping, options)
+}
+
+fn refuse_overwriting(options: FitOptions) {
+  (report_path, output) = (options.report.path(), destination(options.out?.path()))
+  packet_file = options.packets.path() else redirected("/dev/stdin")
   for other in [packet_file, options.filter_file?.path(), options.extend?.path()] {
     refuse_same_file(report_path, other, "--report is one of the inputs")
     refuse_same_file(output.file, other, "{output.name} is one of the inputs")
   }
 
   refuse_same_file(output.file, report_path, "{output.name} and --report are the same file")
+}
 
-  clock = SpacecraftClock { subticks_per_second: options.subticks }
-  criteria = Criteria {
-    clock,
-    tolerance: options.tolerance.length,
-    min_packets: options.min_packets,
-  }
+type FitInputs { file: PacketFile, old_table: TableFile? }
 
+fn read_inputs(options: FitOptions, calendar: Calendar) -> FitInputs {
   filter = read_filter(options)
   old_table = read_published(options, calendar)
-  text = read_text(input, options.packets.text())
-  file = packets.read(text, filter, clock, calendar) catch e {
+  text = read_text(options.packets.path(), options.packets.text())
+  file = packets.read(text, filter, options.criteria().clock, calendar) catch e {
     fail invalid_file(options.packets.text(), e)
   }
 
-  samples = packets.trusted_samples(file.packets)
-  var mapping = layout.fit(samples, criteria, calendar), doubtful_lines = List<Int>()
-  if old_table is some(published) {
-    extended = extension.extend(
-      published.mapping, mapping, samples, criteria.tolerance,
-    ) catch refusal {
-      fail bad_input("the table can't be extended: {refusal.message}")
-    }
+  FitInputs { file, old_table }
+}
 
-    doubtful_lines = extended.doubtful.map(at => published.lines[at])
-    mapping = if options.max_silence is some(limit) {
-      blanks.cut_extension(
-        extended, published.mapping, mapping, samples, criteria.tolerance, limit.length,
-      )
-    } else {
-      extended.mapping
-    }
-  } else if options.max_silence is some(limit) {
-    mapping = blanks.cut_fresh(mapping, samples, criteria.tolerance, limit.length)
+// `doubtful_lines` are in the old table's file.
+type BuiltTable { mapping: Mapping, doubtful_lines: List<Int> = [] }
+
+fn build_table(inputs: FitInputs, options: FitOptions, calendar: Calendar) -> BuiltTable {
+  samples = packets.trusted_samples(inputs.file.packets)
+  fresh = layout.fit(samples, options.criteria(), calendar)
+  if inputs.old_table is some(published) { return extend_table(published, fresh, samples, options) }
+
+  limit = options.max_silence else return BuiltTable { mapping: fresh }
+  BuiltTable { mapping: blanks.cut_fresh(fresh, samples, options.tolerance.length, limit.length) }
+}
+
+fn extend_table(
+  published: TableFile,
+  fresh: Mapping,
+  samples: [Sample],
+  options: FitOptions,
+) -> BuiltTable {
+  tolerance = options.tolerance.length
+  extended = extension.extend(published.mapping, fresh, samples, tolerance) catch refusal {
+    fail bad_input("the table can't be extended: {refusal.message}")
   }
 
-  rows = report.rows(file.packets, mapping, criteria.tolerance)
-  write_text(report_path, report.write(rows, mapping))
-  Log.line(system.unquoted_line(summary(file, rows, mapping)))
-  for warning in warnings.find(rows, mapping, doubtful_lines) {
+  doubtful_lines = extended.doubtful.map(at => published.lines[at])
+  limit = options.max_silence else return BuiltTable { mapping: extended.mapping, doubtful_lines }
+  cut = blanks.cut_extension(extended, published.mapping, fresh, samples, tolerance, limit.length)
+  BuiltTable { mapping: cut, doubtful_lines }
+}
+
+// Also prints the summary and the warnings, which go by the report's rows.
+fn write_report(file: PacketFile, built: BuiltTable, options: FitOptions) {
+  rows = report.rows(file.packets, built.mapping, options.tolerance.length)
+  write_text(options.report.path(), report.write(rows, built.mapping))
+  Log.line(system.unquoted_line(summary(file, rows, built.mapping)))
+  for warning in warnings.find(rows, built.mapping, built.doubtful_lines) {
     Log.line("warning: {system.unquoted_line(warning)}")
   }
+}
 
+fn write_table(mapping: Mapping, options: FitOptions) {
   if mapping.segments.is_empty() {
     fail Failure {
       trouble: :incomplete,
-      message: "no table was written, since no {criteria.min_packets} trusted packets in a row agree",
+      message: "no table was written, since no {options.min_packets} trusted packets in a row agree",
     }
   }
 
   // Two names for a new file can only be recognized once it exists.
-  refuse_same_file(out, report_path, "--out and --report are the same file")
+  out = options.out?.path()
+  refuse_same_file(out, options.report.path(), "--out and --report are the same file")
   write_text(out, table_file.write(mapping))
 }
 
