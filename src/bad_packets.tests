@@ -2,21 +2,15 @@
 import random
 import u128 { U128 }
 import ./excursions
+import ./fitting { fits, fitted, fitted_as_given }
 import ./flights { Flight, day, microsecond, usual }
-import ./layout
 import ./mapping { Mapping }
 import ./packets { Sample }
 import ./utc { Calendar }
 
-fn fitted(samples: [Sample]) -> Mapping { layout.fit(samples, usual, Calendar([])) }
-
 // How far a sample is from the table, in microseconds, if the table covers it.
 fn miss(mapping: Mapping, sample: Sample) -> i128? {
   ((try mapping.convert(1, sample.tick)).time - sample.time).abs() / microsecond
-}
-
-fn fits(mapping: Mapping, sample: Sample) -> Bool {
-  miss(mapping, sample) is some(off) and off <= 1000
 }
 
 // Two tables are furthest apart at the end of some segment, and that's where a gap starts.
@@ -205,8 +199,7 @@ test "an aging clock with no bad packets loses none" (
   for size in sizes { flight.send_pass(size) }
   flight.age(each(1, 10, 100, 1000))
   flight.add_noise(noise, seed)
-  expect fitted(flight.samples).segments
-    == layout.fit_as_given(flight.samples, usual, Calendar([])).segments
+  expect fitted(flight.samples).segments == fitted_as_given(flight.samples).segments
 }
 
 type BurstSize = Int where 1 <= it <= 16
@@ -302,7 +295,8 @@ test "a step that lasts loses no packet, wherever it falls in a pass" {
   expect mapping.segments.size == 2 and flight.samples.all(sample => fits(mapping, sample))
 }
 
-// These are the ticket's missions. With no bad packets, the worst time is 1.1 ms wrong.
+// Each mission has four months of daily passes. With no bad packets, the worst time is 1.1 ms
+// wrong.
 test "with one packet in twenty bad, an aging clock's times are still right" {
   var truth = Flight()
   truth.send(120 * 24, apart: 3600)

@@ -1,23 +1,8 @@
 // Nobody knows when in a gap the clock jumped, so no tick there may get a time.
+import ./fitting { covers_gap_before, fits, fitted, fitted_as_given }
 import ./flights { Flight, day, microsecond, usual }
-import ./layout
 import ./mapping { Mapping }
-import ./packets { Sample }
 import ./runs
-import ./utc { Calendar }
-
-fn fitted(flight: Flight) -> Mapping { layout.fit(flight.samples, usual, Calendar([])) }
-
-// Whether any tick between this packet and the one before it has a time.
-fn covers_gap_before(mapping: Mapping, flight: Flight, packet: Int) -> Bool {
-  (last, first) = (flight.samples[packet - 1], flight.samples[packet])
-  mapping.segments.any(segment => segment.first.tick < first.tick and last.tick < segment.last.tick)
-}
-
-fn fits(mapping: Mapping, sample: Sample) -> Bool {
-  mapping.convert(1, sample.tick) is some(found)
-    and (found.time - sample.time).abs() <= 1000 * microsecond
-}
 
 fn daily(passes: Int, size: Int, aging: Int) -> Flight {
   var flight = Flight()
@@ -31,7 +16,7 @@ test "an aging clock's jump leaves one gap, and loses no packet, whichever day i
   var flight = daily(24, size, aging: each(1, -10))
   jumped = size * each(3..=21)
   flight.jump(jumped, each(7000, -20_000, 1_000_000))
-  mapping = fitted(flight)
+  mapping = fitted(flight.samples)
   expect flight.samples.all(sample => fits(mapping, sample))
   for packet in 1..flight.samples.size {
     expect covers_gap_before(mapping, flight, packet) == (packet != jumped)
@@ -43,14 +28,14 @@ test "two passes at an end of the data are enough to show a jump" {
   var flight = daily(24, size, aging: each(1, -10))
   jumped = size * each(2, 22)
   flight.jump(jumped, each(7000, -20_000, 1_000_000))
-  expect not covers_gap_before(fitted(flight), flight, jumped)
+  expect not covers_gap_before(fitted(flight.samples), flight, jumped)
 }
 
 test "an aging clock's jump in the middle of a pass leaves a gap" {
   var flight = daily(16, 3, aging: each(1, 10))
   jumped = each(9..39)
   flight.jump(jumped, each(20_000, -1_000_000))
-  expect not covers_gap_before(fitted(flight), flight, jumped)
+  expect not covers_gap_before(fitted(flight.samples), flight, jumped)
 }
 
 test "each of several jumps leaves a gap" {
@@ -58,7 +43,7 @@ test "each of several jumps leaves a gap" {
   first = each(3..12)
   jumps = [first, first + 3, first + 7].map(pass => 2 * pass)
   for packet in jumps { flight.jump(packet, 1_000_000) }
-  mapping = fitted(flight)
+  mapping = fitted(flight.samples)
   expect not jumps.any(packet => covers_gap_before(mapping, flight, packet))
 }
 
@@ -113,10 +98,7 @@ fn Mission.misses(self, pass: Int, mapping: Mapping, flight: Flight) -> Bool {
 // Short passes beside a jump can also be read as bad packets that leave a line and return, and the
 // rules about those come first. Even with no packet removed, a run may pass over the nearest pass.
 fn Mission.expect_gap(self, flight: Flight) {
-  for (mapping, reach) in [
-    (fitted(flight), 3),
-    (layout.fit_as_given(flight.samples, usual, Calendar([])), 1),
-  ] {
+  for (mapping, reach) in [(fitted(flight.samples), 3), (fitted_as_given(flight.samples), 1)] {
     var is_excepted = false
     for pass in @jumped - reach..@jumped + reach {
       if @misses(pass, mapping, flight) { is_excepted = true }
@@ -195,7 +177,7 @@ test "a jump is found although the passes beside it are in no run" {
   (mission, aging, size) =
     each((base, 28, 12_000), (Mission { ..base, sizes, jumped: 9 }, 2, 28_000))
   flight = mission.flight([24; 12], aging, size)
-  expect not mission.is_covered(fitted(flight), flight)
+  expect not mission.is_covered(fitted(flight.samples), flight)
 }
 
 test "a jump is found although the last passes are too short to make a run" {
@@ -207,7 +189,7 @@ test "a jump is found although the last passes are too short to make a run" {
   jumped = flight.samples.size - 4
   flight.age(10)
   flight.jump(jumped, 1_000_000)
-  expect not covers_gap_before(fitted(flight), flight, jumped)
+  expect not covers_gap_before(fitted(flight.samples), flight, jumped)
 }
 
 test "a large jump is found although the passes beside it aren't on a line" {
@@ -219,7 +201,7 @@ test "a large jump is found although the passes beside it aren't on a line" {
   }
 
   flight.jump(2 * pass, 1_000_000)
-  expect not covers_gap_before(fitted(flight), flight, 2 * pass)
+  expect not covers_gap_before(fitted(flight.samples), flight, 2 * pass)
 }
 
 test "a drift that changes and changes back isn't a jump" {
@@ -227,7 +209,7 @@ test "a drift that changes and changes back isn't a jump" {
   margin = each(3, 6, 12) * 3600
   flight.change_drift(Flight().coarse + 5 * day - margin, 1000)
   flight.change_drift(Flight().coarse + 6 * day + margin, -1000)
-  expect covers_gap_before(fitted(flight), flight, 6 * 4)
+  expect covers_gap_before(fitted(flight.samples), flight, 6 * 4)
 }
 
 // Each group's own line misses the next group by over a tenth of a second.

@@ -1,14 +1,11 @@
 // Wherever three passes lie on one line, the next three lie on another, and the lines cross between
 // them, the table has to follow those lines. The lines here share no code with the fitting.
 import random
+import ./fitting { fitted, fitted_as_given }
 import ./flights { Flight, day, usual }
-import ./layout
 import ./mapping { Mapping }
 import ./packets { Sample }
 import ./plain_lines { Point, Straight, is_within, line_through, origin, point, span }
-import ./utc { Calendar }
-
-fn fitted(samples: [Sample]) -> Mapping { layout.fit(samples, usual, Calendar([])) }
 
 // Two lines that cross in the gap from `first` to `last`.
 data Corner { before: Straight, after: Straight, first: F64, crossing: F64, last: F64 }
@@ -82,7 +79,7 @@ fn expect_to_follow(samples: [Sample], passes: [List<Point>], other_corners: [Co
   if misses(mapping, passes[0])
       or misses(mapping, passes[5])
       or (is_slight and [2, 3].any(at => leaves_one_line(mapping, passes, at))) {
-    mapping = layout.fit_as_given(samples, usual, Calendar([]))
+    mapping = fitted_as_given(samples)
   }
 
   keeps_jump = has_jump_that_stays(mapping, passes)
@@ -289,7 +286,7 @@ test "a slight change may be one line that a pass leaves" {
   mission.expect_uneven_to_follow([24, 24, 24, 24, 72, 72, 24, 24, 24, 24])
 }
 
-// These are the ticket's missions, with the change anywhere in a gap.
+// Each mission has a month of daily passes, with the change anywhere in a gap.
 test "an aging clock's times are right all through a mission with a change of drift" {
   var flight = Flight(), truth = Flight(), rng = random.new(u64(each(0..50)))
   for _ in 0..30 { flight.send_pass(10 + rng.below(31)) }

@@ -1,8 +1,8 @@
 // If the first or last pass is far from the line of the three beside it, no tick in the gap between
 // them may get a time.
 import ./excursions
+import ./fitting { covers_gap_before, fitted, fitted_as_given }
 import ./flights { Flight, Routine, day, usual }
-import ./layout
 import ./mapping { Mapping }
 import ./plain_lines { Point, is_within, line_through, point, span }
 import ./runs { Criteria, excerpt }
@@ -65,12 +65,6 @@ fn Mission.flight(self, hours: [Int]) -> Flight {
 // The position of a pass's first packet.
 fn Mission.start(self, pass: Int) -> Int { @sizes[..pass].sum(size => size.packets) }
 
-fn covers_any_between(mapping: Mapping, last: Point, first: Point) -> Bool {
-  mapping.segments.any(
-    segment => F64(segment.first.tick.low) < first.tick and last.tick < F64(segment.last.tick.low)
-  )
-}
-
 fn count_fitting(mapping: Mapping, points: [Point]) -> Int {
   points.count(packet => is_within(mapping, packet, 1001))
 }
@@ -124,15 +118,15 @@ fn Mission.expect_gap(self, hours: [Int]) {
   (outer, side) = (@passes(points, 0, 1), @passes(points, 1, 4))
   if not is_far(outer, side) { return }
 
-  (criteria, calendar) = (Criteria { ..usual, min_packets: @min_packets }, Calendar([]))
+  criteria = Criteria { ..usual, min_packets: @min_packets }
   mapping = if not @may_look_bad(flight, criteria) {
-    layout.fit(flight.samples, criteria, calendar)
+    fitted(flight.samples, criteria)
   } else {
-    layout.fit_as_given(flight.samples, criteria, calendar)
+    fitted_as_given(flight.samples, criteria)
   }
 
   next = @start(if @is_at_start { 1 } else { @count - 1 })
-  expect not covers_any_between(mapping, points[next - 1], points[next])
+  expect not covers_gap_before(mapping, flight, next)
   expect count_fitting(mapping, outer) == if outer.size >= @min_packets { outer.size } else { 0 }
 
   // Of four passes, the one at the other end may be cut off too.
@@ -140,7 +134,7 @@ fn Mission.expect_gap(self, hours: [Int]) {
   kept = if may_cut_both { @passes(points, 1, 3) } else { side }
 
   // NOTES.md says when the three passes gain no times. Even then they lose none.
-  uncut = layout.fit_as_given(flight.samples, criteria, calendar, excerpt)
+  uncut = fitted_as_given(flight.samples, criteria, excerpt)
   must_all_fit = side.size >= @min_packets and not is_lopsided(side)
   expect count_fitting(mapping, kept)
     >= if must_all_fit { kept.size } else { count_fitting(uncut, kept) }
@@ -172,8 +166,8 @@ test "a fit is left alone unless an end pass is far" (mission: Mission, silences
     if facing.may_be_on_line(points, 1) and not is_near { return }
   }
 
-  expect layout.fit_as_given(flight.samples, usual, Calendar([])).segments
-    == layout.fit_as_given(flight.samples, usual, Calendar([]), excerpt).segments
+  expect fitted_as_given(flight.samples).segments
+    == fitted_as_given(flight.samples, usual, excerpt).segments
 }
 
 // With noise and aging, this is still as far as the rule asks.
@@ -195,13 +189,13 @@ test "a jump inside an end pass leaves a gap, and no wrong time beside it" (
   flight.age(aging)
   flight.jump(jumped, sign * jump)
 
-  mapping = layout.fit(flight.samples, Criteria { ..usual, min_packets }, Calendar([]))
+  mapping = fitted(flight.samples, Criteria { ..usual, min_packets })
   points = flight.samples.map(point)
-  expect not covers_any_between(mapping, points[jumped - 1], points[jumped])
+  expect not covers_gap_before(mapping, flight, jumped)
 
   next = if is_at_start { routine.size } else { last_pass }
+  if not covers_gap_before(mapping, flight, next) { return }
   (from, to) = (points[next - 1], points[next])
-  if not covers_any_between(mapping, from, to) { return }
   line = line_through([from, to]) else panic("two points are on a line")
   for share in [0.0, 0.25, 0.5, 0.75, 1.0] {
     tick = from.tick + share * (to.tick - from.tick)
@@ -267,15 +261,13 @@ fn daily(sizes: [Int]) -> Flight {
   flight
 }
 
-fn fitted(flight: Flight) -> Mapping { layout.fit(flight.samples, usual, Calendar([])) }
-
 // A dot for each packet that fits, an x for each outlier, and a space where there are no times.
 fn sketch(flight: Flight, min_packets: Int = 3) -> Text {
-  mapping = layout.fit(flight.samples, Criteria { ..usual, min_packets }, Calendar([]))
+  mapping = fitted(flight.samples, Criteria { ..usual, min_packets })
   points = flight.samples.map(point)
   var text = ""
   for at, packet in points {
-    if at > 0 and not covers_any_between(mapping, points[at - 1], packet) { text.add(" ") }
+    if at > 0 and not covers_gap_before(mapping, flight, at) { text.add(" ") }
     text.add(if is_within(mapping, packet, 1001) { "." } else { "x" })
   }
 
@@ -295,7 +287,8 @@ test "a steady clock has one segment between two ends that are cut off" {
   var flight = daily([3; 8][each(0..=3)..])
   flight.jump(3, 20_000)
   flight.jump(flight.samples.size - 3, 500_000)
-  ends = fitted(flight).segments.flat_map(segment => [segment.first.time, segment.last.time])
+  ends =
+    fitted(flight.samples).segments.flat_map(segment => [segment.first.time, segment.last.time])
   last = flight.samples.size - 1
   expect ends == [0, 2, 3, last - 3, last - 2, last].map(at => flight.samples[at].time)
 }
@@ -308,8 +301,8 @@ test "a bad packet that's an outlier doesn't hide an end's jump" {
   bad = each(8..24)
   if bad == 19 { return }
   flight.delay(bad, each(-40_000, 5000, 500_000))
-  (mapping, points) = (fitted(flight), flight.samples.map(point))
-  expect not covers_any_between(mapping, points[19], points[20])
+  (mapping, points) = (fitted(flight.samples), flight.samples.map(point))
+  expect not covers_gap_before(mapping, flight, 20)
   expect count_fitting(mapping, points) == 23 and not is_within(mapping, points[bad], 1001)
 }
 
@@ -335,7 +328,7 @@ test "a change of drift before the three passes keeps its corner" {
   truth.change_drift(Flight().coarse + day * 5 / 2, 1000)
   flight.jump(12, 20_000)
   expect sketch(flight) == "............ x x"
-  expect count_fitting(fitted(flight), truth.samples.map(point)) == truth.samples.size
+  expect count_fitting(fitted(flight.samples), truth.samples.map(point)) == truth.samples.size
 }
 
 // One line holds the pass before the weekend and the two after it.
@@ -347,8 +340,7 @@ test "the three passes' line doesn't cover a jump among them" {
   }
 
   flight.jump(9, each(12_000, 30_000))
-  points = flight.samples.map(point)
-  expect not covers_any_between(fitted(flight), points[8], points[9])
+  expect not covers_gap_before(fitted(flight.samples), flight, 9)
 }
 
 // Rules 10 and 11 find neither of these. Only the long run of close passes shows them.
@@ -362,15 +354,11 @@ test "the three passes' line doesn't cover a slight jump or corner that a longer
   middle = Flight().coarse + 3 * day
   if each(true, false) {
     flight.jump(39, 30_000)
-    expect not covers_any_between(
-      fitted(flight),
-      point(flight.samples[38]),
-      point(flight.samples[39]),
-    )
+    expect not covers_gap_before(fitted(flight.samples), flight, 39)
   } else {
     flight.change_drift(middle, 300)
     expect is_within(
-      fitted(flight),
+      fitted(flight.samples),
       Point { ..point(flight.samples[0]), tick: F64(middle) * 1e6 },
       1000,
     )
@@ -396,5 +384,5 @@ test "a reset before the last pass or after the first still starts a partition" 
   var flight = daily([3; 3][..before])
   flight.coarse = 0
   for _ in 0..after { flight.send_pass(3) }
-  expect fitted(flight).segments.map(segment => Int(segment.partition)) == [1, 2]
+  expect fitted(flight.samples).segments.map(segment => Int(segment.partition)) == [1, 2]
 }

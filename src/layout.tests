@@ -1,17 +1,16 @@
 import random
 import ./clock { Tick }
+import ./fitting { fitted }
 import ./flights { Event, Flight, eventful, instant, microsecond, tick_at, usual }
 import ./table_file
 
-fn fitted(flight: Flight) -> Mapping { fit(flight.samples, usual, Calendar([])) }
-
 fn ranges(flight: Flight) -> List<(Int, Tick, Tick)> {
-  fitted(flight).segments
+  fitted(flight.samples).segments
     .map(segment => (Int(segment.partition), segment.first.tick, segment.last.tick))
 }
 
 fn anchors(flight: Flight) -> List<Anchor> {
-  fitted(flight).segments.flat_map(segment => [segment.first, segment.last])
+  fitted(flight.samples).segments.flat_map(segment => [segment.first, segment.last])
 }
 
 fn anchor(tick: Tick, time: Str) -> Anchor { Anchor { tick, time: instant(time) } }
@@ -41,7 +40,7 @@ test "the fitted line runs on through a leap second, even if its drift changes t
   var flight = Flight("2016-12-31T23:57:30Z")
   flight.send(6)
   flight.change_drift(1_000_150, 1_000_000)
-  (mapping, inside) = (fitted(flight), tick_at(1_000_150, 500_000))
+  (mapping, inside) = (fitted(flight.samples), tick_at(1_000_150, 500_000))
   expect mapping.convert(1, inside) is none and mapping.line_time(2, inside) is none
   expect mapping.line_time(1, tick_at(1_000_150)) == instant("2016-12-31T23:59:60Z")
   expect mapping.line_time(1, inside) == instant("2016-12-31T23:59:60.5005Z")
@@ -52,13 +51,13 @@ test "no line runs through a leap second where the clock may have jumped" {
   var flight = Flight("2016-12-31T23:57:30Z")
   flight.send(6)
   flight.jump(3, 100_000)
-  expect fitted(flight).line_time(1, tick_at(1_000_150, 500_000)) is none
+  expect fitted(flight.samples).line_time(1, tick_at(1_000_150, 500_000)) is none
 }
 
 test "a run across several leap seconds is split at each" {
   var flight = Flight("2008-01-01T00:00:00Z")
   flight.send(3, apart: 5 * 365 * 86_400)
-  expect fitted(flight).segments.size == 5
+  expect fitted(flight.samples).segments.size == 5
 }
 
 test "a reset starts a partition" {
@@ -122,7 +121,7 @@ test "a change of drift at a packet gives two segments that meet, with or withou
   flight.slow_ppm = each(2, -30)
   flight.send(50)
   flight.add_noise(each(0, 1, 200), seed: u64(each(1..6)))
-  segments = fitted(flight).segments
+  segments = fitted(flight.samples).segments
   expect segments.size == 2
   expect clock.ticks_between(segments[0].last.tick, segments[1].first.tick) == 1
   expect tick_at(1_002_880) < segments[0].last.tick and segments[0].last.tick < tick_at(1_003_120)
@@ -145,7 +144,7 @@ test "any flight gives the same table, whatever the order of its packets" (
 test "any flight's table is read back as it was fitted" (events: List<Event>, seed: u64) {
   var flight = eventful(events)
   flight.add_noise(100, seed)
-  mapping = fitted(flight)
+  mapping = fitted(flight.samples)
   if mapping.segments.is_empty() { return }
   expect table_file.read(table_file.write(mapping), Calendar([])).mapping.segments
     == mapping.segments

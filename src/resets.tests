@@ -1,12 +1,10 @@
 // After a reset the clock counts old ticks again. Every packet here is good, so each has to get its
 // own time, in its own partition.
+import ./fitting { fits, fitted }
 import ./flights { Flight, Routine, day, usual }
 import ./runs { Criteria }
-import ./layout
-import ./mapping { Mapping }
 import ./packets { Sample }
 import ./seconds
-import ./utc { Calendar }
 
 // The time from one packet to the next. Two that are much closer lie on almost any line, so they
 // can't show a small reset.
@@ -47,11 +45,7 @@ fn Flight.reset(edit self, restart: Restart, silence: Silence) {
   }
 }
 
-fn fits(mapping: Mapping, partition: Int, sample: Sample) -> Bool {
-  mapping.convert(partition, sample.tick) is some(found)
-    and (found.time - sample.time).abs() <= usual.tolerance
-}
-
+// This is stated again here, so that a slip in the program's can't change both.
 const longest_silence_in_pass = 45 * 60 * seconds.second
 
 // The packets that have no copy among the `others`.
@@ -88,9 +82,9 @@ test "a steady clock's reset starts a partition, and loses no packet" (
   after = flight.fly(eras[1])
   if is_just_copies(before, after, usual.min_packets) { return }
 
-  mapping = layout.fit(before + after, usual, Calendar([]))
-  expect before.all(sample => fits(mapping, 1, sample))
-  expect after.all(sample => fits(mapping, 2, sample))
+  mapping = fitted(before + after)
+  expect before.all(sample => fits(mapping, sample, partition: 1))
+  expect after.all(sample => fits(mapping, sample, partition: 2))
 }
 
 type PassCount = Int where 3 <= it <= 8
@@ -113,9 +107,9 @@ test "a reset inside any pass starts a partition and loses no packet, despite no
   if min(before.size, after.size) < min_packets { return }
   if is_just_copies(before, after, min_packets) { return }
 
-  mapping = layout.fit(flight.samples, Criteria { ..usual, min_packets }, Calendar([]))
-  expect before.all(sample => fits(mapping, 1, sample))
-  expect after.all(sample => fits(mapping, 2, sample))
+  mapping = fitted(flight.samples, Criteria { ..usual, min_packets })
+  expect before.all(sample => fits(mapping, sample, partition: 1))
+  expect after.all(sample => fits(mapping, sample, partition: 2))
 }
 
 fn ordinary(passes: Int) -> Flight {
@@ -124,10 +118,10 @@ fn ordinary(passes: Int) -> Flight {
 
 // How many packets fit each partition.
 fn counts(samples: [Sample]) -> List<Int> {
-  mapping = layout.fit(samples, usual, Calendar([]))
+  mapping = fitted(samples)
   List.filled_by(
     mapping.segments.last()?.partition else 0,
-    at => samples.count(sample => fits(mapping, at + 1, sample)),
+    at => samples.count(sample => fits(mapping, sample, partition: at + 1)),
   )
 }
 

@@ -1,12 +1,12 @@
 // Whatever another station's copies say, the table has to be the one that the good station gives.
 import random
+import ./fitting { fitted, fitted_as_given }
 import ./flights { Flight, Routine, day, microsecond, usual }
-import ./layout
 import ./packets { Sample }
-import ./segment { Segment }
-import ./utc { Calendar }
 
-fn fitted(samples: [Sample]) -> List<Segment> { layout.fit(samples, usual, Calendar([])).segments }
+fn expect_same_table(samples: [Sample], good: [Sample]) {
+  expect fitted(samples).segments == fitted(good).segments
+}
 
 fn stamped(samples: [Sample], microseconds: Int) -> List<Sample> {
   samples.map(sample => Sample { ..sample, time: sample.time + microseconds * microsecond })
@@ -42,10 +42,10 @@ test "early or late copies don't change the table, whichever passes they're in" 
   var flight = routine.flight(12)
   flight.age(each(0, 3))
   copies = stations[..each(1, 2)].flat_map(station => station.copies(flight, routine.size))
-  expect fitted(flight.samples + copies) == fitted(flight.samples)
+  expect_same_table(flight.samples + copies, flight.samples)
 }
 
-test "nor do they if each station misses some packets" (
+test "early or late copies don't change the table, even if each station misses some packets" (
   routine: Routine,
   station: Station,
   seed: u64,
@@ -68,22 +68,22 @@ test "nor do they if each station misses some packets" (
     }
   }
 
-  expect fitted(good + bad) == fitted(good)
+  expect_same_table(good + bad, good)
 }
 
 // A drawn run found this. The late station's extra packets look like a clock that counts on.
 test "a late station that hears more of the last pass starts no partition" {
   flight = Routine { size: 4, spacing: :second, slow_ppm: 0, noise: 0, seed: 0 }.flight(12)
   good = flight.samples[..45] + [flight.samples[46]]
-  expect fitted(good + stamped(flight.samples[44..], Bias.half_hour.microseconds)) == fitted(good)
+  expect_same_table(good + stamped(flight.samples[44..], Bias.half_hour.microseconds), good)
 }
 
-// So did this. A wrong rate puts the pass before on the early line, and the one after on the late
-// line.
+// A drawn run found this. A wrong rate puts the pass before on the early line, and the one after on
+// the late line.
 test "an early and a late station in one pass don't look like a reset" {
   flight = Routine { size: 3, spacing: :ten_seconds, slow_ppm: 0, noise: 0, seed: 0 }.flight(12)
   copies = [-18_000_000, 18_000_000].flat_map(late => stamped(flight.samples[9..12], late))
-  expect fitted(flight.samples + copies) == fitted(flight.samples)
+  expect_same_table(flight.samples + copies, flight.samples)
 }
 
 // None of them puts the other station's copies on the old line.
@@ -108,7 +108,7 @@ test "the table stays with its station through a change of drift, a jump or a re
   }
 
   copies = Station { bias, is_early, heard: [true; 9] }.copies(flight, routine.size)
-  expect fitted(flight.samples + copies) == fitted(flight.samples)
+  expect_same_table(flight.samples + copies, flight.samples)
 }
 
 const ordinary = Routine { size: 5, spacing: :second, slow_ppm: 20, noise: 100, seed: 1 }
@@ -120,28 +120,28 @@ fn days(flight: Flight, from: Int, to: Int) -> [Sample] {
 test "when the good station stops, the table jumps to the other, in the same partition" {
   (flight, late) = (ordinary.flight(20), each(1_000_000, 18_000_000, -18_000_000))
   good = days(flight, 0, 10)
-  actual = fitted(good + stamped(days(flight, each(3, 9), 20), late))
-  expect actual == fitted(good + stamped(days(flight, 10, 20), late))
+  actual = fitted(good + stamped(days(flight, each(3, 9), 20), late)).segments
+  expect actual == fitted(good + stamped(days(flight, 10, 20), late)).segments
   expect actual.map(segment => Int(segment.partition)) == [1, 1]
 }
 
 test "the table goes back to the good station after passes that only the other heard" {
   (flight, late) = (ordinary.flight(24), each(20_000, 1_000_000, -18_000_000))
   good = days(flight, 0, 10) + days(flight, each(11, 12, 14), 24)
-  expect fitted(good + stamped(days(flight, 5, 24), late)) == fitted(good)
+  expect_same_table(good + stamped(days(flight, 5, 24), late), good)
 }
 
 // In the daily routine, the passes that set the line are dropped one by one.
 test "one earlier pass or a few later ones tell the stations apart" {
   (flight, late) = (ordinary.flight(8), each(1_000_000, 18_000_000, -18_000_000))
   (from, to) = each((1, 8), (2, 8), (0, 1), (0, 4))
-  expect fitted(flight.samples + stamped(days(flight, from, to), late)) == fitted(flight.samples)
+  expect_same_table(flight.samples + stamped(days(flight, from, to), late), flight.samples)
 }
 
 test "if two stations share every pass, the table follows the latest" {
   flight = ordinary.flight(8)
   late = stamped(flight.samples, each(20_000, 1_000_000, 18_000_000))
-  expect fitted(flight.samples + late) == fitted(late)
+  expect_same_table(flight.samples + late, late)
 }
 
 test "two noisy stations that agree are both fitted" {
@@ -149,14 +149,14 @@ test "two noisy stations that agree are both fitted" {
   for _ in 0..8 { flight.send_pass(30) }
   flight.samples.extend(copy flight.samples)
   flight.add_noise(300)
-  expect fitted(flight.samples) == layout.fit_as_given(flight.samples, usual, Calendar([])).segments
+  expect fitted(flight.samples).segments == fitted_as_given(flight.samples).segments
 }
 
 test "copies whose delays are scattered aren't followed, even from the first packet" {
   var flight = ordinary.flight(each(1, 8)), rng = random.new(1)
   good = copy flight.samples
   for at in 0..good.size { flight.delay(at, 10_000 + rng.below(100_000_000)) }
-  expect fitted(good + flight.samples) == fitted(good)
+  expect_same_table(good + flight.samples, good)
 }
 
 test "scattered copies in a long pass never line up as a reset" {
@@ -164,14 +164,14 @@ test "scattered copies in a long pass never line up as a reset" {
   flight.send(10_000, apart: 1)
   good = copy flight.samples
   for at in 0..good.size { flight.delay(at, 10_000 + rng.below(100_000_000)) }
-  expect fitted(good + flight.samples) == fitted(good)
+  expect_same_table(good + flight.samples, good)
 }
 
 test "copies are all outliers if the good station missed that packet" {
   flight = ordinary.flight(6)
   good = flight.samples[..flight.samples.size - each(1..=3)]
   copies = [20_000, each(1_000_000, -300_000)].flat_map(late => stamped(days(flight, 3, 6), late))
-  expect fitted(good + copies) == fitted(good)
+  expect_same_table(good + copies, good)
 }
 
 test "copies that are scattered far from their pass start no partition" (
@@ -184,5 +184,6 @@ test "copies that are scattered far from their pass start no partition" (
     flight.delay(at, (600_000_000 + rng.below(60_000_000)) * if is_early { -1 } else { 1 })
   }
 
-  expect fitted(good + flight.samples[3 * routine.size..]).all(segment => segment.partition == 1)
+  expect fitted(good + flight.samples[3 * routine.size..]).segments
+    .all(segment => segment.partition == 1)
 }
