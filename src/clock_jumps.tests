@@ -3,6 +3,7 @@ import ./fitting { covers_gap_before, fits, fitted, fitted_as_given }
 import ./flights { Flight, day, microsecond, usual }
 import ./mapping { Mapping }
 import ./runs
+import ./schedules { PassSize, Silence, aging_flight, start_of }
 
 fn daily(passes: Int, size: Int, aging: Int) -> Flight {
   var flight = Flight()
@@ -47,14 +48,6 @@ test "each of several jumps leaves a gap" {
   expect not jumps.any(packet => covers_gap_before(mapping, flight, packet))
 }
 
-table PassSize | packets: Int {
-  one          | 1
-  two          | 2
-  three        | 3
-  several      | 6
-  many         | 25
-}
-
 type InnerPass = Int where 3 <= it <= 9
 type Noise = Int where 0 <= it <= 100
 type Excess = Int where 0 <= it <= 2_000_000
@@ -71,28 +64,21 @@ data Mission {
 
 // `hours` has the silence after each pass, and `least` is in microseconds.
 fn Mission.flight(self, hours: [Int], aging: Int, least: Int) -> Flight {
-  var flight = Flight()
-  for pass, size in @sizes {
-    flight.send(size.packets)
-    flight.wait(hours[pass] * 3600)
-  }
-
-  flight.age(aging)
-  flight.jump(@start(@jumped), if @is_early { -least - @excess } else { least + @excess })
+  var flight = aging_flight(@sizes, hours, aging)
+  flight.jump(start_of(@jumped, @sizes), if @is_early { -least - @excess } else { least + @excess })
   flight.add_noise(@noise, @seed)
   flight
 }
 
-// The position of a pass's first packet.
-fn Mission.start(self, pass: Int) -> Int { @sizes[..pass].sum(size => size.packets) }
-
 fn Mission.is_covered(self, mapping: Mapping, flight: Flight) -> Bool {
-  covers_gap_before(mapping, flight, @start(@jumped))
+  covers_gap_before(mapping, flight, start_of(@jumped, @sizes))
 }
 
 // Whether every packet of a pass is an outlier.
 fn Mission.misses(self, pass: Int, mapping: Mapping, flight: Flight) -> Bool {
-  not flight.samples[@start(pass)..@start(pass + 1)].any(sample => fits(mapping, sample))
+  not flight.samples[start_of(pass, @sizes)..start_of(pass + 1, @sizes)].any(
+    sample => fits(mapping, sample)
+  )
 }
 
 // Short passes beside a jump can also be read as bad packets that leave a line and return, and the
@@ -116,12 +102,6 @@ test "with daily passes of any size, no tick across a jump gets a time" (
   aging: Aging,
 ) {
   mission.expect_gap(mission.flight([24; 12], aging, least: 12_000))
-}
-
-table Silence | hours: Int {
-  day         | 24
-  short       | 8
-  weekend     | 72
 }
 
 // Three passes lie on a line even if they're weekends apart.

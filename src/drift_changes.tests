@@ -6,6 +6,7 @@ import ./flights { Flight, day, usual }
 import ./mapping { Mapping }
 import ./packets { Sample }
 import ./plain_lines { Point, Straight, is_within, line_through, origin, point, span }
+import ./schedules { PassSize, Silence, aging_flight, reading_before }
 
 // Two lines that cross in the gap from `first` to `last`.
 data Corner { before: Straight, after: Straight, first: F64, crossing: F64, last: F64 }
@@ -92,14 +93,6 @@ fn expect_to_follow(samples: [Sample], passes: [List<Point>], other_corners: [Co
   }
 }
 
-table PassSize | packets: Int {
-  one          | 1
-  two          | 2
-  three        | 3
-  several      | 6
-  many         | 25
-}
-
 type InnerPass = Int where 3 <= it <= 7
 type Percent = Int where 0 <= it <= 100
 type Aging = Int where -30 <= it <= 30
@@ -125,15 +118,8 @@ data Mission {
 
 // `hours` has the silence after each pass.
 fn Mission.flight(self, hours: [Int]) -> Flight {
-  var flight = Flight(), change_at = 0
-  for pass, size in @sizes {
-    flight.send(size.packets)
-    if pass + 1 == @changed { change_at = flight.coarse + hours[pass] * 36 * @share }
-    flight.wait(hours[pass] * 3600)
-  }
-
-  flight.age(@aging)
-  flight.change_drift(change_at, @change.ppb)
+  var flight = aging_flight(@sizes, hours, @aging)
+  flight.change_drift(reading_before(@changed, @share, @sizes, hours), @change.ppb)
   flight.add_noise(@noise, @seed)
   flight
 }
@@ -154,12 +140,6 @@ test "with daily passes, the table follows the lines across every gap where they
   flight = mission.flight([24; 10])
   passes = mission.passes(flight)
   for first in 0..=4 { expect_to_follow(flight.samples, passes[first..first + 6]) }
-}
-
-table Silence | hours: Int {
-  day         | 24
-  short       | 8
-  weekend     | 72
 }
 
 // A side may have more than three passes while they span under a third of the gap before `next`.

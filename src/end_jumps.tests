@@ -6,21 +6,8 @@ import ./flights { Flight, Routine, day, usual }
 import ./mapping { Mapping }
 import ./plain_lines { Point, is_within, line_through, point, span }
 import ./runs { Criteria, excerpt }
+import ./schedules { PassSize, Silence, aging_flight, reading_before, start_of }
 import ./utc { Calendar }
-
-table PassSize | packets: Int {
-  one          | 1
-  two          | 2
-  three        | 3
-  several      | 6
-  many         | 25
-}
-
-table Silence | hours: Int {
-  day         | 24
-  short       | 8
-  weekend     | 72
-}
 
 type PassCount = Int where 4 <= it <= 9
 type MinPackets = Int where 2 <= it <= 5
@@ -44,26 +31,16 @@ data Mission {
 // `hours` has the silence after each pass.
 fn Mission.flight(self, hours: [Int]) -> Flight {
   next = if @is_at_start { 1 } else { @count - 1 }
-  var flight = Flight(), halfway = 0
-  for pass, size in @sizes[..@count] {
-    flight.send(size.packets)
-    if pass + 1 == next { halfway = flight.coarse + hours[pass] * 1800 }
-    flight.wait(hours[pass] * 3600)
-  }
-
-  flight.age(@aging)
+  var flight = aging_flight(@sizes[..@count], hours, @aging)
   match @event {
-    :small_jump(microseconds) => flight.jump(@start(next), microseconds)
-    :large_jump(milliseconds) => flight.jump(@start(next), 1000 * Int(milliseconds))
-    :drift(ppb) => flight.change_drift(halfway, ppb)
+    :small_jump(microseconds) => flight.jump(start_of(next, @sizes), microseconds)
+    :large_jump(milliseconds) => flight.jump(start_of(next, @sizes), 1000 * Int(milliseconds))
+    :drift(ppb) => flight.change_drift(reading_before(next, 50, @sizes, hours), ppb)
   }
 
   flight.add_noise(@noise, @seed)
   flight
 }
-
-// The position of a pass's first packet.
-fn Mission.start(self, pass: Int) -> Int { @sizes[..pass].sum(size => size.packets) }
 
 fn count_fitting(mapping: Mapping, points: [Point]) -> Int {
   points.count(packet => is_within(mapping, packet, 1001))
@@ -72,7 +49,7 @@ fn count_fitting(mapping: Mapping, points: [Point]) -> Int {
 // The packets of the passes in `from..to`, counting inward from the end pass.
 fn Mission.passes(self, points: [Point], from: Int, to: Int) -> List<Point> {
   (first, end) = if @is_at_start { (from, to) } else { (@count - to, @count - from) }
-  copy points[@start(first)..@start(end)]
+  copy points[start_of(first, @sizes)..start_of(end, @sizes)]
 }
 
 // Whether a line might hold three passes, although least squares doesn't. If one does, a packet of
@@ -125,7 +102,7 @@ fn Mission.expect_gap(self, hours: [Int]) {
     fitted_as_given(flight.samples, criteria)
   }
 
-  next = @start(if @is_at_start { 1 } else { @count - 1 })
+  next = start_of(if @is_at_start { 1 } else { @count - 1 }, @sizes)
   expect not covers_gap_before(mapping, flight, next)
   expect count_fitting(mapping, outer) == if outer.size >= @min_packets { outer.size } else { 0 }
 
