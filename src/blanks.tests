@@ -1,6 +1,6 @@
-import ./flights { Event, eventful, usual }
+import ./flights { Event, eventful, millisecond, usual }
 import ./layout
-import ./plain_tables { millisecond, row, sent, table_of }
+import ./plain_tables { row, sent, table_of }
 import ./runs { Criteria }
 import ./seconds { second }
 import ./utc { Calendar }

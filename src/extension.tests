@@ -1,6 +1,6 @@
-import ./flights { Event, eventful, usual }
+import ./flights { Event, eventful, millisecond, usual }
 import ./layout
-import ./plain_tables { across_leap, millisecond, row, sent, table_of }
+import ./plain_tables { across_leap, row, sent, table_of }
 import ./runs { Criteria }
 import ./utc { Calendar }
 

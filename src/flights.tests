@@ -3,17 +3,18 @@ import random
 import u128 { U128 }
 import ./clock { SpacecraftClock, Tick }
 import ./packets { Sample }
-import ./runs { Criteria }
+import ./runs { Criteria, Tolerance }
 import ./seconds
 import ./utc { Calendar, Instant }
 
-pub const microsecond: i128 = seconds.second / 1_000_000
+pub const nanosecond: i128 = seconds.second / 1_000_000_000
+pub const microsecond: i128 = 1000 * nanosecond
+pub const millisecond: Tolerance = 1000 * microsecond
 pub const day = 86_400
 
-// The tolerance is a millisecond.
 pub const usual = Criteria {
   clock: SpacecraftClock { subticks_per_second: 1_000_000 },
-  tolerance: 1000 * microsecond,
+  tolerance: millisecond,
 }
 
 pub fn instant(text: Str) -> Instant { Calendar([]).parse(text) else panic("that's a time") }

@@ -1,4 +1,5 @@
-import ./plain_tables { across_leap, millisecond, row, table_of }
+import ./flights { millisecond }
+import ./plain_tables { across_leap, row, table_of }
 
 // Each end is a segment of one tick.
 fn filled(

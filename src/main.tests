@@ -1,7 +1,10 @@
 // These tests run the real main on a simulated machine.
 import random
 import server/scenarios { CommandResult, check_all_or_nothing, read_file, run_command, write_file }
-import ./flights { day, instant, microsecond }
+import ./flights { day, instant, microsecond, millisecond, nanosecond }
+import ./packet_files {
+  Packet, Packets, daily, daily_of, on_time, packets_at, passes_at, passes_on,
+}
 
 const table_header = "segment,partition,subticks_per_second,first_coarse,first_fine,first_utc,"
   + "last_coarse,last_fine,last_utc,drift_ppm\n"
@@ -249,21 +252,6 @@ test "damaged packets never crash the tool" (position: u16, new_byte: u8?) with 
   })
 }
 
-// Packets from one pass a day, a minute apart. `late` gives the microseconds that a packet's time
-// is off the clock's nominal rate, from the seconds since the first packet.
-fn daily_passes(passes: Int, size: Int, late: fn(Int) -> Int) -> Text {
-  var csv = "coarse,fine,received\n"
-  for pass in 0..passes {
-    for packet in 0..size {
-      elapsed = pass * day + packet * 60
-      time = instant("2020-03-01T00:00:00Z") + (elapsed * 1_000_000 + late(elapsed)) * microsecond
-      csv.add("{1_000_000 + elapsed},0,{Calendar([]).format(time, 6)}\n")
-    }
-  }
-
-  csv
-}
-
 fn expect_fit(input: Str, counts: Str, segments: [Str]) {
   expect run_command("fit - --subticks 256 --tolerance 0.001 --report r", input: input)
     == CommandResult {
@@ -272,11 +260,16 @@ fn expect_fit(input: Str, counts: Str, segments: [Str]) {
     }
 }
 
+// What a clock has lost, if it slows by 1 ppm at the second `start`.
+fn lost_since(start: Int, elapsed: Int) -> i128 { max(0, elapsed - start) * microsecond }
+
 // The clock slows by 1 ppm at noon on the second day.
-fn slowed(elapsed: Int) -> Int { max(0, elapsed - day * 3 / 2) }
+fn slowed(elapsed: Int) -> i128 { lost_since(day * 3 / 2, elapsed) }
 
 test "a late packet at the end of a pass doesn't bend the next day" with scenarios {
-  input = daily_passes(4, 4, at => slowed(at) + if at == day + 180 { 500_000 } else { 0 })
+  input = daily(4, 4)
+    .delayed(at => slowed(at) + if at == day + 180 { 500 * millisecond } else { 0 })
+    .csv()
   with_tool(() => {
     fitted = run_command("fit - --subticks 256 --tolerance 0.001 --report r -o t", input: input)
     expect fitted.exit_code == 0
@@ -295,7 +288,9 @@ test "a late packet at the end of a pass doesn't bend the next day" with scenari
 }
 
 test "an early packet at the end of a long pass doesn't bend the next day" with scenarios {
-  input = daily_passes(4, 20, at => slowed(at) - if at == day + 1140 { 20_000 } else { 0 })
+  input = daily(4, 20)
+    .delayed(at => slowed(at) - if at == day + 1140 { 20 * millisecond } else { 0 })
+    .csv()
   with_tool(() => expect_fit(input, "2 segments; packets: 79 fit, 1 outlier", [
     "1,1,256,1000000,0,2020-03-01T00:00:00.000000000Z,1129600,0,2020-03-02T12:00:00.000000000Z,0.000000",
     "2,1,256,1129600,1,2020-03-02T12:00:00.003906254Z,1260340,0,2020-03-04T00:19:00.130740000Z,-0.999999",
@@ -305,14 +300,14 @@ test "an early packet at the end of a long pass doesn't bend the next day" with 
 const steady_week = "1,1,256,1000000,0,2020-03-01T00:00:00.000000000Z,1518580,0,2020-03-07T00:03:00.000000000Z,0.000000"
 
 test "a late pass is outliers, however little over twice the tolerance it is" with scenarios {
-  late = each(2001, 20_000, 1_000_000)
-  input = daily_passes(7, 4, at => if at / day == 3 { late } else { 0 })
+  late = each(2001, 20_000, 1_000_000) * microsecond
+  input = daily(7, 4).delayed(at => if at / day == 3 { late } else { 0 }).csv()
   with_tool(() => expect_fit(input, "1 segment; packets: 24 fit, 4 outlier", [steady_week]))
 }
 
 test "a late station's copies of a pass are the outliers" with scenarios {
-  copies = daily_passes(4, 4, _ => 5000).lines().last_items(4).join("\n")
-  input = daily_passes(7, 4, _ => 0) + copies
+  copies = passes_at([3 * day], size: 4).delayed(_ => 5 * millisecond)
+  input = daily(7, 4).plus(copies.lines).csv()
   with_tool(() => {
     expect_fit(input, "1 segment; packets: 28 fit, 4 outlier", [steady_week])
     report = read_file("r") else panic("fit wrote it")
@@ -321,7 +316,7 @@ test "a late station's copies of a pass are the outliers" with scenarios {
 }
 
 test "a step that lasts is a jump" with scenarios {
-  input = daily_passes(7, 4, at => if at >= 3 * day { 20_000 } else { 0 })
+  input = daily(7, 4).delayed(at => if at >= 3 * day { 20 * millisecond } else { 0 }).csv()
   with_tool(() => expect_fit(input, "2 segments; packets: 28 fit, 0 outlier", [
     "1,1,256,1000000,0,2020-03-01T00:00:00.000000000Z,1172980,0,2020-03-03T00:03:00.000000000Z,0.000000",
     "2,1,256,1259200,0,2020-03-04T00:00:00.020000000Z,1518580,0,2020-03-07T00:03:00.020000000Z,0.000000",
@@ -329,7 +324,8 @@ test "a step that lasts is a jump" with scenarios {
 }
 
 test "each real change of drift starts a segment" with scenarios {
-  input = daily_passes(9, 4, at => max(0, at - day * 5 / 2) + 2 * max(0, at - day * 11 / 2))
+  input =
+    daily(9, 4).delayed(at => lost_since(day * 5 / 2, at) + 2 * lost_since(day * 11 / 2, at)).csv()
   with_tool(() => expect_fit(input, "3 segments; packets: 36 fit, 0 outlier", [
     "1,1,256,1000000,0,2020-03-01T00:00:00.000000000Z,1216000,0,2020-03-03T12:00:00.000000000Z,0.000000",
     "2,1,256,1216000,1,2020-03-03T12:00:00.003906254Z,1475200,0,2020-03-06T12:00:00.259200000Z,-0.999999",
@@ -337,28 +333,20 @@ test "each real change of drift starts a segment" with scenarios {
   ]))
 }
 
-// A pass a day of each size, with packets a minute apart. `late` is in nanoseconds here.
-fn passes_of(sizes: [Int], late: fn(Int) -> Int) -> Text {
-  var csv = "coarse,fine,received\n"
-  for pass, size in sizes {
-    for packet in 0..size {
-      elapsed = pass * day + packet * 60
-      nanoseconds = elapsed * 1_000_000_000 + late(elapsed)
-      time = instant("2020-03-01T00:00:00Z") + nanoseconds * (microsecond / 1000)
-      csv.add("{1_000_000 + elapsed},0,{Calendar([]).format(time, 9)}\n")
-    }
-  }
+// What a clock has lost, if it ages by 1e-8 a day.
+fn aged(elapsed: Int) -> i128 { (5 * elapsed * elapsed + day / 2) / day * nanosecond }
 
-  csv
-}
+// The same, if it ages by 1e-9 a day.
+fn aged_slowly(elapsed: Int) -> i128 { aged(elapsed) / (10 * nanosecond) * nanosecond }
 
-// The nanoseconds that a clock has lost, if it ages by 1e-8 a day.
-fn aged(elapsed: Int) -> Int { (5 * elapsed * elapsed + day / 2) / day }
-
-// The same clock, if it stops aging at noon on the fourth day and then loses `ppb` more.
-fn aged_then_steady(elapsed: Int, ppb: Int) -> Int {
+// The faster one, if it stops aging at noon on the fourth day and then loses `ppb` more.
+fn aged_then_steady(elapsed: Int, ppb: Int) -> i128 {
   noon = day * 7 / 2
-  if elapsed < noon { aged(elapsed) } else { aged(noon) + (35 + ppb) * (elapsed - noon) }
+  if elapsed < noon {
+    aged(elapsed)
+  } else {
+    aged(noon) + (35 + ppb) * (elapsed - noon) * nanosecond
+  }
 }
 
 // Every packet has to fit.
@@ -370,7 +358,7 @@ fn fit_and_convert(input: Str, ticks: Str) -> CommandResult {
 }
 
 test "an aging clock's time is right where its drift changes" with scenarios {
-  input = passes_of([4; 8], at => aged(at) + 1000 * max(0, at - day * 9 / 2))
+  input = daily(8, 4).delayed(at => aged(at) + lost_since(day * 9 / 2, at)).csv()
   with_tool(() => {
     (_, some(time)) =
       fit_and_convert(input, "1388800,0").stdout.trim().cut_last(',') else panic("a row has commas")
@@ -379,7 +367,8 @@ test "an aging clock's time is right where its drift changes" with scenarios {
 }
 
 test "short passes beside a change of drift don't cut its corner" with scenarios {
-  input = passes_of([4, 4, 4, 2, each(4, 1), 4, 4, 4], at => aged_then_steady(at, 1000))
+  input =
+    daily_of([4, 4, 4, 2, each(4, 1), 4, 4, 4]).delayed(at => aged_then_steady(at, 1000)).csv()
   with_tool(() => {
     expect fit_and_convert(input, "1309600,0\n1324000,0\n1338400,0\n") == CommandResult {
       stdout: """
@@ -394,7 +383,8 @@ test "short passes beside a change of drift don't cut its corner" with scenarios
 }
 
 test "two changes of drift that are close together keep their own segments" with scenarios {
-  input = daily_passes(10, 4, at => max(0, at - day * 7 / 2) - 2 * max(0, at - day * 11 / 2))
+  input =
+    daily(10, 4).delayed(at => lost_since(day * 7 / 2, at) - 2 * lost_since(day * 11 / 2, at)).csv()
   with_tool(() => expect_fit(input, "3 segments; packets: 40 fit, 0 outlier", [
     "1,1,256,1000000,0,2020-03-01T00:00:00.000000000Z,1302400,0,2020-03-04T12:00:00.000000000Z,0.000000",
     "2,1,256,1302400,1,2020-03-04T12:00:00.003906254Z,1475200,0,2020-03-06T12:00:00.172800000Z,-0.999999",
@@ -403,8 +393,9 @@ test "two changes of drift that are close together keep their own segments" with
 }
 
 test "an aging clock's jump leaves a gap" with scenarios {
-  input =
-    passes_of([4; 8], at => aged_then_steady(at, 0) + if at < 4 * day { 0 } else { 500_000_000 })
+  input = daily(8, 4)
+    .delayed(at => aged_then_steady(at, 0) + if at < 4 * day { 0 } else { 500 * millisecond })
+    .csv()
   with_tool(() => {
     converted = fit_and_convert(input, "1302400,0\n1475200,0\n")
     expect converted.exit_code == 1
@@ -416,8 +407,9 @@ test "an aging clock's jump leaves a gap" with scenarios {
 // The clock ages by 1e-9 a day, and jumps by a second before the thirteenth pass.
 test "short passes beside an aging clock's jump don't cover it" with scenarios {
   sign = each(-1, 1)
-  input =
-    passes_of([2; 24], at => sign * aged(at) / 10 + if at < 12 * day { 0 } else { 1_000_000_000 })
+  input = daily(24, 2)
+    .delayed(at => sign * aged_slowly(at) + if at < 12 * day { 0 } else { seconds.second })
+    .csv()
   with_tool(() => {
     expect fit_and_convert(input, "1950460,1\n1993600,0\n2036799,255\n") == CommandResult {
       exit_code: 1,
@@ -427,21 +419,8 @@ test "short passes beside an aging clock's jump don't cover it" with scenarios {
   })
 }
 
-// Packets from a clock that keeps perfect time. Each has the seconds since the first, and a
-// reading.
-fn packets_at(readings: [(Int, Int)], start: Str = "2020-03-01T00:00:00Z") -> Text {
-  var csv = "coarse,fine,received\n"
-  for (elapsed, coarse) in readings {
-    time = instant(start) + elapsed * 1_000_000 * microsecond
-    csv.add("{coarse},0,{Calendar([]).format(time, 1)}\n")
-  }
-
-  csv
-}
-
 test "a clock that's set back over a few packets starts a partition" with scenarios {
-  input =
-    packets_at(List.filled_by(20, at => (60 * at, 60 * at + if at < 10 { 1000 } else { 850 })))
+  input = daily(1, 20).set_back(0, 999_000).set_back(600, 150).csv()
   with_tool(() => expect_fit(input, "2 segments; packets: 20 fit, 0 outlier", [
     "1,1,256,1000,0,2020-03-01T00:00:00.000000000Z,1540,0,2020-03-01T00:09:00.000000000Z,0.000000",
     "2,2,256,1450,0,2020-03-01T00:10:00.000000000Z,1990,0,2020-03-01T00:19:00.000000000Z,0.000000",
@@ -449,9 +428,10 @@ test "a clock that's set back over a few packets starts a partition" with scenar
 }
 
 test "the last packet before a reset fits, although its reading comes round again" with scenarios {
-  before = List.filled_by(5, at => (at * day, 1000 + at * day))
-  after = List.filled_by(7, at => (4 * day + 60 + at * day, at * day))
-  with_tool(() => expect_fit(packets_at(before + after), "2 segments; packets: 12 fit, 0 outlier", [
+  before = List.filled_by(5, at => Packet { due: at * day, coarse: 1000 + at * day })
+  after = List.filled_by(7, at => Packet { due: 4 * day + 60 + at * day, coarse: at * day })
+  input = Packets { lines: before + after }.csv()
+  with_tool(() => expect_fit(input, "2 segments; packets: 12 fit, 0 outlier", [
     "1,1,256,1000,0,2020-03-01T00:00:00.000000000Z,346600,0,2020-03-05T00:00:00.000000000Z,0.000000",
     "2,2,256,0,0,2020-03-05T00:01:00.000000000Z,518400,0,2020-03-11T00:01:00.000000000Z,0.000000",
   ]))
@@ -459,7 +439,9 @@ test "the last packet before a reset fits, although its reading comes round agai
 
 // The clock ages by 1e-9 a day.
 test "a jump before the last pass leaves a gap" with scenarios {
-  input = passes_of([3; 5], at => aged(at) / 10 + if at < 4 * day { 0 } else { 20_000_000 })
+  input = daily(5, 3)
+    .delayed(at => aged_slowly(at) + if at < 4 * day { 0 } else { 20 * millisecond })
+    .csv()
   with_tool(() => {
     converted = fit_and_convert(input, "1259321,0\n1302400,0\n1345599,255\n")
     expect converted.stdout == "coarse,fine,utc\n1259321,0,\n1302400,0,\n1345599,255,\n"
@@ -468,7 +450,7 @@ test "a jump before the last pass leaves a gap" with scenarios {
 }
 
 test "a jump after a short first pass leaves a gap, and that pass is outliers" with scenarios {
-  input = daily_passes(5, 2, at => if at < day { 1_000_000 } else { 0 })
+  input = daily(5, 2).delayed(at => if at < day { seconds.second } else { 0 }).csv()
   with_tool(() => {
     fitted = run_command("fit - --subticks 256 --tolerance 0.001 --report r -o t", input: input)
     ticks = "coarse,fine\n1043200,0\n1086400,0\n1129600,0\n"
@@ -485,80 +467,54 @@ test "a jump after a short first pass leaves a gap, and that pass is outliers" w
   })
 }
 
-// The seconds at which packets are sent, in daily passes.
-fn schedule(passes: Int, size: Int, apart: Int) -> List<Int> {
-  List.filled_by(passes * size, at => at / size * day + at % size * apart)
-}
-
-// Each packet has a reading, and the microseconds since the first was due.
-fn packets_stamped(stamps: [(Int, Int)]) -> Text {
-  var csv = "coarse,fine,received\n"
-  for (coarse, elapsed) in stamps {
-    time = instant("2020-01-01T00:00:00Z") + elapsed * microsecond
-    csv.add("{coarse},0,{Calendar([]).format(time, 6)}\n")
-  }
-
-  csv
-}
-
 test "a jump before the first pass's last two packets leaves a gap" with scenarios {
-  input = packets_stamped(schedule(8, 10, apart: 1).map(at => {
-    late = (if at > 7 { 500_000 } else { 0 }) + (if at % 7 == 5 { 100 } else { 0 })
-    (100_000_000 + at, 1_000_000 * at + late)
-  }))
-
+  input = daily(8, 10, apart: 1)
+    .delayed(at => if at > 7 { 500 * millisecond } else { 0 })
+    .delayed(at => if at % 7 == 5 { 100 * microsecond } else { 0 })
+    .csv()
   with_tool(() => {
-    rows = fit_and_convert(input, "100000007,1\n100000007,255\n100001000,0\n").stdout.lines()
-    expect rows[1] == "100000007,1," and rows[2] == "100000007,255,"
-    expect rows[3].starts_with("100001000,0,2020-01-01T00:16:40.500")
+    rows = fit_and_convert(input, "1000007,1\n1000007,255\n1001000,0\n").stdout.lines()
+    expect rows[1] == "1000007,1," and rows[2] == "1000007,255,"
+    expect rows[3].starts_with("1001000,0,2020-03-01T00:16:40.500")
   })
 }
 
 test "a reset after the second pass's second packet starts a partition" with scenarios {
-  input = packets_stamped(
-    schedule(12, 10, apart: 60).map(
-      at => (
-        100_000_000 + at - if at > day + 90 { 600 } else { 0 },
-        1_000_000 * at + if at == 540 { 100 } else { 0 },
-      )
-    )
-  )
+  input = daily(12, 10)
+    .set_back(day + 120, 600)
+    .delayed(at => if at == 540 { 100 * microsecond } else { 0 })
+    .csv()
   with_tool(() => {
     fitted = fit_with(input, "")
     expect fitted.stderr.starts_with("2 segments; packets: 120 fit, 0 outlier")
-    expect fitted.stdout.lines()[2].starts_with("2,2,10,100085920,0,")
+    expect fitted.stdout.lines()[2].starts_with("2,2,10,1085920,0,")
   })
 }
 
 test "a reset that makes one reading come twice starts a partition" with scenarios {
-  input = packets_stamped(
-    schedule(7, 10, apart: 1)
-      .map(at => (100_000_000 + at - if at > 3 * day + 4 { 1 } else { 0 }, 1_000_000 * at))
-  )
+  input = daily(7, 10, apart: 1).set_back(3 * day + 5, 1).csv()
   with_tool(() => expect_fit(input, "2 segments; packets: 70 fit, 0 outlier", [
-    "1,1,256,100000000,0,2020-01-01T00:00:00.000000000Z,100259204,0,2020-01-04T00:00:04.000000000Z,0.000000",
-    "2,2,256,100259204,0,2020-01-04T00:00:05.000000000Z,100518408,0,2020-01-07T00:00:09.000000000Z,0.000000",
+    "1,1,256,1000000,0,2020-03-01T00:00:00.000000000Z,1259204,0,2020-03-04T00:00:04.000000000Z,0.000000",
+    "2,2,256,1259204,0,2020-03-04T00:00:05.000000000Z,1518408,0,2020-03-07T00:00:09.000000000Z,0.000000",
   ]))
 }
 
 // One station is exact. From `first_day` on, another stamps the same packets `late` seconds later.
-fn heard_twice(sent: [Int], first_day: Int, late: Int) -> Text {
-  copies = sent.filter(at => at >= first_day * day).map(at => (at, at + late))
-  packets_stamped(
-    (sent.map(at => (at, at)) + copies).map(((at, stamp)) => (100_000_000 + at, 1_000_000 * stamp))
-  )
+fn heard_twice(exact: Packets, first_day: Int, late: Int) -> Text {
+  copies = exact.delayed(_ => late * seconds.second).lines
+  exact.plus(copies.filter(packet => packet.due >= first_day * day)).csv()
 }
 
 test "the table doesn't leave a good station for a late one" with scenarios {
-  input = heard_twice(schedule(30, 60, apart: 60), first_day: 10, late: 1)
+  input = heard_twice(daily(30, 60), first_day: 10, late: 1)
   with_tool(() => expect_fit(input, "1 segment; packets: 1800 fit, 1200 outlier", [
-    "1,1,256,100000000,0,2020-01-01T00:00:00.000000000Z,102509140,0,2020-01-30T00:59:00.000000000Z,0.000000",
+    "1,1,256,1000000,0,2020-03-01T00:00:00.000000000Z,3509140,0,2020-03-30T00:59:00.000000000Z,0.000000",
   ]))
 }
 
 test "a station that's later than a pass lasts starts no partition" with scenarios {
-  input = heard_twice(schedule(8, 5, apart: 1), first_day: 5, late: 18)
-  segment = "1,1,256,100000000,0,2020-01-01T00:00:00.000000000Z,100604804,0,2020-01-08T00:00:04.000000000Z,0.000000"
+  input = heard_twice(daily(8, 5, apart: 1), first_day: 5, late: 18)
+  segment = "1,1,256,1000000,0,2020-03-01T00:00:00.000000000Z,1604804,0,2020-03-08T00:00:04.000000000Z,0.000000"
   with_tool(() => {
     // The last pass's copies were stamped after the table's end, which is the warning's rule.
     expect warnings_for(input, segment) == ["warning: possible reset at line 52"]
@@ -577,7 +533,7 @@ fn warnings_for(input: Str, segment: Str) -> List<Text> {
 const steady_days = "1,1,256,1000000,0,2020-03-01T00:00:00.000000000Z,1172920,0,2020-03-03T00:02:00.000000000Z,0.000000"
 
 test "a reset with too few packets beyond it gets a warning" with scenarios {
-  input = daily_passes(3, 3, _ => 0) + each(
+  input = daily(3, 3).csv() + each(
     "1040000,0,2020-03-04T00:00:00Z\n1040060,0,2020-03-04T00:01:00Z\n",
     "1100060,0,2020-02-29T00:01:00Z\n1100000,0,2020-02-29T00:00:00Z\n",
   )
@@ -639,10 +595,10 @@ fn expected_silences(table: [List<Text>], rows: [List<Text>]) -> List<Text> {
   expected
 }
 
-// The packets are as `packets_at` takes them, and the seed shuffles their lines.
-fn expect_warnings_to_match_files(trusted: [(Int, Int)], rejected: [(Int, Int)], seed: u64) {
-  var lines = packets_at(trusted).lines()[1..].map(line => "{line},5"), rng = random.new(seed)
-  lines.append(packets_at(rejected).lines()[1..].map(line => "{line},0"))
+// The seed shuffles the packets' lines.
+fn expect_warnings_to_match_files(trusted: Packets, rejected: Packets, seed: u64) {
+  var lines = trusted.csv().lines()[1..].map(line => "{line},5"), rng = random.new(seed)
+  lines.append(rejected.csv().lines()[1..].map(line => "{line},0"))
   rng.shuffle(edit lines)
   result = run_command(
     "fit - --subticks 256 --tolerance 0.001 --report r --filter 'margin >= 3'",
@@ -663,11 +619,10 @@ test "a possible reset is warned of just when the table and the report show one"
   oddities: [Oddity; 4],
   seed: u64,
 ) with scenarios {
-  steady = [0, day, 2 * day].flat_map(start => [start, start + 60, start + 120])
-  var trusted = steady.map(at => (at, 1_000_000 + at)), rejected = List<(Int, Int)>()
+  var trusted = daily(3, 3), rejected = Packets { lines: [] }
   for oddity in oddities {
-    packet = (oddity.sent.elapsed(), 1_000_000 + oddity.reading.elapsed())
-    if oddity.is_trusted { trusted.push(packet) } else { rejected.push(packet) }
+    packet = Packet { ..on_time(oddity.reading.elapsed()), due: oddity.sent.elapsed() }
+    if oddity.is_trusted { trusted.lines.push(packet) } else { rejected.lines.push(packet) }
   }
 
   with_tool(() => expect_warnings_to_match_files(trusted, rejected, seed))
@@ -687,17 +642,21 @@ test "a long silence is warned of just when the table and the report show one" (
   legs: [(Silence, Incident); 6],
   seed: u64,
 ) with scenarios {
-  var trusted = List<(Int, Int)>(), rejected = List<(Int, Int)>(), elapsed = 0, offset = 1_000_000
+  var trusted = Packets { lines: [] }, rejected = Packets { lines: [] }
+  var elapsed = 0, offset = 1_000_000
   for (silence, incident) in legs {
-    for at in [0, 60, 120] { trusted.push((elapsed + at, elapsed + at + offset)) }
+    for at in [0, 60, 120] {
+      trusted.lines.push(Packet { due: elapsed + at, coarse: elapsed + at + offset })
+    }
+
     halfway = elapsed + silence.length / 2
     match incident {
       :nothing => {}
       :jump => offset += 1000
       :reset => offset = -halfway
-      :bad_packet => trusted.push((halfway, 7))
-      :rejected_packet => rejected.push((halfway, halfway + offset))
-      :good_packet => trusted.push((halfway, halfway + offset))
+      :bad_packet => trusted.lines.push(Packet { due: halfway, coarse: 7 })
+      :rejected_packet => rejected.lines.push(Packet { due: halfway, coarse: halfway + offset })
+      :good_packet => trusted.lines.push(Packet { due: halfway, coarse: halfway + offset })
     }
 
     elapsed += 120 + silence.length
@@ -708,8 +667,13 @@ test "a long silence is warned of just when the table and the report show one" (
 
 test "warnings follow the summary, with resets first and each kind in order of time"
     with scenarios {
-  steady = [50, 49, 30, 1, 0].map(pass => (pass * day, 1_000_000 + pass * day))
-  input = packets_at([(52 * day, 5), (51 * day, 6), (-day, 2_000_000)] + steady)
+  odd = [(52 * day, 5), (51 * day, 6), (-day, 2_000_000)].map(((due, coarse)) => Packet {
+    due,
+    coarse,
+  })
+
+  steady = packets_at([50, 49, 30, 1, 0].map(pass => pass * day))
+  input = Packets { lines: odd + steady.lines }.csv()
   with_tool(() => {
     expect run_command("fit - --subticks 256 --tolerance 0.001 --report r -o t", input: input)
       == CommandResult {
@@ -782,9 +746,7 @@ test "an extended table keeps its partitions' numbers, and so does the report" w
     2,4,10,568000,0,2020-02-25T00:00:00.000300000Z,1172920,0,2020-03-03T00:02:00.000300000Z,0.000000
 
     """
-  times = List.filled_by(15, at => at / 3 * day + at % 3 * 60)
-  input =
-    packets_at(times.map(at => (at, at + if at < 3 * day { 1_000_000 } else { 500 - 3 * day })))
+  input = daily(5, 3).set_back(3 * day, 1_000_000 + 3 * day - 500).csv()
   with_tool(() => {
     expect extend_with(input, published) == CommandResult {
       stdout: table_header
@@ -815,7 +777,7 @@ test "a table that can't be extended is refused, and nothing is written" with sc
     (published_days, "-o ./old", "--out is one of the inputs"),
   )
   with_tool(() => {
-    expect extend_with(daily_passes(5, 3, _ => 0), published, options) == refused(message)
+    expect extend_with(daily(5, 3).csv(), published, options) == refused(message)
     expect read_file("r") is none and read_file("t") is none
     expect read_file("old") == table_header + published
   })
@@ -839,7 +801,8 @@ test "a day that was left blank at a change of drift gets its times later" with 
 
     """
   with_tool(() => {
-    result = extend_with(daily_passes(7, 3, at => max(0, at - day * 7 / 2)), published, "-o t")
+    result =
+      extend_with(daily(7, 3).delayed(at => lost_since(day * 7 / 2, at)).csv(), published, "-o t")
     expect result.exit_code == 0 and result.stdout == "" and result.stderr.contains("21 fit")
     expect convert_again(expected) == CommandResult { stdout: expected }
   })
@@ -853,8 +816,7 @@ fn convert_again(converted: Str) -> CommandResult {
 
 test "a gap is filled on both sides of a leap second" with scenarios {
   published = "1,1,10,1000000,0,2016-12-29T11:59:59.999137200Z,1172920,0,2016-12-31T12:01:59.999137200Z,0.000000"
-  times = List.filled_by(12, at => at / 3 * day + at % 3 * 60)
-  input = packets_at(times.map(at => (at, 1_000_000 + at)), start: "2016-12-29T12:00:00Z")
+  input = daily(4, 3).csv(start: "2016-12-29T12:00:00Z")
   expected = """
     coarse,fine,utc
     1172920,0,2016-12-31T12:01:59.999137200Z
@@ -879,7 +841,7 @@ test "a late pass that was published stays, with a warning, until its row is del
   late = "2,1,10,1345600,0,2020-03-05T00:00:00.100000000Z,1345720,0,2020-03-05T00:02:00.100000000Z,0.000000\n"
   filled = "2,1,10,1259320,1,2020-03-04T00:02:00.100000000Z,1431999,9,2020-03-05T23:59:59.900000000Z,0.000000\n"
   added = "3,1,10,1432000,0,2020-03-06T00:00:00.000000000Z,1518520,0,2020-03-07T00:02:00.000000000Z,0.000000\n"
-  input = daily_passes(7, 3, at => if at / day == 4 { 100_000 } else { 0 })
+  input = daily(7, 3).delayed(at => if at / day == 4 { 100 * millisecond } else { 0 }).csv()
   with_tool(() => {
     expect extend_with(input, good + late) == CommandResult {
       stdout: table_header + good + late + added,
@@ -900,9 +862,10 @@ test "doubtful segments follow the other warnings, which go by the extended tabl
 
     2,1,10,1172800,0,2020-03-03T00:00:00.1Z,1172920,0,2020-03-03T00:02:00Z,
     """
-  steady = [0, day, 2 * day, 2 * day + 120, 20 * day].map(at => (at, 1_000_000 + at))
+  steady = packets_at([0, day, 2 * day, 2 * day + 120, 20 * day])
+  input = steady.plus([Packet { due: 21 * day, coarse: 5 }]).csv()
   with_tool(() => {
-    expect extend_with(packets_at(steady + [(21 * day, 5)]), published, "-o t") == CommandResult {
+    expect extend_with(input, published, "-o t") == CommandResult {
       stderr: """
         4 segments; packets: 2 fit, 4 outlier, 0 rejected; {no_light_time}
         warning: possible reset at line 7
@@ -915,13 +878,6 @@ test "doubtful segments follow the other warnings, which go by the extended tabl
   })
 }
 
-// Passes of three packets from a perfect clock, which start at these seconds.
-fn passes_at(starts: [Int], start: Str = "2020-03-01T00:00:00Z") -> Text {
-  packets_at(starts.flat_map(at => [at, at + 60, at + 120]).map(at => (at, 1_000_000 + at)), start)
-}
-
-fn passes_on(days: [Int]) -> Text { passes_at(days.map(number => number * day)) }
-
 fn fit_with(input: Str, options: Str) -> CommandResult {
   run_command("fit - --subticks 10 --tolerance 0.001 --report r {options}", input: input)
 }
@@ -932,7 +888,7 @@ fn printed(rows: Str, counts: Str) -> CommandResult {
 }
 
 test "a silence over --max-silence gets no times, and no warning" with scenarios {
-  input = passes_of(List.filled_by(25, pass => if 3 <= pass < 22 { 0 } else { 3 }), at => 1000 * at)
+  input = passes_on([0, 1, 2, 22, 23, 24]).delayed(at => at * microsecond).csv()
   expected = """
     coarse,fine,utc
     1043200,0,2020-03-01T12:00:00.043200000Z
@@ -955,7 +911,7 @@ test "a silence over --max-silence gets no times, and no warning" with scenarios
 }
 
 test "an outlier or a rejected packet doesn't shorten a silence" with scenarios {
-  input = passes_on([0, 1, 2, 6, 7, 8])
+  input = passes_on([0, 1, 2, 6, 7, 8]).csv()
     + "1302400,0,2020-03-04T12:00:00.5Z\n1388800,0,2020-03-05T12:00:00Z\n"
   later = "2,1,10,1518400,0,2020-03-07T00:00:00.000000000Z,1691320,0,2020-03-09T00:02:00.000000000Z,0.000000\n"
   with_tool(() => {
@@ -970,7 +926,7 @@ test "an outlier or a rejected packet doesn't shorten a silence" with scenarios 
 }
 
 test "a lone packet between two long silences has a segment of one tick" with scenarios {
-  input = passes_on([0, 1, 2, 10, 11, 12]) + "1518400,0,2020-03-07T00:00:00Z\n"
+  input = passes_on([0, 1, 2, 10, 11, 12]).csv() + "1518400,0,2020-03-07T00:00:00Z\n"
   later = """
     2,1,10,1518400,0,2020-03-07T00:00:00.000000000Z,1518400,0,2020-03-07T00:00:00.000000000Z,
     3,1,10,1864000,0,2020-03-11T00:00:00.000000000Z,2036920,0,2020-03-13T00:02:00.000000000Z,0.000000
@@ -983,7 +939,7 @@ test "a lone packet between two long silences has a segment of one tick" with sc
 }
 
 test "a leap second counts toward --max-silence" with scenarios {
-  input = passes_at([0, day, 2 * day + 121, 3 * day], start: "2016-12-30T12:00:00Z")
+  input = passes_at([0, day, 2 * day + 121, 3 * day]).csv(start: "2016-12-30T12:00:00Z")
   kept = """
     1,1,10,1000000,0,2016-12-30T12:00:00.000000000Z,1129599,9,2016-12-31T23:59:59.900000000Z,0.000000
     2,1,10,1129601,0,2017-01-01T00:00:00.000000000Z,1259320,0,2017-01-02T12:01:59.000000000Z,0.000000
@@ -1002,7 +958,7 @@ test "a leap second counts toward --max-silence" with scenarios {
 }
 
 test "a silence within --max-silence keeps its times and its warning" with scenarios {
-  input = passes_on([0, 1, 2, 22, 23, 24])
+  input = passes_on([0, 1, 2, 22, 23, 24]).csv()
   with_tool(() => {
     (without, rows) = (fit_with(input, ""), read_file("r"))
     expect without.stderr.contains("warning: long silence")
@@ -1014,7 +970,7 @@ test "a silence within --max-silence keeps its times and its warning" with scena
 test "--max-silence is refused unless it would do as a tolerance" with scenarios {
   value = each("0", "-1", "+1", "1e3", "2d", "1.", "''", "", "100000000000000")
   with_tool(() => {
-    result = fit_with(passes_on([0]), "-o t --max-silence {value}")
+    result = fit_with(passes_on([0]).csv(), "-o t --max-silence {value}")
     expect result.exit_code == 2 and result.stdout == "" and result.stderr.contains("max-silence")
     expect read_file("r") is none and read_file("t") is none
   })
@@ -1025,7 +981,7 @@ test "a long silence after a published table isn't filled" with scenarios {
   added = "2,1,10,1691200,0,2020-03-09T00:00:00.000000000Z,1864120,0,2020-03-11T00:02:00.000000000Z,0.000000\n"
   with_tool(() => {
     for old_rows in [published, published + added] {
-      expect extend_with(passes_on([0, 1, 2, 8, 9, 10]), old_rows, "--max-silence 172800")
+      expect extend_with(passes_on([0, 1, 2, 8, 9, 10]).csv(), old_rows, "--max-silence 172800")
         == printed(published + added, "2 segments; packets: 18 fit, 0 outlier, 0 rejected")
     }
   })
@@ -1035,7 +991,11 @@ test "a gap is filled up to a long silence that's inside it" with scenarios {
   filled = "2,1,10,1172920,1,2020-03-03T00:02:00.100000000Z,1259320,0,2020-03-04T00:02:00.000000000Z,0.000000\n"
   last = "3,1,10,1691200,0,2020-03-09T00:00:00.000000000Z,1691320,0,2020-03-09T00:02:00.000000000Z,0.000000\n"
   with_tool(() => {
-    expect extend_with(passes_on([0, 1, 2, 3, 8]), published_days + last, "--max-silence 172800")
+    expect extend_with(
+      passes_on([0, 1, 2, 3, 8]).csv(),
+      published_days + last,
+      "--max-silence 172800",
+    )
       == printed(
         published_days + filled + last,
         "3 segments; packets: 15 fit, 0 outlier, 0 rejected",
@@ -1044,7 +1004,7 @@ test "a gap is filled up to a long silence that's inside it" with scenarios {
 }
 
 test "published times stay in a long silence, which is still warned of" with scenarios {
-  input = passes_on([0, 1, 2, 22, 23, 24])
+  input = passes_on([0, 1, 2, 22, 23, 24]).csv()
   with_tool(() => {
     first = fit_with(input, "-o old")
     expect first.stderr.contains("warning: long silence")
@@ -1056,7 +1016,7 @@ test "published times stay in a long silence, which is still warned of" with sce
 test "a blank hibernation stays blank when the packets before it are corrected" with scenarios {
   published = "1,1,10,1000000,0,2020-03-01T00:00:00.000000000Z,1259320,0,2020-03-04T00:02:00.000000000Z,0.000000\n"
     + "2,1,10,6529600,0,2020-05-04T00:00:00.000000000Z,6702520,0,2020-05-06T00:02:00.000000000Z,0.000000\n"
-  input = daily_passes(4, 3, _ => 1500) + passes_on([64, 65, 66]).lines()[1..].join("\n")
+  input = daily(4, 3).delayed(_ => 1500 * microsecond).plus(passes_on([64, 65, 66]).lines).csv()
   with_tool(() => {
     expect extend_with(input, published, "--max-silence 864000")
       == printed(published, "2 segments; packets: 9 fit, 12 outlier, 0 rejected")
@@ -1067,7 +1027,7 @@ test "a late pass that fits only the published table doesn't end the fresh table
     with scenarios {
   published = published_days
     + "2,1,10,1259200,0,2020-03-04T00:00:00.0015Z,1259320,0,2020-03-04T00:02:00.0015Z,\n"
-  input = daily_passes(7, 3, at => if at / day == 3 { 2400 } else { 0 })
+  input = daily(7, 3).delayed(at => if at / day == 3 { 2400 * microsecond } else { 0 }).csv()
   with_tool(() => {
     expect fit_with(input, "--max-silence 90000").stderr.starts_with("2 segments; packets: 18 fit")
     without = extend_with(input, published)

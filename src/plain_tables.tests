@@ -5,11 +5,8 @@ import ./clock { SpacecraftClock }
 import ./flights { instant, microsecond }
 import ./mapping { Mapping }
 import ./packets { Sample }
-import ./runs { Tolerance }
 import ./segment { Anchor, Segment }
 import ./utc { Calendar }
-
-pub const millisecond: Tolerance = 1000 * microsecond
 
 const whole_seconds = SpacecraftClock { subticks_per_second: 1 }
 
