@@ -41,6 +41,18 @@ fn with_tool(scene: fn()) {
   scenarios.run(main, autostart: false, files: files, scene)
 }
 
+// Fits the packets to within a millisecond, and writes the report to the file `r`.
+fn fit_with(input: [u8], options: Str = "", subticks: Int = 256) -> CommandResult {
+  run_command("fit - --subticks {subticks} --tolerance 0.001 --report r {options}", input: input)
+}
+
+// The same, for a clock that counts tenths of a second.
+fn fit_tenths(input: [u8], options: Str = "") -> CommandResult {
+  fit_with(input, options, subticks: 10)
+}
+
+fn written_report() -> Text { read_file("r") else panic("fit wrote it") }
+
 fn refused(message: Str) -> CommandResult {
   CommandResult { exit_code: 2, stderr: "correlate: {message}\n" }
 }
@@ -142,14 +154,14 @@ test "fit writes a table and a report, and convert uses the table" with scenario
 test "an added leap second splits a segment" with scenarios {
   with_tool(() => {
     input = "coarse,fine,received\n0,0,2030-06-30T23:59:00Z\n61,0,2030-07-01T00:00:00Z\n"
-    command = "fit - --subticks 1 --tolerance 0.001 --report r --min-packets 2"
-    expect run_command("{command} --leap-second 2030-06-30", input: input) == CommandResult {
-      stdout: table_header
-        + "1,1,1,0,0,2030-06-30T23:59:00.000000000Z,59,0,2030-06-30T23:59:59.000000000Z,0.000000\n"
-        + "2,1,1,61,0,2030-07-01T00:00:00.000000000Z,61,0,2030-07-01T00:00:00.000000000Z,\n",
-      stderr: "2 segments; packets: 2 fit, 0 outlier, 0 rejected; "
-        + "no light_time column, so none was subtracted\n",
-    }
+    expect fit_with(input, "--min-packets 2 --leap-second 2030-06-30", subticks: 1)
+      == CommandResult {
+        stdout: table_header
+          + "1,1,1,0,0,2030-06-30T23:59:00.000000000Z,59,0,2030-06-30T23:59:59.000000000Z,0.000000\n"
+          + "2,1,1,61,0,2030-07-01T00:00:00.000000000Z,61,0,2030-07-01T00:00:00.000000000Z,\n",
+        stderr: "2 segments; packets: 2 fit, 0 outlier, 0 rejected; "
+          + "no light_time column, so none was subtracted\n",
+      }
   })
 }
 
@@ -225,6 +237,11 @@ test "whatever fails, the table is the old one or the new one" with scenarios {
   })
 }
 
+// The input is like packets.csv.
+fn fit_strong_packets(input: [u8]) -> CommandResult {
+  fit_with(input, "--filter 'margin >= 3'", subticks: 1000)
+}
+
 // The readings and times are near enough to the real ones to spoil the fit, if they were used.
 test "rejected packets have no effect on the table" (extra: List<(u8, u8)>) with scenarios {
   var input: Text = packets_csv
@@ -233,10 +250,8 @@ test "rejected packets have no effect on the table" (extra: List<(u8, u8)>) with
   }
 
   with_tool(() => {
-    command = "fit - --subticks 1000 --tolerance 0.001 --report r --filter 'margin >= 3'"
-    result = run_command(command, input: input)
-    expect result.exit_code == 0
-      and result.stdout == run_command(command, input: packets_csv).stdout
+    result = fit_strong_packets(input)
+    expect result.exit_code == 0 and result.stdout == fit_strong_packets(packets_csv).stdout
   })
 }
 
@@ -245,19 +260,17 @@ test "damaged packets never crash the tool" (position: u16, new_byte: u8?) with 
   index = Int(position) % input.size
   if new_byte is some(byte) { input[index] = byte } else { input.truncate(index) }
   with_tool(() => {
-    command = "fit - --subticks 1000 --tolerance 0.001 --report r --filter 'margin >= 3'"
-    result = run_command(command, input: input)
+    result = fit_strong_packets(input)
     expect result.exit_code <= 2
       and (result.exit_code == 0) == result.stdout.starts_with(table_header)
   })
 }
 
 fn expect_fit(input: Str, counts: Str, segments: [Str]) {
-  expect run_command("fit - --subticks 256 --tolerance 0.001 --report r", input: input)
-    == CommandResult {
-      stdout: table_header + segments.join("\n") + "\n",
-      stderr: "{counts}, 0 rejected; no light_time column, so none was subtracted\n",
-    }
+  expect fit_with(input) == CommandResult {
+    stdout: table_header + segments.join("\n") + "\n",
+    stderr: "{counts}, 0 rejected; no light_time column, so none was subtracted\n",
+  }
 }
 
 // What a clock has lost, if it slows by 1 ppm at the second `start`.
@@ -271,7 +284,7 @@ test "a late packet at the end of a pass doesn't bend the next day" with scenari
     .delayed(at => slowed(at) + if at == day + 180 { 500 * millisecond } else { 0 })
     .csv()
   with_tool(() => {
-    fitted = run_command("fit - --subticks 256 --tolerance 0.001 --report r -o t", input: input)
+    fitted = fit_with(input, "-o t")
     expect fitted.exit_code == 0
       and fitted.stderr.starts_with("2 segments; packets: 15 fit, 1 outlier")
     ticks = "coarse,fine\n1100000,0\n1129600,0\n1150000,0\n"
@@ -310,8 +323,7 @@ test "a late station's copies of a pass are the outliers" with scenarios {
   input = daily(7, 4).plus(copies.lines).csv()
   with_tool(() => {
     expect_fit(input, "1 segment; packets: 28 fit, 4 outlier", [steady_week])
-    report = read_file("r") else panic("fit wrote it")
-    expect report.lines().last_items(4).all(row => row.contains(",outlier,"))
+    expect written_report().lines().last_items(4).all(row => row.contains(",outlier,"))
   })
 }
 
@@ -351,7 +363,7 @@ fn aged_then_steady(elapsed: Int, ppb: Int) -> i128 {
 
 // Every packet has to fit.
 fn fit_and_convert(input: Str, ticks: Str) -> CommandResult {
-  fitted = run_command("fit - --subticks 256 --tolerance 0.001 --report r -o t", input: input)
+  fitted = fit_with(input, "-o t")
   expect fitted.exit_code == 0
     and fitted.stderr.contains("packets: {input.lines().size - 1} fit, 0 outlier")
   run_command("convert - --table t", input: "coarse,fine\n{ticks}")
@@ -452,7 +464,7 @@ test "a jump before the last pass leaves a gap" with scenarios {
 test "a jump after a short first pass leaves a gap, and that pass is outliers" with scenarios {
   input = daily(5, 2).delayed(at => if at < day { seconds.second } else { 0 }).csv()
   with_tool(() => {
-    fitted = run_command("fit - --subticks 256 --tolerance 0.001 --report r -o t", input: input)
+    fitted = fit_with(input, "-o t")
     ticks = "coarse,fine\n1043200,0\n1086400,0\n1129600,0\n"
     converted = run_command("convert - --table t", input: ticks)
     expect converted.stdout == """
@@ -485,7 +497,7 @@ test "a reset after the second pass's second packet starts a partition" with sce
     .delayed(at => if at == 540 { 100 * microsecond } else { 0 })
     .csv()
   with_tool(() => {
-    fitted = fit_with(input, "")
+    fitted = fit_tenths(input)
     expect fitted.stderr.starts_with("2 segments; packets: 120 fit, 0 outlier")
     expect fitted.stdout.lines()[2].starts_with("2,2,10,1085920,0,")
   })
@@ -524,7 +536,7 @@ test "a station that's later than a pass lasts starts no partition" with scenari
 
 // What `fit` prints after its summary. It has to succeed, with just this segment.
 fn warnings_for(input: Str, segment: Str) -> List<Text> {
-  result = run_command("fit - --subticks 256 --tolerance 0.001 --report r", input: input)
+  result = fit_with(input)
   expect result.exit_code == 0 and result.stdout == "{table_header}{segment}\n"
   expect result.stderr.starts_with("1 segment; packets: ")
   result.stderr.lines()[1..].map(line => Text(line))
@@ -554,41 +566,60 @@ fn Spot.elapsed(self) -> Int {
 
 data Oddity { sent: Spot, reading: Spot, is_trusted: Bool }
 
-// The rows of a CSV file that has no quotes.
-fn cells(csv: Str) -> List<List<Text>> {
-  csv.lines()[1..].map(line => line.split(',').map(cell => Text(cell)))
+// A row of the table or the report, by its columns' names.
+type Record { cells: Map<Text, Text> }
+
+// The file has no quotes.
+fn records(csv: Str) -> List<Record> {
+  lines = csv.lines().map(line => line.split(',').list())
+  lines[1..].map(cells => Record {
+    cells: Map.of_pairs(List.filled_by(cells.size, at => (Text(lines[0][at]), Text(cells[at])))),
+  })
 }
 
-fn whole(cell: Str) -> Int { cell.to_int() else panic("the cell has a number") }
+fn Record.cell(self, column: Str) -> Str {
+  from self
 
-// The tick in two cells, of a clock with 256 subticks.
-fn tick_in(row: [Text], at: Int) -> Int { 256 * whole(row[at]) + whole(row[at + 1]) }
+  @cells.get(column) else panic("the file has that column")
+}
+
+fn Record.number(self, column: Str) -> Int { @cell(column).to_int() else panic("it's a number") }
+
+fn Record.time(self, column: Str) -> i128 { instant(@cell(column)) }
+
+// The clock has 256 subticks. In the table, `end` is "first_" or "last_".
+fn Record.tick(self, end: Str = "") -> Int { 256 * @number("{end}coarse") + @number("{end}fine") }
 
 // The warnings that an analyst would work out from the two files.
-fn expected_resets(table: [List<Text>], rows: [List<Text>]) -> List<Text> {
+fn expected_resets(table: [Record], rows: [Record]) -> List<Text> {
   (first, last) = (table[0], table[table.size - 1])
-  outliers = rows.filter(row => row[4] == "outlier")
-  early = outliers.filter(row => row[3] < first[5] and tick_in(row, 1) > tick_in(first, 3))
-  late = outliers.filter(row => row[3] > last[8] and tick_in(row, 1) < tick_in(last, 6))
+  outliers = rows.filter(row => row.cell("status") == "outlier")
+  early = outliers.filter(
+    row => row.time("sent_utc") < first.time("first_utc") and row.tick() > first.tick("first_")
+  )
+  late = outliers.filter(
+    row => row.time("sent_utc") > last.time("last_utc") and row.tick() < last.tick("last_")
+  )
   (early.first_items(1) + late.first_items(1)).map(
-    row => "warning: possible reset at line {row[0]}"
+    row => "warning: possible reset at line {row.cell("line")}"
   )
 }
 
-fn expected_silences(table: [List<Text>], rows: [List<Text>]) -> List<Text> {
-  fitting = rows.filter(row => row[4] == "fit").sorted_by(row => instant(row[3]))
+fn expected_silences(table: [Record], rows: [Record]) -> List<Text> {
+  fitting = rows.filter(row => row.cell("status") == "fit").sorted_by(row => row.time("sent_utc"))
   var expected = List<Text>()
   for at in 1..fitting.size {
     (before, after) = (fitting[at - 1], fitting[at])
+    from = (before.number("partition"), before.tick() + 1)
+    to = (after.number("partition"), after.tick() - 1)
     is_crossed = table.any(segment => {
-      first =
-        max((whole(segment[1]), tick_in(segment, 3)), (whole(before[5]), tick_in(before, 1) + 1))
-      last = min((whole(segment[1]), tick_in(segment, 6)), (whole(after[5]), tick_in(after, 1) - 1))
-      first <= last
+      partition = segment.number("partition")
+      max((partition, segment.tick("first_")), from) <= min((partition, segment.tick("last_")), to)
     })
 
-    if is_crossed and instant(after[3]) - instant(before[3]) > 864_000 * seconds.second {
-      expected.push("warning: long silence from {before[3]} to {after[3]}")
+    if is_crossed and after.time("sent_utc") - before.time("sent_utc") > 864_000 * seconds.second {
+      (start, end) = (before.cell("sent_utc"), after.cell("sent_utc"))
+      expected.push("warning: long silence from {start} to {end}")
     }
   }
 
@@ -600,16 +631,13 @@ fn expect_warnings_to_match_files(trusted: Packets, rejected: Packets, seed: u64
   var lines = trusted.csv().lines()[1..].map(line => "{line},5"), rng = random.new(seed)
   lines.append(rejected.csv().lines()[1..].map(line => "{line},0"))
   rng.shuffle(edit lines)
-  result = run_command(
-    "fit - --subticks 256 --tolerance 0.001 --report r --filter 'margin >= 3'",
-    input: "coarse,fine,received,margin\n" + lines.join("\n"),
-  )
+  result = fit_with("coarse,fine,received,margin\n" + lines.join("\n"), "--filter 'margin >= 3'")
   if result.stdout == "" {
     expect result.exit_code == 1 and not result.stderr.contains("warning")
     return
   }
 
-  (table, rows) = (cells(result.stdout), cells(read_file("r") else panic("fit wrote it")))
+  (table, rows) = (records(result.stdout), records(written_report()))
   expect result.exit_code == 0
   expect result.stderr.lines()[1..].map(line => Text(line))
     == expected_resets(table, rows) + expected_silences(table, rows)
@@ -675,17 +703,16 @@ test "warnings follow the summary, with resets first and each kind in order of t
   steady = packets_at([50, 49, 30, 1, 0].map(pass => pass * day))
   input = Packets { lines: odd + steady.lines }.csv()
   with_tool(() => {
-    expect run_command("fit - --subticks 256 --tolerance 0.001 --report r -o t", input: input)
-      == CommandResult {
-        stderr: """
-          1 segment; packets: 5 fit, 3 outlier, 0 rejected; no light_time column, so none was subtracted
-          warning: possible reset at line 4
-          warning: possible reset at line 2
-          warning: long silence from 2020-03-02T00:00:00.000000000Z to 2020-03-31T00:00:00.000000000Z
-          warning: long silence from 2020-03-31T00:00:00.000000000Z to 2020-04-19T00:00:00.000000000Z
+    expect fit_with(input, "-o t") == CommandResult {
+      stderr: """
+        1 segment; packets: 5 fit, 3 outlier, 0 rejected; no light_time column, so none was subtracted
+        warning: possible reset at line 4
+        warning: possible reset at line 2
+        warning: long silence from 2020-03-02T00:00:00.000000000Z to 2020-03-31T00:00:00.000000000Z
+        warning: long silence from 2020-03-31T00:00:00.000000000Z to 2020-04-19T00:00:00.000000000Z
 
-          """,
-      }
+        """,
+    }
   })
 }
 
@@ -701,7 +728,7 @@ test "the second of two added leap seconds splits a segment" with scenarios {
     """
   days = "--leap-second 2029-06-30 --leap-second 2030-12-31"
   with_tool(() => {
-    result = run_command("fit - --subticks 256 --tolerance 0.001 --report r {days}", input: input)
+    result = fit_with(input, days)
     expect result.exit_code == 0 and result.stderr.contains("6 fit")
     expect result.stdout
       == table_header
@@ -717,23 +744,21 @@ test "both commands know every added leap second, wherever it is in the list" wi
   with_tool(() => {
     input = "coarse,fine,received\n"
       + [57, 58, 59, 60].map(at => "{at},0,{leap_day}T23:59:{at}Z\n").join("")
-    fitted = run_command("fit - --subticks 1 --tolerance 0.001 --report r {options}", input: input)
+    fitted = fit_with(input, options, subticks: 1)
     expect fitted.exit_code == 0 and read_file("r")?.ends_with(",sent in a leap second\n") == true
 
     // This segment has just the one leap second.
-    year = whole(leap_day[..4]) + 1
+    year = (leap_day[..4].to_int() else panic("it starts with a year")) + 1
     write_file("t", table_header + "1,1,1,0,0,{leap_day}T00:00:00Z,9,0,{year}-01-02T00:00:00Z,\n")
     expect run_command("convert - --table t {options}", input: "coarse,fine\n")
       == refused("t: line 2: the segment is invalid: it contains a leap second")
   })
 }
 
-const extend_command = "fit - --subticks 10 --tolerance 0.001 --report r --extend old"
-
 // `published` is the old table's rows.
 fn extend_with(input: Str, published: Str, options: Str = "") -> CommandResult {
   write_file("old", table_header + published)
-  run_command("{extend_command} {options}", input: input)
+  fit_tenths(input, "--extend old {options}")
 }
 
 const no_light_time = "no light_time column, so none was subtracted"
@@ -755,7 +780,7 @@ test "an extended table keeps its partitions' numbers, and so does the report" w
       stderr: "3 segments; packets: 15 fit, 0 outlier, 0 rejected; {no_light_time}\n",
     }
 
-    rows = (read_file("r") else panic("fit wrote it")).lines().map(row => Text(row))
+    rows = written_report().lines().map(row => Text(row))
     expect rows[1] == "2,1000000,0,2020-03-01T00:00:00.000000000Z,fit,4,2,-0.000300000,"
     expect rows[15] == "16,87020,0,2020-03-05T00:02:00.000000000Z,fit,5,3,0.000000000,"
   })
@@ -878,10 +903,6 @@ test "doubtful segments follow the other warnings, which go by the extended tabl
   })
 }
 
-fn fit_with(input: Str, options: Str) -> CommandResult {
-  run_command("fit - --subticks 10 --tolerance 0.001 --report r {options}", input: input)
-}
-
 // A fit that prints these rows, and no warning.
 fn printed(rows: Str, counts: Str) -> CommandResult {
   CommandResult { stdout: table_header + rows, stderr: "{counts}; {no_light_time}\n" }
@@ -901,7 +922,7 @@ test "a silence over --max-silence gets no times, and no warning" with scenarios
 
     """
   with_tool(() => {
-    expect fit_with(input, "--max-silence 172800 -o t") == CommandResult {
+    expect fit_tenths(input, "--max-silence 172800 -o t") == CommandResult {
       stderr: "2 segments; packets: 18 fit, 0 outlier, 0 rejected; {no_light_time}\n",
     }
 
@@ -915,9 +936,9 @@ test "an outlier or a rejected packet doesn't shorten a silence" with scenarios 
     + "1302400,0,2020-03-04T12:00:00.5Z\n1388800,0,2020-03-05T12:00:00Z\n"
   later = "2,1,10,1518400,0,2020-03-07T00:00:00.000000000Z,1691320,0,2020-03-09T00:02:00.000000000Z,0.000000\n"
   with_tool(() => {
-    expect fit_with(input, "--filter 'coarse != 1388800' --max-silence 259200")
+    expect fit_tenths(input, "--filter 'coarse != 1388800' --max-silence 259200")
       == printed(published_days + later, "2 segments; packets: 18 fit, 1 outlier, 1 rejected")
-    expect (read_file("r") else panic("fit wrote it")).ends_with("""
+    expect written_report().ends_with("""
       20,1302400,0,2020-03-04T12:00:00.500000000Z,outlier,1,1,0.500000000,not covered
       21,1388800,0,2020-03-05T12:00:00.000000000Z,rejected,1,2,0.000000000,not covered
 
@@ -933,7 +954,7 @@ test "a lone packet between two long silences has a segment of one tick" with sc
 
     """
   with_tool(() => {
-    expect fit_with(input, "--max-silence 259200")
+    expect fit_tenths(input, "--max-silence 259200")
       == printed(published_days + later, "3 segments; packets: 19 fit, 0 outlier, 0 rejected")
   })
 }
@@ -952,17 +973,17 @@ test "a leap second counts toward --max-silence" with scenarios {
     """
   counts = "2 segments; packets: 12 fit, 0 outlier, 0 rejected"
   with_tool(() => {
-    expect fit_with(input, "--max-silence 86401") == printed(kept, counts)
-    expect fit_with(input, "--max-silence 86400.5") == printed(cut, counts)
+    expect fit_tenths(input, "--max-silence 86401") == printed(kept, counts)
+    expect fit_tenths(input, "--max-silence 86400.5") == printed(cut, counts)
   })
 }
 
 test "a silence within --max-silence keeps its times and its warning" with scenarios {
   input = passes_on([0, 1, 2, 22, 23, 24]).csv()
   with_tool(() => {
-    (without, rows) = (fit_with(input, ""), read_file("r"))
+    (without, rows) = (fit_tenths(input), read_file("r"))
     expect without.stderr.contains("warning: long silence")
-    expect fit_with(input, "--max-silence {each(1_727_880, 250_000_000_000)}") == without
+    expect fit_tenths(input, "--max-silence {each(1_727_880, 250_000_000_000)}") == without
     expect read_file("r") == rows
   })
 }
@@ -970,7 +991,7 @@ test "a silence within --max-silence keeps its times and its warning" with scena
 test "--max-silence is refused unless it would do as a tolerance" with scenarios {
   value = each("0", "-1", "+1", "1e3", "2d", "1.", "''", "", "100000000000000")
   with_tool(() => {
-    result = fit_with(passes_on([0]).csv(), "-o t --max-silence {value}")
+    result = fit_tenths(passes_on([0]).csv(), "-o t --max-silence {value}")
     expect result.exit_code == 2 and result.stdout == "" and result.stderr.contains("max-silence")
     expect read_file("r") is none and read_file("t") is none
   })
@@ -1006,9 +1027,9 @@ test "a gap is filled up to a long silence that's inside it" with scenarios {
 test "published times stay in a long silence, which is still warned of" with scenarios {
   input = passes_on([0, 1, 2, 22, 23, 24]).csv()
   with_tool(() => {
-    first = fit_with(input, "-o old")
+    first = fit_tenths(input, "-o old")
     expect first.stderr.contains("warning: long silence")
-    expect fit_with(input, "--extend old --max-silence 172800 -o t") == first
+    expect fit_tenths(input, "--extend old --max-silence 172800 -o t") == first
     expect read_file("t") == read_file("old")
   })
 }
@@ -1029,7 +1050,8 @@ test "a late pass that fits only the published table doesn't end the fresh table
     + "2,1,10,1259200,0,2020-03-04T00:00:00.0015Z,1259320,0,2020-03-04T00:02:00.0015Z,\n"
   input = daily(7, 3).delayed(at => if at / day == 3 { 2400 * microsecond } else { 0 }).csv()
   with_tool(() => {
-    expect fit_with(input, "--max-silence 90000").stderr.starts_with("2 segments; packets: 18 fit")
+    expect fit_tenths(input, "--max-silence 90000").stderr
+      .starts_with("2 segments; packets: 18 fit")
     without = extend_with(input, published)
     expect without.stderr.starts_with("5 segments; packets: 21 fit")
     expect extend_with(input, published, "--max-silence 90000") == printed(
