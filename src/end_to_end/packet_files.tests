@@ -1,7 +1,7 @@
 // Made-up files of packets, for the tests that run the whole tool.
-import ./flights { day, instant }
-import ./seconds { second }
-import ./utc { Calendar }
+import ../flights { day, instant, microsecond, nanosecond }
+import ../seconds { second }
+import ../utc { Calendar }
 
 // A packet that's due this many seconds after the start, and is stamped `late` after that.
 pub data Packet { due: Int, coarse: Int, late: i128 = 0 }
@@ -57,4 +57,23 @@ pub fn Packets.csv(self, start: Str = "2020-03-01T00:00:00Z") -> Text {
   }
 
   csv
+}
+
+// What a clock has lost, if it slows by 1 ppm at the second `start`.
+pub fn lost_since(start: Int, elapsed: Int) -> i128 { max(0, elapsed - start) * microsecond }
+
+// What a clock has lost, if it ages by 1e-8 a day.
+pub fn aged(elapsed: Int) -> i128 { (5 * elapsed * elapsed + day / 2) / day * nanosecond }
+
+// The same, if it ages by 1e-9 a day.
+pub fn aged_slowly(elapsed: Int) -> i128 { aged(elapsed) / (10 * nanosecond) * nanosecond }
+
+// The faster one, if it stops aging at noon on the fourth day and then loses `ppb` more.
+pub fn aged_then_steady(elapsed: Int, ppb: Int) -> i128 {
+  noon = day * 7 / 2
+  if elapsed < noon {
+    aged(elapsed)
+  } else {
+    aged(noon) + (35 + ppb) * (elapsed - noon) * nanosecond
+  }
 }
