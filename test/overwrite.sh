@@ -60,6 +60,16 @@ for output in '--out file' '--out hard' '>> file' '>> soft'; do
   check report 2 "$fit given/packets --report file $output"
 done
 
+# The message says what clashed, even if the shell named the file by redirecting a stream.
+expect_message() {
+  grep -qF -- "$1" err || { echo "expected '$1', but got: $(cat err)"; exit 1; }
+}
+
+check packets 2 "$fit - --report file < file"
+expect_message '--report is one of the inputs'
+check report 2 "$fit given/packets --report both > both"
+expect_message 'are the same file'
+
 # Streams that aren't files have nothing to lose.
 check packets 0 "cat file | $fit - --report /dev/null > /dev/null"
 check packets 0 "$fit - --report /dev/stdout < file | cat"

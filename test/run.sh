@@ -33,18 +33,3 @@ expect_exit 3 "$PROGRAM" convert ticks.csv --table table.csv --out missing/out.c
 
 expect_exit 0 "$PROGRAM" --help
 expect_text out usage
-
-# The shell can name a file too, by redirecting a standard stream.
-cat > packets.csv <<'END'
-coarse,fine,received
-100,0,2020-01-01T00:00:00Z
-150,0,2020-01-01T00:00:50Z
-200,0,2020-01-01T00:01:40Z
-END
-fit='"$PROGRAM" fit --subticks 256 --tolerance 0.001'
-expect_exit 2 sh -c "$fit - --report packets.csv < packets.csv"
-expect_text err '--report is one of the inputs'
-expect_text packets.csv coarse,fine,received
-
-expect_exit 2 sh -c "$fit packets.csv --report both.csv > both.csv"
-expect_text err 'are the same file'
