@@ -1,6 +1,6 @@
 // These tests run the real main on a simulated machine. Those here are about the command line and
 // its files. The rest are in end_to_end/, by subject, and share the helpers that are `pub` here.
-import server/scenarios { CommandResult, check_all_or_nothing, read_file, run_command }
+import server/scenarios { CommandResult, check_all_or_nothing, read_file, run_command, write_file }
 
 pub const table_header = "segment,partition,subticks_per_second,first_coarse,first_fine,first_utc,"
   + "last_coarse,last_fine,last_utc,drift_ppm\n"
@@ -127,6 +127,20 @@ test "with no segment, there's a report, and the old table is left alone" with s
   })
 }
 
+test "packets that are fewer than --min-packets give no table" with scenarios {
+  input = """
+    coarse,fine,received
+    1000,0,2020-01-01T00:00:00Z
+    1060,0,2020-01-01T00:01:00Z
+    1120,0,2020-01-01T00:02:00Z
+    """
+  with_tool(() => {
+    result = fit_with(input, "--min-packets 4")
+    expect result.exit_code == 1 and result.stdout == ""
+    expect result.stderr.contains("no table was written, since no 4 trusted packets in a row agree")
+  })
+}
+
 test "fit refuses bad options, and writes nothing" with scenarios {
   with_tool(() => {
     (options, message) = each(
@@ -166,6 +180,28 @@ test "a second filter is refused, and nothing is written" with scenarios {
 test "any other option that's given twice has its last value" with scenarios {
   with_tool(() => {
     expect run_command("{fit_command} --min-packets 20 --min-packets 3") == run_command(fit_command)
+  })
+}
+
+test "a filter's file may have several lines, and an empty cell fails a comparison" with scenarios {
+  input = """
+    coarse,fine,received,light_time,station,margin
+    1000,0,2016-12-31T23:58:20.25Z,500.25,DSS-14,6
+    1060,0,2016-12-31T23:59:20.50Z,500.5,DSS-14,3
+    1090,0,2016-12-31T23:59:52.50Z,500.5,DSS-43,6
+    1120,0,2017-01-01T00:00:19.75Z,500.75,DSS-63,4.5
+    1150,0,2017-01-01T00:00:52.00Z,501,DSS-63,
+    1180,0,2017-01-01T00:01:20.00Z,501,DSS-63,5
+    """
+  with_tool(() => {
+    write_file("f", "margin >= 3\nand station in (\"DSS-14\", \"DSS-63\")\n")
+
+    // The leap second passes while the later packets are on their way, so it splits nothing.
+    expect fit_with(input, "--filter-file f") == CommandResult {
+      stdout: table_header
+        + "1,1,256,1000,0,2016-12-31T23:50:00.000000000Z,1180,0,2016-12-31T23:53:00.000000000Z,0.000000\n",
+      stderr: "1 segment; packets: 4 fit, 0 outlier, 2 rejected\n",
+    }
   })
 }
 
