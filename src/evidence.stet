@@ -29,7 +29,7 @@ fn Evidence.is_enough(self) -> Bool {
 
 // A station that's off by more than a pass lasts gives the pass's readings again, much as a reset
 // does. `only_earlier` and `only_later` are each side's packets that can't be copies of the
-// other's. README.md's limits, under "Stations and resets", say what a user sees of the rules
+// other's. README.md's limits, under "Resets and stations", say what a user sees of the rules
 // below.
 type Repeat {
   evidence: read Evidence,
