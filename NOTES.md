@@ -69,7 +69,8 @@ is what `fit` writes without `--extend` or `--max-silence`. So rule 18 may blank
     - it's the only one of its partition in its pass, and noise, aging or another reset is near;
     - the packets come in pairs so close together that a line across the reset holds them.
 
-    Rule 14 comes first, so copies alone never show a reset.
+    Rules 9 and 14 come first. So a reset that's later put right may be taken for bad packets, and copies alone
+    never show one.
 13. If the three passes before the last one lie on one line within the tolerance, and every packet of the
     last pass is over 6 + 4 × gap ÷ side tolerances from it, then no tick in the last gap gets a time,
     even if the clock only changed its drift. The side is the time that the three passes span. They keep
@@ -95,57 +96,60 @@ is what `fit` writes without `--extend` or `--max-silence`. So rule 18 may blank
 
 ## Other rules
 
-- Partitions are numbered from 1 by the resets that the trusted packets show, so they may differ from a
-  mission's own numbers. Ticks are ordered by partition first, as in SPICE.
-- If several packets that fit were sent at the moment that a silence starts or ends, its ticks are those between
-  the nearest readings.
-- `--max-silence` cuts a segment even if no tick lies between the two readings, which keeps their times exact.
-- If a second `--extend` would fill some of a blank silence, the first run fills it (rule 17). That takes packets
-  that were sent out of their readings' order, or an outlier that misses the tolerance only by rounding.
-- A trusted packet that was sent in a leap second is an outlier.
-- Packets on both sides of a leap second share one least-squares line, which is then cut in two.
+### Input and output
+
+- Times run from 1972 to 9999. They're written to the nanosecond, or with one more decimal than
+  `--subticks` has digits, if that's more. Negative leap seconds, which have never happened, can't be given.
+- A trusted packet with an unreadable reading or time stops the run. A rejected one is only noted.
+- A filter that names a missing column, compares text with a number, or has `23:59:60` outside quotes, stops
+  the run. A column that it compares with quoted text is read as text. It compares times to the microsecond,
+  and a leap second counts as the last microsecond of its day.
+- A trusted packet that no segment covers, as in a leap second, is an outlier. Its residual is measured from
+  the line of the segment that's nearest in time, and is empty if that line gives it no time. A segment of one
+  tick has no line.
+- `segment` and `drift_ppm` are ignored when a table is read.
+- `fit` writes the report and then the table, each as a whole. With no segment, it leaves an old table
+  alone. No output may be one of the inputs, or the other output, even by way of `<`, `>` or `>>`.
+
+### Fitting
+
+- Lines are least-squares lines, in which packets have equal weight, whatever their quality fields say. None is
+  fitted that's under half or over twice the clock's nominal rate. Packets on both sides of a leap second share
+  one, which is then cut in two.
 - Where the drift changes, two segments meet at the tick where their lines cross. If they don't cross
   there, but come within twice the tolerance, a segment with no packets joins them. Any larger step is
   a jump.
+- Rules 10 and 13 take the line whose worst error is least, if that holds packets that least squares misses.
+- One of rule 10's sides has more than three passes if it needs them for `--min-packets`, or if three are too
+  noisy and close together to cross the gap, so long as they all lie on a line. If the longer sides' lines don't
+  cross, the gap may get no times. With few packets, aging can pass for noise. One bad packet on a side doesn't
+  stop the rule from applying.
+- Rule 13's side has just three passes. Its line may leave out their outliers, but not a whole pass. Passes
+  that would have been outliers get times from it too, unless the three have under `--min-packets` in all, or
+  one of their two gaps is over four times the rest and more passes show a jump or a corner in it. With only
+  four passes, both ends may be cut off.
 - Less than rule 11 asks for may be a jump too, unless noise hides it: a step of about five tolerances,
   or a side that has fewer passes because the data ends. Both sides may bend by a hundredth of the step,
   and one by a tenth. So two opposite changes of drift, at two passes in a row, may leave a gap.
-- Rule 10's lines are least-squares lines, or the line whose worst error is least if that holds packets
-  that least squares misses. A side has more than three passes if it needs them for `--min-packets`, or
-  if three are too noisy and close together to cross the gap, so long as they all lie on a line. If the
-  longer sides' lines don't cross, the gap may get no times. With few packets, aging can pass for noise.
-  One bad packet on a side doesn't stop the rule from applying.
-- Rule 13's line is found as rule 10's are, from just three passes. It may leave out their outliers, but
-  not a whole pass. Passes that would have been outliers get times from it too, unless the three have
-  under `--min-packets` in all, or one of their two gaps is over four times the rest and more passes show
-  a jump or a corner in it. With only four passes, both ends may be cut off.
 - A jump is a reset if the clock went back over ticks that it had counted, or lost so much that it could
-  have started again from zero.
-- Packets that leave a line by less than twice the tolerance and return may be outliers too, or may
-  get segments of their own.
+  have started again from zero. A reading that comes twice within four tolerances isn't one.
+- Partitions are numbered from 1 by the resets that the trusted packets show, so they may differ from a
+  mission's own numbers. Ticks are ordered by partition first, as in SPICE.
+- Packets that leave a line by less than twice the tolerance and return may be outliers, or may get segments
+  of their own.
 - Copies disagree if they're over the tolerance apart, or twice that if most of their pass's agree. With no line
   yet, the earliest are followed in place of the latest if only they lie on a line.
-- A *pause* is over twice the time between the packets beside it. A reading that comes twice within four
-  tolerances isn't a reset.
-- No line is fitted that's under half or over twice the clock's nominal rate.
-- Packets have equal weight. Quality fields matter only to the filter.
-- A trusted packet that no segment covers is an outlier. Its residual is measured from the line of the
-  segment that's nearest in time, and is empty if that line gives it no time. A segment of one tick has no line.
-- A trusted packet with an unreadable reading or time stops the run. A rejected one is only noted.
-- A filter that names a missing column, or compares text with a number, stops the run. A column that it
-  compares with quoted text is read as text.
-- Apart from the filter and `--leap-second`, an option that's given twice has its last value.
-- A filter compares times to the microsecond, and a leap second counts as the last microsecond of its
-  day. A filter that has `23:59:60` outside quotes is refused.
-- Times run from 1972 to 9999. They're written to the nanosecond, or with one more decimal than
-  `--subticks` has digits, if that's more. Negative leap seconds, which have never happened, can't be given.
-- `drift_ppm` is positive if the clock runs fast. It and `segment` are ignored when a table is read.
-- `fit` writes the report and then the table, each as a whole. With no segment, it leaves an old table
-  alone. No output may be one of the inputs, or the other output, even by way of `<`, `>` or `>>`.
+
+### Extending, and long silences
+
 - If several packets that fit both tables were sent last, the one with the highest reading (partition first)
   decides the partitions' numbers. A new partition whose number would be over 2^63 - 1 stops the run.
 - An old table doesn't say why it has no times between two segments. That's taken for a leap second, and not
   a gap, if both run to within a tick of one, or if only rounding could put a corrected time outside it.
 - The fresh line runs through a leap second for the warning too, so an end whose fresh time is in one can be
-  doubtful. A jump in the fresh table stays a gap, even if it's at a leap second.
+  doubtful. A jump in the fresh table is a gap, even if it's at a leap second.
 - An extended table is written anew, so its rows are renumbered, and columns that were added by hand are lost.
+- If several packets that fit were sent at the moment that a silence starts or ends, its ticks are those between
+  the nearest readings. A segment is cut there even if no tick lies between them, which keeps their times exact.
+- If a second `--extend` would fill some of a blank silence, the first run fills it (rule 17). That takes packets
+  that were sent out of their readings' order, or an outlier that misses the tolerance only by rounding.
