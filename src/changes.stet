@@ -15,7 +15,7 @@ type Change {
 fn Search.change(self, survey: Survey, next: Int) -> Change? {
   if @samples.size / 2 < @criteria.min_packets { return none }
   passes = survey.passes[..]
-  if not [next - side_passes, next].all(first => @looks_straight(survey, first)) { return none }
+  if not [next - side_passes, next].all(start => @looks_straight(survey, start)) { return none }
 
   gap = F64(passes[next].first().time - passes[next - 1].last().time)
   before = try @side(survey, gap, next, count => passes[next - count..next])
@@ -32,10 +32,11 @@ fn Search.change(self, survey: Survey, next: Int) -> Change? {
   Change { before, after, tick: try to_tick(crossing), beside, leeway }
 }
 
-// A quick test of the three passes from `first` on, which any that lie on a line will pass.
-fn Search.looks_straight(self, survey: Survey, first: Int) -> Bool {
-  middles = arrays.map([0, 1, 2], at => survey.middle(survey.passes[first + at]))
-  is_straight(middles[0], middles[1], middles[2], 2 * F64(@criteria.tolerance))
+// A quick test of the three passes from `start` on, which any that lie on a line will pass.
+fn Search.looks_straight(self, survey: Survey, start: Int) -> Bool {
+  passes = survey.passes[start..]
+  (first, last) = (survey.middle(passes[0]), survey.middle(passes[2]))
+  is_straight(first, survey.middle(passes[1]), last, 2 * F64(@criteria.tolerance))
 }
 
 // The run on one side of a gap that's this long. `nearest` gives any number of the `available`

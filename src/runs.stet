@@ -1,7 +1,6 @@
 // Finds the runs: stretches of packets during which the clock kept a steady rate.
 part joints, refine, survey, changes, mend, jumps, ends
 
-import arrays
 import big { Integer }
 import u128
 import ./clock { SpacecraftClock, Tick }
